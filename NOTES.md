@@ -1,0 +1,21 @@
+# Notes
+
+## Open questions
+- **What is a tick spent "below the release temperature"?** Here the part has to be strictly below it
+  for the whole tick, so the tick in which it crosses on the way down doesn't count. Counting the
+  readings at the ends of ticks would resume it one tick sooner.
+- **What is the "stated tolerance"?** SPEC.md gives no number. It's a millionth of the heat supplied,
+  plus a microjoule.
+- **What does "which part warms which" measure?** Here it's how many degrees of each part's present
+  temperature came from another part's heat, with the fans and throttles as they really ran. It isn't
+  what would happen with that part switched off, since the fans would then run differently.
+
+## Rules that must always hold
+1. The heat that I supplied is either stored or was carried away, within the tolerance.
+2. A shared fan follows the highest demand among its parts, so a cool part never slows a hot part's fan.
+3. A fan never changes speed faster than its spin-up and spin-down times allow.
+4. A part that reaches its trip temperature is throttled, and resumes only after staying below its
+   release temperature for the full count of ticks. I'm told each time that either happens.
+5. Nothing gets colder than the room, and air carries heat only downstream.
+6. The warming that's blamed on each part adds up to the temperatures that I see.
+7. A design or a load that makes no sense is refused, and a refused load changes nothing.
