@@ -27,6 +27,10 @@ pub fn Area.cell_count(self) -> Int { @columns * @rows }
 
 pub fn Board.area(self) -> Area { Area { column: 0, row: 0, columns: @columns, rows: @rows } }
 
+pub fn Board.has(self, area: Area) -> Bool {
+  area.column + area.columns <= @columns and area.row + area.rows <= @rows
+}
+
 pub fn Board.cell_square_meters(self) -> F64 { @cell_mm * @cell_mm * 1e-6 }
 
 // Conductivities are in W/(m K), and heat capacities in J/(m^3 K).

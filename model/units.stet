@@ -3,3 +3,12 @@
 
 pub type Fraction = F64 where 0.0 <= it <= 1.0
 pub type Millimeters = F64 where 0.001 <= it <= 1000.0
+pub type Celsius = F64 where -273.15 <= it <= 2000.0
+pub type TickSeconds = F64 where 1e-6 <= it <= 3600.0
+pub type Watts = F64 where 0.0 <= it <= 1e6
+pub type JoulesPerKelvin = F64 where 1e-9 <= it <= 1e9
+pub type KelvinsPerWatt = F64 where 1e-6 <= it <= 1e12
+pub type WattsPerKelvin = F64 where 0.0 <= it <= 1e6
+
+// How well a surface passes heat to the air, in W/(m^2 K).
+pub type FilmCoefficient = F64 where 0.0 <= it <= 1e6

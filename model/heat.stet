@@ -1,0 +1,152 @@
+// Moves heat between the parts, the sinks, the board and the room. Each temperature here is a rise
+// over the room's, in kelvins.
+//
+// A tick is divided into steps. In each, a part settles against its sink and its cells as they were
+// when the step began (backward Euler), so a tiny part is stable at any step. The sinks and the
+// cells then take exactly the heat that it gave them (forward Euler).
+
+import ./board { Contact, Grid }
+import ./design { BadDesign, Design, Part, Sink }
+import ./units { Watts }
+
+// Longer steps would blur how a small part follows its load.
+const longest_step_seconds = 0.05
+const shortest_step_seconds = 1e-6
+
+// With a step of a whole time constant, a checkerboard of hot and cold cells would never fade.
+const step_per_time_constant = 0.9
+
+// A design as heat capacities and conductances.
+pub type Network {
+  grid: Grid,
+  room: Contact,
+  parts: List<Part>,
+  sinks: List<Sink>,
+  pub readonly steps_per_tick: Int,
+  step_seconds: F64,
+}
+
+// Where the heat in a Network is.
+pub type Heat {
+  pub readonly cells: List<F64>,
+  pub readonly parts: List<F64>,
+  pub readonly sinks: List<F64>,
+  pub readonly joules_carried_away: F64 = 0.0,
+}
+
+// The design has to have passed its check.
+pub fn Network.new(design: Design) -> Network fails BadDesign {
+  grid = Grid.new(design.board)
+  both_faces = 2.0 * design.board.cell_square_meters()
+  room = Contact { area: design.board.area(), conductance: design.still_film * both_faces }
+
+  stable_seconds = step_per_time_constant * shortest_time_constant(design, grid, room)
+  if stable_seconds < shortest_step_seconds { fail :too_stiff }
+  steps = (design.tick_seconds / min(stable_seconds, longest_step_seconds)).ceil()
+
+  Network {
+    grid,
+    room,
+    parts: design.parts,
+    sinks: design.sinks,
+    steps_per_tick: steps.to_int() else panic("a step is at least a microsecond"),
+    step_seconds: design.tick_seconds / steps,
+  }
+}
+
+fn shortest_time_constant(design: Design, grid: Grid, room: Contact) -> F64 {
+  var contacts: List<Contact> = [room]
+  var sink_conductances = design.sinks.map(sink => F64(sink.still_conductance))
+  for part in design.parts {
+    contacts.push(footprint_contact(part))
+    if part.mount is some(mount) { sink_conductances[mount.sink] += 1.0 / mount.resistance }
+  }
+
+  var shortest = grid.time_constant(contacts)
+  for at, sink in design.sinks {
+    shortest = min(shortest, sink.heat_capacity / sink_conductances[at])
+  }
+
+  shortest
+}
+
+fn footprint_contact(part: Part, rise: F64 = 0.0) -> Contact {
+  conductance = 1.0 / (part.board_resistance * F64(part.footprint.cell_count()))
+  Contact { area: part.footprint, conductance, rise }
+}
+
+// Returns the state in which everything is at the room's temperature.
+pub fn Network.cold(self) -> Heat {
+  Heat {
+    cells: List.filled(@room.area.cell_count(), 0.0),
+    parts: List.filled(@parts.size, 0.0),
+    sinks: List.filled(@sinks.size, 0.0),
+  }
+}
+
+pub fn Network.stored_joules(self, heat: Heat) -> F64 {
+  var joules = @grid.stored_joules(heat.cells)
+  for at, part in @parts { joules += part.heat_capacity * heat.parts[at] }
+  for at, sink in @sinks { joules += sink.heat_capacity * heat.sinks[at] }
+  joules
+}
+
+// Runs one tick in which each part gives off its `watts`.
+pub fn Network.run_tick(self, edit heat: Heat, watts: [Watts]) {
+  require watts.size == @parts.size
+
+  // The steps are added up first, since each would lose digits against a long run's total.
+  var carried_watts = 0.0
+  for _ in 0..@steps_per_tick { carried_watts += @step(edit heat, watts) }
+  heat.joules_carried_away += carried_watts * @step_seconds
+}
+
+// What the sinks and the cells are about to receive in one step.
+type Exchange { sink_watts: List<F64>, contacts: List<Contact> }
+
+// Returns the watts that were carried away.
+fn Network.step(self, edit heat: Heat, watts: [Watts]) -> F64 {
+  var exchange = Exchange { sink_watts: List.filled(@sinks.size, 0.0), contacts: [] }
+  @settle_parts(edit heat, watts, edit exchange)
+  carried_watts = @lose_to_room(heat, edit exchange)
+
+  @grid.conduct(edit heat.cells, exchange.contacts, @step_seconds)
+  for at, sink in @sinks {
+    heat.sinks[at] += exchange.sink_watts[at] * @step_seconds / sink.heat_capacity
+  }
+
+  carried_watts
+}
+
+fn Network.settle_parts(self, edit heat: Heat, watts: [Watts], edit exchange: Exchange) {
+  for at, part in @parts {
+    rise = heat.parts[at]
+    board_rise = @grid.total_rise(heat.cells, part.footprint) / F64(part.footprint.cell_count())
+    var gain = watts[at] + (board_rise - rise) / part.board_resistance
+    var conductance = part.heat_capacity / @step_seconds + 1.0 / part.board_resistance
+    if part.mount is some(mount) {
+      gain += (heat.sinks[mount.sink] - rise) / mount.resistance
+      conductance += 1.0 / mount.resistance
+    }
+
+    settled = rise + gain / conductance
+    heat.parts[at] = settled
+    exchange.contacts.push(footprint_contact(part, settled))
+    if part.mount is some(mount) {
+      exchange.sink_watts[mount.sink] += (settled - heat.sinks[mount.sink]) / mount.resistance
+    }
+  }
+}
+
+// Returns the watts that the room takes.
+fn Network.lose_to_room(self, heat: Heat, edit exchange: Exchange) -> F64 {
+  exchange.contacts.push(@room)
+  var total = @room.conductance * @grid.total_rise(heat.cells, @room.area)
+  for at, sink in @sinks {
+    watts = sink.still_conductance * heat.sinks[at]
+    exchange.sink_watts[at] -= watts
+    total += watts
+  }
+
+  total
+}

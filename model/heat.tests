@@ -1,0 +1,54 @@
+import ./samples { bare_part, mounted_part, passive_sink, strip }
+
+fn heat_after(design: Design, watts: [Watts], ticks: Int) -> Heat {
+  network = Network.new(design)
+  var heat = network.cold()
+  for _ in 0..ticks { network.run_tick(edit heat, watts) }
+  heat
+}
+
+test "a bare part settles at its power times the resistances to the room" {
+  design = Design { ..strip(1), still_film: 500.0, parts: [bare_part(0)] }
+  heat = heat_after(design, [3.0], 400)
+  expect heat.cells[0].is_near(30.0, 1e-6) and heat.parts[0].is_near(36.0, 1e-6)
+}
+
+test "a part warms its neighbor through the sink that they share" {
+  design = Design { ..strip(1), parts: [mounted_part(0), mounted_part(0)], sinks: [passive_sink] }
+  heat = heat_after(design, [10.0, 0.0], 200)
+  expect heat.parts[0].is_near(25.0, 1e-6) and heat.parts[1].is_near(20.0, 1e-6)
+}
+
+test "a part on a very heavy sink warms along an exponential, whatever the tick" {
+  ticks = each(1, 7, 100)
+  part = Part { ..mounted_part(0), heat_capacity: 10.0 }
+  sink = Sink { ..passive_sink, heat_capacity: 1e9 }
+  design = Design { ..strip(1), tick_seconds: 5.0 / F64(ticks), parts: [part], sinks: [sink] }
+  expect heat_after(design, [100.0], ticks).parts[0].is_near(50.0 * (1.0 - (-1.0).exp()), 0.1)
+}
+
+test "an insulated board stores all that it's given" {
+  design = Design { ..strip(4), parts: [bare_part(1)] }
+  heat = heat_after(design, [2.0], 30)
+  expect Network.new(design).stored_joules(heat).is_near(60.0, 1e-9)
+  expect heat.joules_carried_away == 0.0
+}
+
+test "a nearly weightless part needs no extra steps, and doesn't overshoot" {
+  design = Design {
+    ..strip(1),
+    still_film: 500.0,
+    parts: [Part { ..bare_part(0), heat_capacity: 1e-9 }],
+  }
+
+  expect Network.new(design).steps_per_tick == 20
+  expect 35.99 < heat_after(design, [3.0], 60).parts[0] <= 36.0
+}
+
+test "a light sink gets shorter steps, until they're absurd" {
+  var design = Design { ..strip(1), parts: [mounted_part(0)], sinks: [passive_sink] }
+  design.sinks[0].heat_capacity = 0.025
+  expect Network.new(design).steps_per_tick == 112
+  design.sinks[0].heat_capacity = 1e-6
+  expect Network.new(design) fails :too_stiff
+}

@@ -1,0 +1,33 @@
+// Small designs that the tests share.
+
+import ./board { Area, Board, CellCount, CellPosition }
+import ./design { Design, Mount, Part, Sink }
+
+pub fn cell(column: CellPosition, row: CellPosition = 0) -> Area {
+  Area { column, row, columns: 1, rows: 1 }
+}
+
+// A row of solid 1 cm cells, each of 0.0396 W/K and 0.4345 J/K, that loses nothing to the room.
+pub fn strip(columns: CellCount) -> Design {
+  board = Board {
+    columns,
+    rows: 1,
+    cell_mm: 10.0,
+    laminate_mm: 2.0,
+    copper_mm: 0.1,
+    coverage: List.filled(columns, 1.0),
+  }
+
+  Design { room_celsius: 25.0, tick_seconds: 1.0, still_film: 0.0, board }
+}
+
+pub fn bare_part(column: CellPosition) -> Part {
+  Part { footprint: cell(column), heat_capacity: 1.0, board_resistance: 2.0 }
+}
+
+// A part that's insulated from the board, and has 0.5 K/W to its sink.
+pub fn mounted_part(sink: Size) -> Part {
+  Part { ..bare_part(0), board_resistance: 1e12, mount: Mount { sink, resistance: 0.5 } }
+}
+
+pub const passive_sink = Sink { heat_capacity: 2.0, still_conductance: 0.5 }
