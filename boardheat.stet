@@ -1,1 +1,111 @@
 // Spreads heat through a circuit board and its heat sinks, while fans and throttling respond.
+
+import ./model/design { BadDesign, Design }
+import ./model/heat { Heat, Network }
+import ./model/units { Celsius, TickSeconds, Watts }
+
+// The heat since the start, in joules. Each of the three is measured by itself.
+pub data Balance {
+  supplied: F64,
+  // What the parts, the sinks and the board hold above the room's temperature.
+  stored: F64,
+  // What has left for the room.
+  carried_away: F64,
+}
+
+// What's supplied equals what's stored plus what's carried away, to within this share of what's
+// supplied plus `balance_tolerance_joules`.
+export const balance_tolerance = 1e-6
+export const balance_tolerance_joules = 1e-6
+
+fn Balance.is_within_tolerance(self) -> Bool {
+  error = (@supplied - (@stored + @carried_away)).abs()
+  error <= balance_tolerance * @supplied + balance_tolerance_joules
+}
+
+pub type TickProblem =
+  // There isn't one load for each part. Nothing has changed.
+  | wrong_load_count
+  // This part's load isn't from 0 to a million watts. Nothing has changed.
+  | bad_load(Size)
+  // The tick ran, but the Balance is outside its tolerance, so the results can't be trusted.
+  | out_of_balance
+
+pub data PartReading {
+  celsius: F64,
+  // What it gave off in the last tick.
+  watts: F64,
+}
+
+// A design as it warms up, a tick at a time.
+pub type Simulation {
+  room_celsius: Celsius,
+  tick_seconds: TickSeconds,
+  network: Network,
+  heat: Heat,
+  watts: List<Watts>,
+  joules_supplied: F64 = 0.0,
+  ticks: Size = 0,
+}
+
+// Starts with everything at the room's temperature. It keeps no pointer into the design.
+export fn Simulation.new(design: Design) -> Simulation fails BadDesign {
+  design.check()
+  network = Network.new(design)
+  Simulation {
+    room_celsius: design.room_celsius,
+    tick_seconds: design.tick_seconds,
+    heat: network.cold(),
+    network,
+    watts: List.filled(design.parts.size, 0.0),
+  }
+}
+
+// Runs one tick, given the watts that each part is asked to draw.
+export fn Simulation.tick(edit self, loads: [F64]) fails TickProblem {
+  claim if succeeds { @balance().is_within_tolerance() }
+
+  @watts = checked_loads(loads, @watts.size)
+  @network.run_tick(edit @heat, @watts)
+  @joules_supplied += @watts.sum() * @tick_seconds
+  @ticks += 1
+  if not @balance().is_within_tolerance() { fail :out_of_balance }
+}
+
+fn checked_loads(loads: [F64], part_count: Size) -> List<Watts> fails TickProblem {
+  if loads.size != part_count { fail :wrong_load_count }
+
+  var watts = List<Watts>()
+  for at, load in loads { watts.push(Watts.of(load) else fail :bad_load(at)) }
+  watts
+}
+
+// Returns the simulated time since the start.
+export fn Simulation.seconds(self) -> F64 { F64(@ticks) * @tick_seconds }
+
+// Returns how many steps a tick is divided into. A tick's cost is this times the number of cells.
+export fn Simulation.steps_per_tick(self) -> Int { @network.steps_per_tick }
+
+export fn Simulation.parts(self) -> List<PartReading> {
+  List.filled_by(@watts.size, at => PartReading {
+    celsius: @room_celsius + @heat.parts[at],
+    watts: @watts[at],
+  })
+}
+
+export fn Simulation.sink_celsius(self) -> List<F64> {
+  @heat.sinks.map(rise => @room_celsius + rise)
+}
+
+// Returns the temperature of each cell, row by row.
+export fn Simulation.board_celsius(self) -> List<F64> {
+  @heat.cells.map(rise => @room_celsius + rise)
+}
+
+export fn Simulation.balance(self) -> Balance {
+  Balance {
+    supplied: @joules_supplied,
+    stored: @network.stored_joules(@heat),
+    carried_away: @heat.joules_carried_away,
+  }
+}

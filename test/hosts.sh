@@ -1,0 +1,13 @@
+#!/bin/sh
+# Builds the library for C, and runs its C callers. It runs in the package's folder.
+set -eu
+
+stet build --lib c boardheat.stet -o dist/c
+
+compile() {
+  cc -O2 -Wall -Wextra -Werror -iquote dist/c "hosts/c/$1.c" \
+    dist/c/boardheat_rt.c dist/c/boardheat_try.c dist/c/libboardheat.a -pthread -lm -o "dist/$1"
+}
+
+compile tests
+dist/tests
