@@ -1,8 +1,9 @@
 // Spreads heat through a circuit board and its heat sinks, while fans and throttling respond.
 
 import ./model/design { BadDesign, Design }
+import ./model/fans { Fan }
 import ./model/heat { Heat, Network }
-import ./model/units { Celsius, TickSeconds, Watts }
+import ./model/units { Celsius, Fraction, TickSeconds, Watts }
 
 // The heat since the start, in joules. Each of the three is measured by itself.
 pub data Balance {
@@ -37,6 +38,13 @@ pub data PartReading {
   watts: F64,
 }
 
+pub data FanReading {
+  // The speed that it's now aiming for, as a fraction of its top speed.
+  target: Fraction,
+  speed: Fraction,
+  rpm: F64,
+}
+
 // A design as it warms up, a tick at a time.
 pub type Simulation {
   room_celsius: Celsius,
@@ -44,11 +52,14 @@ pub type Simulation {
   network: Network,
   heat: Heat,
   watts: List<Watts>,
+  fans: List<Fan>,
+  fan_speeds: List<Fraction>,
   joules_supplied: F64 = 0.0,
   ticks: Size = 0,
 }
 
-// Starts with everything at the room's temperature. It keeps no pointer into the design.
+// Starts with everything at the room's temperature, and the fans at rest. It keeps no pointer into
+// the design.
 export fn Simulation.new(design: Design) -> Simulation fails BadDesign {
   design.check()
   network = Network.new(design)
@@ -58,6 +69,8 @@ export fn Simulation.new(design: Design) -> Simulation fails BadDesign {
     heat: network.cold(),
     network,
     watts: List.filled(design.parts.size, 0.0),
+    fans: design.fans,
+    fan_speeds: List.filled(design.fans.size, 0.0),
   }
 }
 
@@ -66,6 +79,7 @@ export fn Simulation.tick(edit self, loads: [F64]) fails TickProblem {
   claim if succeeds { @balance().is_within_tolerance() }
 
   @watts = checked_loads(loads, @watts.size)
+  @fan_speeds = @next_fan_speeds()
   @network.run_tick(edit @heat, @watts)
   @joules_supplied += @watts.sum() * @tick_seconds
   @ticks += 1
@@ -80,16 +94,34 @@ fn checked_loads(loads: [F64], part_count: Size) -> List<Watts> fails TickProble
   watts
 }
 
+fn Simulation.part_celsius(self) -> List<F64> { @heat.parts.map(rise => @room_celsius + rise) }
+
+fn Simulation.next_fan_speeds(self) -> List<Fraction> {
+  celsius = @part_celsius()
+  List.filled_by(@fans.size, at => {
+    fan = @fans[at]
+    fan.next_speed(@fan_speeds[at], fan.target(celsius), @tick_seconds)
+  })
+}
+
 // Returns the simulated time since the start.
 export fn Simulation.seconds(self) -> F64 { F64(@ticks) * @tick_seconds }
 
 // Returns how many steps a tick is divided into. A tick's cost is this times the number of cells.
 export fn Simulation.steps_per_tick(self) -> Int { @network.steps_per_tick }
 
-export fn Simulation.parts(self) -> List<PartReading> {
+export fn Simulation.part_readings(self) -> List<PartReading> {
   List.filled_by(@watts.size, at => PartReading {
     celsius: @room_celsius + @heat.parts[at],
     watts: @watts[at],
+  })
+}
+
+export fn Simulation.fan_readings(self) -> List<FanReading> {
+  celsius = @part_celsius()
+  List.filled_by(@fans.size, at => {
+    (fan, speed) = (@fans[at], @fan_speeds[at])
+    FanReading { target: fan.target(celsius), speed, rpm: speed * fan.top_rpm }
   })
 }
 

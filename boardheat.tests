@@ -1,4 +1,4 @@
-import ./model/samples { bare_part, mounted_part, passive_sink, strip }
+import ./model/samples { bare_part, fixed_fan, mounted_part, passive_sink, ramp, strip }
 
 // Part 0 is on the board, and part 1 is on a sink.
 fn two_parts() -> Design {
@@ -17,7 +17,7 @@ fn Simulation.run(edit self, loads: [F64], ticks: Int) {
 test "everything starts at the room's temperature, and stays there with no load" {
   var simulation = Simulation.new(two_parts())
   simulation.run([0.0, 0.0], each(0, 5))
-  expect simulation.parts().map(part => part.celsius) == [25.0, 25.0]
+  expect simulation.part_readings().map(part => part.celsius) == [25.0, 25.0]
   expect simulation.sink_celsius() == [25.0] and simulation.board_celsius() == [25.0, 25.0, 25.0]
 }
 
@@ -50,4 +50,23 @@ test "bad loads are refused, and change nothing" {
 
 test "a design whose items don't fit is refused" {
   expect Simulation.new(Design { ..two_parts(), sinks: [] }) fails :part_has_unknown_sink(1)
+}
+
+test "a fan starts at rest, and takes its time to reach its speed" {
+  var simulation = Simulation.new(Design { ..two_parts(), fans: [fixed_fan(0.625)] })
+  for rpm in [0.0, 500.0, 1000.0, 1250.0, 1250.0] {
+    expect simulation.fan_readings()[0].rpm == rpm
+    simulation.run([0.0, 0.0], 1)
+  }
+}
+
+test "a shared fan passes from one part to another as the load moves" {
+  fan = Fan { ..fixed_fan(0.0), curves: [ramp(0, 25.0, 125.0), ramp(1, 25.0, 75.0)] }
+  var simulation = Simulation.new(Design { ..two_parts(), fans: [fan] })
+  simulation.run([0.1, 10.0], 300)
+  expect simulation.fan_readings()[0].speed.is_near(0.5, 1e-6)
+
+  simulation.run([1.0, 0.0], 1000)
+  rise = simulation.part_readings()[0].celsius - 25.0
+  expect rise > 30.0 and simulation.fan_readings()[0].speed.is_near(rise / 100.0, 1e-6)
 }

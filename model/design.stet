@@ -1,6 +1,7 @@
 // Describes what's simulated. One item refers to another by its position in the Design's list.
 
 import ./board { Area, Board }
+import ./fans { Fan }
 import ./units {
   Celsius, FilmCoefficient, JoulesPerKelvin, KelvinsPerWatt, TickSeconds, WattsPerKelvin,
 }
@@ -32,6 +33,7 @@ pub data Design {
   board: Board,
   parts: List<Part> = [],
   sinks: List<Sink> = [],
+  fans: List<Fan> = [],
 }
 
 // A case that holds a number gives the position of the item that its name begins with.
@@ -40,6 +42,9 @@ pub type BadDesign =
   | wrong_coverage_size
   | part_off_board(Size)
   | part_has_unknown_sink(Size)
+  | fan_has_unknown_part(Size)
+  // One of its curves has no points, or has a point that's cooler than the one before.
+  | fan_has_bad_curve(Size)
   // A cell or a sink is so light for what it touches that it needs steps of under a microsecond.
   // That's usually a number in the wrong unit.
   | too_stiff
@@ -51,5 +56,10 @@ pub fn Design.check(self) fails BadDesign {
   for at, part in @parts {
     if not @board.has(part.footprint) { fail :part_off_board(at) }
     if part.mount is some(mount) and mount.sink >= @sinks.size { fail :part_has_unknown_sink(at) }
+  }
+
+  for at, fan in @fans {
+    if fan.curves.any(curve => curve.part >= @parts.size) { fail :fan_has_unknown_part(at) }
+    if not fan.curves.all(curve => curve.is_valid()) { fail :fan_has_bad_curve(at) }
   }
 }

@@ -1,4 +1,4 @@
-import ./samples { bare_part, cell, mounted_part, passive_sink, strip }
+import ./samples { bare_part, cell, fixed_fan, mounted_part, passive_sink, ramp, strip }
 
 test "there has to be a coverage for each cell" {
   var design = strip(3)
@@ -17,4 +17,12 @@ test "a part may reach the board's edge, but not cross it" {
 test "a part's sink has to exist" {
   design = Design { ..strip(1), parts: [mounted_part(0), mounted_part(1)], sinks: [passive_sink] }
   expect design.check() fails :part_has_unknown_sink(1)
+}
+
+test "a fan's curves have to be in order, and for parts that exist" {
+  var design = Design { ..strip(1), parts: [bare_part(0)], fans: [fixed_fan(0.5), fixed_fan(0.5)] }
+  design.fans[1].curves = [ramp(0, 40.0, 80.0), ramp(1, 40.0, 80.0)]
+  expect design.check() fails :fan_has_unknown_part(1)
+  design.fans[1].curves = [ramp(0, 40.0, 80.0), ramp(0, 80.0, 40.0)]
+  expect design.check() fails :fan_has_bad_curve(1)
 }

@@ -2,6 +2,8 @@
 
 import ./board { Area, Board, CellCount, CellPosition }
 import ./design { Design, Mount, Part, Sink }
+import ./fans { Curve, CurvePoint, Fan }
+import ./units { Celsius, Fraction }
 
 pub fn cell(column: CellPosition, row: CellPosition = 0) -> Area {
   Area { column, row, columns: 1, rows: 1 }
@@ -31,3 +33,15 @@ pub fn mounted_part(sink: Size) -> Part {
 }
 
 pub const passive_sink = Sink { heat_capacity: 2.0, still_conductance: 0.5 }
+
+pub fn fixed_fan(speed: Fraction) -> Fan {
+  Fan { top_rpm: 2000.0, spin_up_seconds: 4.0, spin_down_seconds: 8.0, min_speed: speed }
+}
+
+// A curve that goes from rest to top speed.
+pub fn ramp(part: Size, from: Celsius, to: Celsius) -> Curve {
+  Curve {
+    part,
+    points: [CurvePoint { celsius: from, speed: 0.0 }, CurvePoint { celsius: to, speed: 1.0 }],
+  }
+}

@@ -12,3 +12,6 @@ pub type WattsPerKelvin = F64 where 0.0 <= it <= 1e6
 
 // How well a surface passes heat to the air, in W/(m^2 K).
 pub type FilmCoefficient = F64 where 0.0 <= it <= 1e6
+
+pub type Rpm = F64 where 1.0 <= it <= 1e6
+pub type SpinSeconds = F64 where 0.001 <= it <= 3600.0

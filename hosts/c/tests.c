@@ -64,7 +64,7 @@ static void test_settles_after_its_design_is_gone(void) {
   run(&simulation, 10, 2000);
 
   // All 10 W leave through 0.5 K/W and then 2 K/W, so the insulated board is as hot as the chip.
-  boardheat_PartReadingList parts = boardheat_Simulation_parts(&simulation);
+  boardheat_PartReadingList parts = boardheat_Simulation_part_readings(&simulation);
   boardheat_F64List sinks = boardheat_Simulation_sink_celsius(&simulation);
   boardheat_F64List cells = boardheat_Simulation_board_celsius(&simulation);
   EXPECT(parts.size == 2 && fabs(parts.data[0].celsius - 50) < 1e-6 && parts.data[0].watts == 10);

@@ -1,0 +1,63 @@
+// Decides how fast each fan turns. A speed is a fraction of the fan's top speed.
+
+import ./units { Celsius, Fraction, Rpm, SpinSeconds, TickSeconds }
+
+pub data CurvePoint { celsius: Celsius, speed: Fraction }
+
+// What one part demands of a fan. The curve is straight between its points, and level beyond them.
+// Two points at one temperature make a step, and at that temperature the later one counts.
+pub data Curve {
+  part: Size,
+  // At least one, from the coolest to the hottest.
+  points: List<CurvePoint>,
+}
+
+pub data Fan {
+  top_rpm: Rpm,
+  // The time from rest to top speed, and from top speed to rest.
+  spin_up_seconds: SpinSeconds,
+  spin_down_seconds: SpinSeconds,
+  // What the fan aims for when no part demands more. With no curves, this is its fixed speed.
+  min_speed: Fraction,
+  curves: List<Curve> = [],
+}
+
+pub fn Curve.is_valid(self) -> Bool {
+  for at in 1..@points.size {
+    if @points[at].celsius < @points[at - 1].celsius { return false }
+  }
+
+  not @points.is_empty()
+}
+
+pub fn Curve.demand(self, celsius: F64) -> Fraction {
+  next =
+    @points.find_where(point => point.celsius > celsius) else return @points[@points.size - 1].speed
+
+  if next == 0 { return @points[0].speed }
+  (cooler, hotter) = (@points[next - 1], @points[next])
+  share = (celsius - cooler.celsius) / (hotter.celsius - cooler.celsius)
+
+  // Rounding could otherwise put the result just past the end of the line.
+  speed = cooler.speed + share * (hotter.speed - cooler.speed)
+  speed.clamp(min(cooler.speed, hotter.speed), max(cooler.speed, hotter.speed))
+}
+
+// Returns the speed that the fan aims for, given each part's temperature.
+pub fn Fan.target(self, part_celsius: [F64]) -> Fraction {
+  var highest = @min_speed
+  for curve in @curves {
+    highest = max(highest, curve.demand(part_celsius[curve.part]))
+  }
+
+  highest
+}
+
+// Returns the fan's speed after it has moved toward its target for one tick.
+pub fn Fan.next_speed(self, speed: Fraction, target: Fraction, seconds: TickSeconds) -> Fraction {
+  if target > speed {
+    min(target, speed + seconds / @spin_up_seconds)
+  } else {
+    max(target, speed - seconds / @spin_down_seconds)
+  }
+}

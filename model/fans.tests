@@ -1,0 +1,31 @@
+import ./samples { fixed_fan, ramp }
+
+fn point(celsius: Celsius, speed: Fraction) -> CurvePoint { CurvePoint { celsius, speed } }
+
+test "a curve is straight between its points, level beyond them, and can have a step" {
+  points = [point(40.0, 0.25), point(60.0, 0.5), point(60.0, 0.75), point(80.0, 1.0)]
+  curve = Curve { part: 0, points }
+  expect curve.demand(each(-100.0, 40.0)) == 0.25 and curve.demand(each(80.0, 1e300)) == 1.0
+  expect curve.demand(50.0) == 0.375 and curve.demand(60.0) == 0.75 and curve.demand(70.0) == 0.875
+}
+
+expect Curve { part: 0, points: [point(50.0, 0.5)] }.demand(each(0.0, 50.0, 99.0)) == 0.5
+
+test "a curve needs a point, and its points have to be in order" {
+  expect Curve { part: 0, points: [point(50.0, 0.5), point(50.0, 1.0)] }.is_valid()
+  expect not Curve { part: 0, points: [] }.is_valid()
+  expect not Curve { part: 0, points: [point(50.0, 0.5), point(49.0, 1.0)] }.is_valid()
+}
+
+test "a shared fan follows the part that demands most, which needn't be the hottest" {
+  fan = Fan { ..fixed_fan(0.125), curves: [ramp(0, 60.0, 100.0), ramp(2, 30.0, 50.0)] }
+  expect fan.target([70.0, 999.0, 45.0]) == 0.75
+  expect fan.target([80.0, 999.0, 35.0]) == 0.5
+  expect fan.target([20.0, 999.0, 20.0]) == 0.125
+}
+
+test "a fan speeds up and slows down at its own rates, and stops at its target" {
+  fan = fixed_fan(0.0)
+  expect fan.next_speed(0.0, 1.0, 1.0) == 0.25 and fan.next_speed(1.0, 0.0, 1.0) == 0.875
+  expect fan.next_speed(each(0.4, 0.5, 0.6), 0.5, 1.0) == 0.5
+}
