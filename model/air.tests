@@ -1,0 +1,49 @@
+import random
+
+// The flow that 1 W warms by 1 K.
+const unit_flow = 1.0 / watts_per_kelvin_per_cfm
+
+fn path(fan: Size, zones: [Size], share: Fraction = 1.0) -> AirPath {
+  AirPath { fan, share, zones }
+}
+
+// Each fan blows one unit of flow, and each zone has a heater that gives its `watts` to the air.
+fn expect_rises(paths: [AirPath], watts: [F64], expected: [F64]) {
+  rises = Airflow.new(paths, [unit_flow, unit_flow], List.filled(watts.size, 0.0)).rises(watts)
+  for zone, rise in rises { expect rise.is_near(expected[zone], 1e-12) }
+}
+
+// The rule of thumb is that 1 W warms 1.76 CFM by 1 K.
+expect unit_flow.is_near(1.76, 0.01)
+
+test "heat goes downstream and never upstream, however the zones are numbered" {
+  expect_rises([path(0, [0, 1, 2])], [0.0, 5.0, 2.0], [0.0, 5.0, 7.0])
+  expect_rises([path(0, [2, 1, 0])], [0.0, 5.0, 2.0], [7.0, 7.0, 2.0])
+}
+
+test "streams mix in proportion to their flows" {
+  paths = [path(0, [0, 2], share: 0.25), path(1, [1, 2])]
+  expect_rises(paths, [5.0, 0.0, 0.0], [20.0, 0.0, 4.0])
+  expect zone_flows(paths, [8.0, 3.0], 4) == [2.0, 3.0, 5.0, 0.0]
+}
+
+test "paths that cross bring a zone's own heat back to it" {
+  expect_rises([path(0, [0, 1]), path(1, [1, 0])], [3.0, 0.0], [2.0, 1.0])
+}
+
+test "a zone that no air reaches stays at the room's temperature" {
+  expect_rises([path(0, [0]), path(1, [])], [1.0, 0.0], [1.0, 0.0])
+}
+
+test "the air carries out what it took from the surfaces, on any paths" (seed: u32) {
+  var rng = random.new(seed)
+  paths = List.filled_by(4, fan => path(fan, List.filled_by(rng.below(6), _ => rng.below(4))))
+  conductances = List.filled_by(4, _ => 5.0 * rng.float())
+  surfaces = List.filled_by(4, _ => 50.0 * rng.float())
+  airflow = Airflow.new(paths, [0.0, 1e-9, 3.0, 80.0], conductances)
+
+  rises = airflow.rises(List.filled_by(4, zone => conductances[zone] * surfaces[zone]))
+  taken = List.filled_by(4, zone => conductances[zone] * (surfaces[zone] - rises[zone])).sum()
+  expect airflow.watts_carried_out(rises).is_near(taken, 1e-9)
+  expect rises.all(rise => 0.0 <= rise <= 50.0)
+}
