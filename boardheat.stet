@@ -1,9 +1,9 @@
 // Spreads heat through a circuit board and its heat sinks, while fans and throttling respond.
 
+import ./model/cooling { Cooling }
 import ./model/design { BadDesign, Design }
-import ./model/fans { Fan }
 import ./model/heat { Heat, Network }
-import ./model/units { Celsius, Fraction, TickSeconds, Watts }
+import ./model/units { Fraction, Watts }
 
 // The heat since the start, in joules. Each of the three is measured by itself.
 pub data Balance {
@@ -45,14 +45,17 @@ pub data FanReading {
   rpm: F64,
 }
 
+pub data ZoneReading {
+  cfm: F64,
+  // The air in the zone, and as it leaves. Where none has moved, this is the room's temperature.
+  celsius: F64,
+}
+
 // A design as it warms up, a tick at a time.
 pub type Simulation {
-  room_celsius: Celsius,
-  tick_seconds: TickSeconds,
   network: Network,
   heat: Heat,
   watts: List<Watts>,
-  fans: List<Fan>,
   fan_speeds: List<Fraction>,
   joules_supplied: F64 = 0.0,
   ticks: Size = 0,
@@ -64,12 +67,9 @@ export fn Simulation.new(design: Design) -> Simulation fails BadDesign {
   design.check()
   network = Network.new(design)
   Simulation {
-    room_celsius: design.room_celsius,
-    tick_seconds: design.tick_seconds,
     heat: network.cold(),
     network,
     watts: List.filled(design.parts.size, 0.0),
-    fans: design.fans,
     fan_speeds: List.filled(design.fans.size, 0.0),
   }
 }
@@ -79,9 +79,11 @@ export fn Simulation.tick(edit self, loads: [F64]) fails TickProblem {
   claim if succeeds { @balance().is_within_tolerance() }
 
   @watts = checked_loads(loads, @watts.size)
-  @fan_speeds = @next_fan_speeds()
-  @network.run_tick(edit @heat, @watts)
-  @joules_supplied += @watts.sum() * @tick_seconds
+  earlier_speeds = replace(edit @fan_speeds, @next_fan_speeds())
+  mean_speeds =
+    List.filled_by(@fan_speeds.size, at => Fraction((earlier_speeds[at] + @fan_speeds[at]) / 2.0))
+  @network.run_tick(edit @heat, @watts, Cooling.new(@design(), mean_speeds))
+  @joules_supplied += @watts.sum() * @design().tick_seconds
   @ticks += 1
   if not @balance().is_within_tolerance() { fail :out_of_balance }
 }
@@ -94,45 +96,50 @@ fn checked_loads(loads: [F64], part_count: Size) -> List<Watts> fails TickProble
   watts
 }
 
-fn Simulation.part_celsius(self) -> List<F64> { @heat.parts.map(rise => @room_celsius + rise) }
+fn Simulation.design(self) -> read Design { @network.design }
+
+fn Simulation.celsius(self, rises: [F64]) -> List<F64> {
+  rises.map(rise => @design().room_celsius + rise)
+}
 
 fn Simulation.next_fan_speeds(self) -> List<Fraction> {
-  celsius = @part_celsius()
-  List.filled_by(@fans.size, at => {
-    fan = @fans[at]
-    fan.next_speed(@fan_speeds[at], fan.target(celsius), @tick_seconds)
+  celsius = @celsius(@heat.parts)
+  List.filled_by(@design().fans.size, at => {
+    fan = @design().fans[at]
+    fan.next_speed(@fan_speeds[at], fan.target(celsius), @design().tick_seconds)
   })
 }
 
 // Returns the simulated time since the start.
-export fn Simulation.seconds(self) -> F64 { F64(@ticks) * @tick_seconds }
+export fn Simulation.seconds(self) -> F64 { F64(@ticks) * @design().tick_seconds }
 
 // Returns how many steps a tick is divided into. A tick's cost is this times the number of cells.
 export fn Simulation.steps_per_tick(self) -> Int { @network.steps_per_tick }
 
 export fn Simulation.part_readings(self) -> List<PartReading> {
   List.filled_by(@watts.size, at => PartReading {
-    celsius: @room_celsius + @heat.parts[at],
+    celsius: @design().room_celsius + @heat.parts[at],
     watts: @watts[at],
   })
 }
 
 export fn Simulation.fan_readings(self) -> List<FanReading> {
-  celsius = @part_celsius()
-  List.filled_by(@fans.size, at => {
-    (fan, speed) = (@fans[at], @fan_speeds[at])
+  celsius = @celsius(@heat.parts)
+  List.filled_by(@design().fans.size, at => {
+    (fan, speed) = (@design().fans[at], @fan_speeds[at])
     FanReading { target: fan.target(celsius), speed, rpm: speed * fan.top_rpm }
   })
 }
 
-export fn Simulation.sink_celsius(self) -> List<F64> {
-  @heat.sinks.map(rise => @room_celsius + rise)
+export fn Simulation.zone_readings(self) -> List<ZoneReading> {
+  (flows, celsius) = (cooling.zone_flows(@design(), @fan_speeds), @celsius(@heat.zones))
+  List.filled_by(flows.size, at => ZoneReading { cfm: flows[at], celsius: celsius[at] })
 }
 
+export fn Simulation.sink_celsius(self) -> List<F64> { @celsius(@heat.sinks) }
+
 // Returns the temperature of each cell, row by row.
-export fn Simulation.board_celsius(self) -> List<F64> {
-  @heat.cells.map(rise => @room_celsius + rise)
-}
+export fn Simulation.board_celsius(self) -> List<F64> { @celsius(@heat.cells) }
 
 export fn Simulation.balance(self) -> Balance {
   Balance {

@@ -1,4 +1,5 @@
-import ./model/samples { bare_part, fixed_fan, mounted_part, passive_sink, ramp, strip }
+import ./model/samples { bare_part, fixed_fan, mounted_part, passive_sink, ramp, strip, tunnel }
+import ./model/fans { Fan }
 
 // Part 0 is on the board, and part 1 is on a sink.
 fn two_parts() -> Design {
@@ -69,4 +70,16 @@ test "a shared fan passes from one part to another as the load moves" {
   simulation.run([1.0, 0.0], 1000)
   rise = simulation.part_readings()[0].celsius - 25.0
   expect rise > 30.0 and simulation.fan_readings()[0].speed.is_near(rise / 100.0, 1e-6)
+}
+
+test "a part overshoots while a slow fan catches up" {
+  var quick = Simulation.new(tunnel(fixed_fan(1.0)))
+  var slow = Simulation.new(tunnel(Fan { ..fixed_fan(1.0), spin_up_seconds: 100.0 }))
+  quick.run([10.0, 0.0], 25)
+  slow.run([10.0, 0.0], 25)
+  expect slow.zone_readings().map(zone => zone.cfm.round_to(9)) == [1.0, 1.0]
+  expect slow.part_readings()[0].celsius > quick.part_readings()[0].celsius + 20.0
+
+  slow.run([10.0, 0.0], 200)
+  expect slow.zone_readings().all(zone => zone.cfm == 4.0 and zone.celsius.is_near(29.414, 0.001))
 }

@@ -1,9 +1,29 @@
 // Describes what's simulated. One item refers to another by its position in the Design's list.
 
+import ./air { AirPath }
 import ./board { Area, Board }
 import ./fans { Fan }
 import ./units {
-  Celsius, FilmCoefficient, JoulesPerKelvin, KelvinsPerWatt, TickSeconds, WattsPerKelvin,
+  Celsius, Cfm, FilmCoefficient, JoulesPerKelvin, KelvinsPerWatt, TickSeconds, WattsPerKelvin,
+}
+
+// How a zone's air cools one face of an area of the board.
+pub data Sweep {
+  area: Area,
+  // This holds when `rated_cfm` passes through the zone, and follows the flow to the power of 0.8.
+  film: FilmCoefficient,
+  rated_cfm: Cfm,
+}
+
+// A pocket of well-mixed air, such as the inside of a cooler or the space around the memory.
+pub data Zone { sweep: Sweep? = none }
+
+// How a zone's air cools a heat sink.
+pub data Fins {
+  zone: Size,
+  // This holds when `rated_cfm` passes through the zone, and follows the flow to the power of 0.8.
+  conductance: WattsPerKelvin,
+  rated_cfm: Cfm,
 }
 
 // A heat sink, which several parts may share.
@@ -11,6 +31,7 @@ pub data Sink {
   heat_capacity: JoulesPerKelvin,
   // What it loses to the room with no fan, by radiation and natural convection.
   still_conductance: WattsPerKelvin,
+  fins: Fins? = none,
 }
 
 pub data Mount { sink: Size, resistance: KelvinsPerWatt }
@@ -34,6 +55,8 @@ pub data Design {
   parts: List<Part> = [],
   sinks: List<Sink> = [],
   fans: List<Fan> = [],
+  zones: List<Zone> = [],
+  paths: List<AirPath> = [],
 }
 
 // A case that holds a number gives the position of the item that its name begins with.
@@ -45,9 +68,18 @@ pub type BadDesign =
   | fan_has_unknown_part(Size)
   // One of its curves has no points, or has a point that's cooler than the one before.
   | fan_has_bad_curve(Size)
+  // The shares of its paths add up to more than 1.
+  | fan_oversubscribed(Size)
+  | sink_has_unknown_zone(Size)
+  | zone_off_board(Size)
+  | path_has_unknown_fan(Size)
+  | path_has_unknown_zone(Size)
   // A cell or a sink is so light for what it touches that it needs steps of under a microsecond.
   // That's usually a number in the wrong unit.
   | too_stiff
+
+// Shares such as 0.34, 0.56 and 0.1 add up to just over 1.
+const share_rounding = 1e-9
 
 // Fails unless the design's items fit each other.
 pub fn Design.check(self) fails BadDesign {
@@ -61,5 +93,20 @@ pub fn Design.check(self) fails BadDesign {
   for at, fan in @fans {
     if fan.curves.any(curve => curve.part >= @parts.size) { fail :fan_has_unknown_part(at) }
     if not fan.curves.all(curve => curve.is_valid()) { fail :fan_has_bad_curve(at) }
+    shares = @paths.sum(path => if path.fan == at { path.share } else { 0.0 })
+    if shares > 1.0 + share_rounding { fail :fan_oversubscribed(at) }
+  }
+
+  for at, sink in @sinks {
+    if sink.fins is some(fins) and fins.zone >= @zones.size { fail :sink_has_unknown_zone(at) }
+  }
+
+  for at, zone in @zones {
+    if zone.sweep is some(sweep) and not @board.has(sweep.area) { fail :zone_off_board(at) }
+  }
+
+  for at, path in @paths {
+    if path.fan >= @fans.size { fail :path_has_unknown_fan(at) }
+    if path.zones.any(zone => zone >= @zones.size) { fail :path_has_unknown_zone(at) }
   }
 }

@@ -1,4 +1,4 @@
-import ./samples { bare_part, cell, fixed_fan, mounted_part, passive_sink, ramp, strip }
+import ./samples { bare_part, cell, fixed_fan, mounted_part, passive_sink, ramp, strip, tunnel }
 
 test "there has to be a coverage for each cell" {
   var design = strip(3)
@@ -25,4 +25,26 @@ test "a fan's curves have to be in order, and for parts that exist" {
   expect design.check() fails :fan_has_unknown_part(1)
   design.fans[1].curves = [ramp(0, 40.0, 80.0), ramp(0, 80.0, 40.0)]
   expect design.check() fails :fan_has_bad_curve(1)
+}
+
+test "the air has to pass through zones that exist, from a fan that does" {
+  design = tunnel(fixed_fan(1.0))
+  design.check()
+  expect Design { ..design, zones: [Zone {}] }.check() fails :sink_has_unknown_zone(1)
+  expect Design { ..design, fans: [] }.check() fails :path_has_unknown_fan(0)
+  stray = AirPath { fan: 0, share: 1.0, zones: [0, 2] }
+  expect Design { ..design, paths: [stray] }.check() fails :path_has_unknown_zone(0)
+}
+
+test "a zone can't sweep cells that are off the board" {
+  zone = Zone { sweep: Sweep { area: cell(1), film: 20.0, rated_cfm: 10.0 } }
+  expect Design { ..strip(1), zones: [Zone {}, zone] }.check() fails :zone_off_board(1)
+}
+
+test "a fan's paths can't take more than all of its air" {
+  var design = tunnel(fixed_fan(1.0))
+  design.paths = [0.34, 0.56, 0.1].map(share => AirPath { fan: 0, share, zones: [0] })
+  design.check()
+  design.paths[2].share = 0.11
+  expect design.check() fails :fan_oversubscribed(0)
 }

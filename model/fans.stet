@@ -1,6 +1,6 @@
 // Decides how fast each fan turns. A speed is a fraction of the fan's top speed.
 
-import ./units { Celsius, Fraction, Rpm, SpinSeconds, TickSeconds }
+import ./units { Celsius, Cfm, Fraction, Rpm, SpinSeconds, TickSeconds }
 
 pub data CurvePoint { celsius: Celsius, speed: Fraction }
 
@@ -14,6 +14,8 @@ pub data Curve {
 
 pub data Fan {
   top_rpm: Rpm,
+  // The air that it moves at top speed, as installed. The flow is in proportion to the speed.
+  top_cfm: Cfm,
   // The time from rest to top speed, and from top speed to rest.
   spin_up_seconds: SpinSeconds,
   spin_down_seconds: SpinSeconds,

@@ -1,12 +1,13 @@
-// Moves heat between the parts, the sinks, the board and the room. Each temperature here is a rise
-// over the room's, in kelvins.
+// Moves heat between the parts, the sinks, the board, the air and the room. Each temperature here
+// is a rise over the room's, in kelvins.
 //
 // A tick is divided into steps. In each, a part settles against its sink and its cells as they were
-// when the step began (backward Euler), so a tiny part is stable at any step. The sinks and the
-// cells then take exactly the heat that it gave them (forward Euler).
+// when the step began (backward Euler), so a tiny part is stable at any step. The air does the
+// same. The sinks and the cells then take exactly the heat that those gave them (forward Euler).
 
 import ./board { Contact, Grid }
-import ./design { BadDesign, Design, Part, Sink }
+import ./cooling { Cooling }
+import ./design { BadDesign, Design, Part }
 import ./units { Watts }
 
 // Longer steps would blur how a small part follows its load.
@@ -18,10 +19,9 @@ const step_per_time_constant = 0.9
 
 // A design as heat capacities and conductances.
 pub type Network {
+  pub readonly design: Design,
   grid: Grid,
   room: Contact,
-  parts: List<Part>,
-  sinks: List<Sink>,
   pub readonly steps_per_tick: Int,
   step_seconds: F64,
 }
@@ -31,6 +31,7 @@ pub type Heat {
   pub readonly cells: List<F64>,
   pub readonly parts: List<F64>,
   pub readonly sinks: List<F64>,
+  pub readonly zones: List<F64>,
   pub readonly joules_carried_away: F64 = 0.0,
 }
 
@@ -45,18 +46,20 @@ pub fn Network.new(design: Design) -> Network fails BadDesign {
   steps = (design.tick_seconds / min(stable_seconds, longest_step_seconds)).ceil()
 
   Network {
+    design,
     grid,
     room,
-    parts: design.parts,
-    sinks: design.sinks,
     steps_per_tick: steps.to_int() else panic("a step is at least a microsecond"),
     step_seconds: design.tick_seconds / steps,
   }
 }
 
+// Heat moves fastest with every fan at top speed.
 fn shortest_time_constant(design: Design, grid: Grid, room: Contact) -> F64 {
-  var contacts: List<Contact> = [room]
-  var sink_conductances = design.sinks.map(sink => F64(sink.still_conductance))
+  fastest = Cooling.new(design, List.filled(design.fans.size, 1.0))
+  var contacts = fastest.swept_areas.map(swept => swept.contact) + [room]
+  var sink_conductances = fastest.fin_conductances
+  for at, sink in design.sinks { sink_conductances[at] += sink.still_conductance }
   for part in design.parts {
     contacts.push(footprint_contact(part))
     if part.mount is some(mount) { sink_conductances[mount.sink] += 1.0 / mount.resistance }
@@ -79,25 +82,26 @@ fn footprint_contact(part: Part, rise: F64 = 0.0) -> Contact {
 pub fn Network.cold(self) -> Heat {
   Heat {
     cells: List.filled(@room.area.cell_count(), 0.0),
-    parts: List.filled(@parts.size, 0.0),
-    sinks: List.filled(@sinks.size, 0.0),
+    parts: List.filled(@design.parts.size, 0.0),
+    sinks: List.filled(@design.sinks.size, 0.0),
+    zones: List.filled(@design.zones.size, 0.0),
   }
 }
 
 pub fn Network.stored_joules(self, heat: Heat) -> F64 {
   var joules = @grid.stored_joules(heat.cells)
-  for at, part in @parts { joules += part.heat_capacity * heat.parts[at] }
-  for at, sink in @sinks { joules += sink.heat_capacity * heat.sinks[at] }
+  for at, part in @design.parts { joules += part.heat_capacity * heat.parts[at] }
+  for at, sink in @design.sinks { joules += sink.heat_capacity * heat.sinks[at] }
   joules
 }
 
 // Runs one tick in which each part gives off its `watts`.
-pub fn Network.run_tick(self, edit heat: Heat, watts: [Watts]) {
-  require watts.size == @parts.size
+pub fn Network.run_tick(self, edit heat: Heat, watts: [Watts], cooling: Cooling) {
+  require watts.size == @design.parts.size
 
   // The steps are added up first, since each would lose digits against a long run's total.
   var carried_watts = 0.0
-  for _ in 0..@steps_per_tick { carried_watts += @step(edit heat, watts) }
+  for _ in 0..@steps_per_tick { carried_watts += @step(edit heat, watts, cooling) }
   heat.joules_carried_away += carried_watts * @step_seconds
 }
 
@@ -105,13 +109,14 @@ pub fn Network.run_tick(self, edit heat: Heat, watts: [Watts]) {
 type Exchange { sink_watts: List<F64>, contacts: List<Contact> }
 
 // Returns the watts that were carried away.
-fn Network.step(self, edit heat: Heat, watts: [Watts]) -> F64 {
-  var exchange = Exchange { sink_watts: List.filled(@sinks.size, 0.0), contacts: [] }
+fn Network.step(self, edit heat: Heat, watts: [Watts], cooling: Cooling) -> F64 {
+  var exchange = Exchange { sink_watts: List.filled(@design.sinks.size, 0.0), contacts: [] }
   @settle_parts(edit heat, watts, edit exchange)
-  carried_watts = @lose_to_room(heat, edit exchange)
+  @settle_air(edit heat, cooling, edit exchange)
+  carried_watts = @lose_to_room(heat, edit exchange) + cooling.airflow.watts_carried_out(heat.zones)
 
   @grid.conduct(edit heat.cells, exchange.contacts, @step_seconds)
-  for at, sink in @sinks {
+  for at, sink in @design.sinks {
     heat.sinks[at] += exchange.sink_watts[at] * @step_seconds / sink.heat_capacity
   }
 
@@ -119,7 +124,7 @@ fn Network.step(self, edit heat: Heat, watts: [Watts]) -> F64 {
 }
 
 fn Network.settle_parts(self, edit heat: Heat, watts: [Watts], edit exchange: Exchange) {
-  for at, part in @parts {
+  for at, part in @design.parts {
     rise = heat.parts[at]
     board_rise = @grid.total_rise(heat.cells, part.footprint) / F64(part.footprint.cell_count())
     var gain = watts[at] + (board_rise - rise) / part.board_resistance
@@ -138,11 +143,36 @@ fn Network.settle_parts(self, edit heat: Heat, watts: [Watts], edit exchange: Ex
   }
 }
 
-// Returns the watts that the room takes.
+fn Network.settle_air(self, edit heat: Heat, cooling: Cooling, edit exchange: Exchange) {
+  var offered_watts = List.filled(heat.zones.size, 0.0)
+  for swept in cooling.swept_areas {
+    offered_watts[swept.zone] += swept.contact.conductance
+      * @grid.total_rise(heat.cells, swept.contact.area)
+  }
+
+  for at, sink in @design.sinks {
+    fins = sink.fins else continue
+    offered_watts[fins.zone] += cooling.fin_conductances[at] * heat.sinks[at]
+  }
+
+  heat.zones = cooling.airflow.rises(offered_watts)
+
+  for swept in cooling.swept_areas {
+    exchange.contacts.push(Contact { ..swept.contact, rise: heat.zones[swept.zone] })
+  }
+
+  for at, sink in @design.sinks {
+    fins = sink.fins else continue
+    exchange.sink_watts[at] += cooling.fin_conductances[at]
+      * (heat.zones[fins.zone] - heat.sinks[at])
+  }
+}
+
+// Returns the watts that the room takes directly.
 fn Network.lose_to_room(self, heat: Heat, edit exchange: Exchange) -> F64 {
   exchange.contacts.push(@room)
   var total = @room.conductance * @grid.total_rise(heat.cells, @room.area)
-  for at, sink in @sinks {
+  for at, sink in @design.sinks {
     watts = sink.still_conductance * heat.sinks[at]
     exchange.sink_watts[at] -= watts
     total += watts

@@ -1,9 +1,11 @@
-import ./samples { bare_part, mounted_part, passive_sink, strip }
+import ./design { Sink, Sweep }
+import ./samples { bare_part, cell, fixed_fan, mounted_part, passive_sink, strip, tunnel }
 
 fn heat_after(design: Design, watts: [Watts], ticks: Int) -> Heat {
   network = Network.new(design)
   var heat = network.cold()
-  for _ in 0..ticks { network.run_tick(edit heat, watts) }
+  moving_air = Cooling.new(design, design.fans.map(fan => fan.min_speed))
+  for _ in 0..ticks { network.run_tick(edit heat, watts, moving_air) }
   heat
 }
 
@@ -51,4 +53,33 @@ test "a light sink gets shorter steps, until they're absurd" {
   expect Network.new(design).steps_per_tick == 112
   design.sinks[0].heat_capacity = 1e-6
   expect Network.new(design) fails :too_stiff
+}
+
+// How much 10 W warms 4 CFM of air.
+const air_rise = 10.0 / (1200.0 * 4.0 * 0.00047194745)
+
+test "a part warms the one downstream of it, and not the one upstream" {
+  downwind = heat_after(tunnel(fixed_fan(1.0)), [10.0, 0.0], 200)
+  expect downwind.parts[0].is_near(air_rise + 15.0, 1e-6)
+    and downwind.parts[1].is_near(air_rise, 1e-6)
+
+  upwind = heat_after(tunnel(fixed_fan(1.0)), [0.0, 10.0], 200)
+  expect upwind.parts[0].is_near(0.0, 1e-6) and upwind.parts[1].is_near(air_rise + 15.0, 1e-6)
+}
+
+test "at half speed the air warms twice as much, and the fins work less well" {
+  heat = heat_after(tunnel(fixed_fan(0.5)), [10.0, 0.0], 300)
+  expect heat.sinks[0].is_near(2.0 * air_rise + 10.0 * 1.7411011, 1e-5)
+}
+
+test "a fan at rest carries nothing away" {
+  expect heat_after(tunnel(fixed_fan(0.0)), [10.0, 0.0], 20).joules_carried_away == 0.0
+}
+
+test "air takes a bare part's heat from the board, and brings it to a sink downstream" {
+  var design = tunnel(fixed_fan(1.0))
+  design.parts[0] = bare_part(0)
+  design.zones[0].sweep = Sweep { area: cell(0), film: 5000.0, rated_cfm: 4.0 }
+  heat = heat_after(design, [10.0, 0.0], 300)
+  expect heat.cells[0].is_near(air_rise + 20.0, 1e-6) and heat.parts[1].is_near(air_rise, 1e-6)
 }

@@ -1,7 +1,8 @@
 // Small designs that the tests share.
 
+import ./air { AirPath }
 import ./board { Area, Board, CellCount, CellPosition }
-import ./design { Design, Mount, Part, Sink }
+import ./design { Design, Fins, Mount, Part, Sink, Zone }
 import ./fans { Curve, CurvePoint, Fan }
 import ./units { Celsius, Fraction }
 
@@ -35,7 +36,13 @@ pub fn mounted_part(sink: Size) -> Part {
 pub const passive_sink = Sink { heat_capacity: 2.0, still_conductance: 0.5 }
 
 pub fn fixed_fan(speed: Fraction) -> Fan {
-  Fan { top_rpm: 2000.0, spin_up_seconds: 4.0, spin_down_seconds: 8.0, min_speed: speed }
+  Fan {
+    top_rpm: 2000.0,
+    top_cfm: 4.0,
+    spin_up_seconds: 4.0,
+    spin_down_seconds: 8.0,
+    min_speed: speed,
+  }
 }
 
 // A curve that goes from rest to top speed.
@@ -43,5 +50,24 @@ pub fn ramp(part: Size, from: Celsius, to: Celsius) -> Curve {
   Curve {
     part,
     points: [CurvePoint { celsius: from, speed: 0.0 }, CurvePoint { celsius: to, speed: 1.0 }],
+  }
+}
+
+// Two insulated parts, each on a sink of 1 W/K at 4 CFM. One fan blows through both, part 0's
+// first.
+pub fn tunnel(fan: Fan) -> Design {
+  sinks = [0, 1].map(zone => Sink {
+    heat_capacity: 2.0,
+    still_conductance: 0.0,
+    fins: Fins { zone, conductance: 1.0, rated_cfm: 4.0 },
+  })
+
+  Design {
+    ..strip(1),
+    parts: [mounted_part(0), mounted_part(1)],
+    sinks,
+    fans: [fan],
+    zones: [Zone {}, Zone {}],
+    paths: [AirPath { fan: 0, share: 1.0, zones: [0, 1] }],
   }
 }

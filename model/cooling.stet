@@ -1,0 +1,52 @@
+// Works out how well the moving air cools each surface, at one set of fan speeds.
+
+import ./air { Airflow }
+import ./board { Contact }
+import ./design { Design }
+import ./units { Cfm, Fraction }
+
+// A part of the board that's cooled by a zone's air.
+pub data SweptArea { zone: Size, contact: Contact }
+
+pub data Cooling {
+  swept_areas: List<SweptArea>,
+  // The W/K from each sink to its zone's air, which is zero if it has no fins.
+  fin_conductances: List<F64>,
+  airflow: Airflow,
+}
+
+// Returns the CFM through each zone.
+pub fn zone_flows(design: Design, fan_speeds: [Fraction]) -> List<F64> {
+  air.zone_flows(design.paths, fan_flows(design, fan_speeds), design.zones.size)
+}
+
+fn fan_flows(design: Design, fan_speeds: [Fraction]) -> List<F64> {
+  List.filled_by(design.fans.size, at => fan_speeds[at] * design.fans[at].top_cfm)
+}
+
+// Turbulent air takes heat from a surface in proportion to its flow to the power of 0.8.
+fn share_of_rating(cfm: F64, rated_cfm: Cfm) -> F64 { (cfm / rated_cfm).pow(0.8) }
+
+pub fn Cooling.new(design: Design, fan_speeds: [Fraction]) -> Cooling {
+  flows = zone_flows(design, fan_speeds)
+  var zone_conductances = List.filled(design.zones.size, 0.0)
+
+  var swept_areas = List<SweptArea>()
+  for at, zone in design.zones {
+    sweep = zone.sweep else continue
+    film = sweep.film * share_of_rating(flows[at], sweep.rated_cfm)
+    conductance = film * design.board.cell_square_meters()
+    swept_areas.push(SweptArea { zone: at, contact: Contact { area: sweep.area, conductance } })
+    zone_conductances[at] += conductance * F64(sweep.area.cell_count())
+  }
+
+  var fin_conductances = List.filled(design.sinks.size, 0.0)
+  for at, sink in design.sinks {
+    fins = sink.fins else continue
+    fin_conductances[at] = fins.conductance * share_of_rating(flows[fins.zone], fins.rated_cfm)
+    zone_conductances[fins.zone] += fin_conductances[at]
+  }
+
+  airflow = Airflow.new(design.paths, fan_flows(design, fan_speeds), zone_conductances)
+  Cooling { swept_areas, fin_conductances, airflow }
+}
