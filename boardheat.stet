@@ -3,6 +3,7 @@
 import ./model/cooling { Cooling }
 import ./model/design { BadDesign, Design }
 import ./model/heat { Heat, Network }
+import ./model/throttle { Governor }
 import ./model/units { Fraction, Watts }
 
 // The heat since the start, in joules. Each of the three is measured by itself.
@@ -34,9 +35,18 @@ pub type TickProblem =
 
 pub data PartReading {
   celsius: F64,
+  // The highest that it was during the last tick, which is what its throttle goes by.
+  peak_celsius: F64,
   // What it gave off in the last tick.
   watts: F64,
+  // Whether it will be held to its throttle's limit in the next tick.
+  is_throttled: Bool,
 }
+
+pub type Change = throttled | resumed
+
+// A moment at which a part had to slow down, or could resume. It's always the end of a tick.
+pub data Event { seconds: F64, part: Size, change: Change }
 
 pub data FanReading {
   // The speed that it's now aiming for, as a fraction of its top speed.
@@ -56,6 +66,7 @@ pub type Simulation {
   network: Network,
   heat: Heat,
   watts: List<Watts>,
+  governors: List<Governor>,
   fan_speeds: List<Fraction>,
   joules_supplied: F64 = 0.0,
   ticks: Size = 0,
@@ -70,30 +81,55 @@ export fn Simulation.new(design: Design) -> Simulation fails BadDesign {
     heat: network.cold(),
     network,
     watts: List.filled(design.parts.size, 0.0),
+    governors: design.parts.map(part => Governor.new(part.throttle)),
     fan_speeds: List.filled(design.fans.size, 0.0),
   }
 }
 
-// Runs one tick, given the watts that each part is asked to draw.
-export fn Simulation.tick(edit self, loads: [F64]) fails TickProblem {
+// Runs one tick, given the watts that each part is asked to draw. Returns an Event for each part
+// that was throttled or resumed, in the parts' order.
+export fn Simulation.tick(edit self, loads: [F64]) -> List<Event> fails TickProblem {
   claim if succeeds { @balance().is_within_tolerance() }
 
-  @watts = checked_loads(loads, @watts.size)
+  @watts = allowed_watts(@governors, loads)
   earlier_speeds = replace(edit @fan_speeds, @next_fan_speeds())
   mean_speeds =
     List.filled_by(@fan_speeds.size, at => Fraction((earlier_speeds[at] + @fan_speeds[at]) / 2.0))
   @network.run_tick(edit @heat, @watts, Cooling.new(@design(), mean_speeds))
   @joules_supplied += @watts.sum() * @design().tick_seconds
   @ticks += 1
+  events = update_throttles(edit @governors, @celsius(@heat.peaks), @seconds())
   if not @balance().is_within_tolerance() { fail :out_of_balance }
+  events
 }
 
-fn checked_loads(loads: [F64], part_count: Size) -> List<Watts> fails TickProblem {
-  if loads.size != part_count { fail :wrong_load_count }
+fn allowed_watts(governors: [Governor], loads: [F64]) -> List<Watts> fails TickProblem {
+  if loads.size != governors.size { fail :wrong_load_count }
 
   var watts = List<Watts>()
-  for at, load in loads { watts.push(Watts.of(load) else fail :bad_load(at)) }
+  for at, governor in governors {
+    load = Watts.of(loads[at]) else fail :bad_load(at)
+    watts.push(governor.allowed_watts(load))
+  }
+
   watts
+}
+
+fn update_throttles(edit governors: [Governor], peak_celsius: [F64], seconds: F64) -> List<Event> {
+  var events = List<Event>()
+  for part in 0..governors.size {
+    was_throttled = governors[part].is_throttled
+    governors[part].observe(peak_celsius[part])
+    if governors[part].is_throttled != was_throttled {
+      events.push(Event {
+        seconds,
+        part,
+        change: if was_throttled { :resumed } else { :throttled },
+      })
+    }
+  }
+
+  events
 }
 
 fn Simulation.design(self) -> read Design { @network.design }
@@ -119,7 +155,9 @@ export fn Simulation.steps_per_tick(self) -> Int { @network.steps_per_tick }
 export fn Simulation.part_readings(self) -> List<PartReading> {
   List.filled_by(@watts.size, at => PartReading {
     celsius: @design().room_celsius + @heat.parts[at],
+    peak_celsius: @design().room_celsius + @heat.peaks[at],
     watts: @watts[at],
+    is_throttled: @governors[at].is_throttled,
   })
 }
 

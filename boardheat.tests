@@ -1,4 +1,6 @@
+import ./model/throttle { Throttle }
 import ./model/samples { bare_part, fixed_fan, mounted_part, passive_sink, ramp, strip, tunnel }
+import ./model/design { Mount, Part, Sink }
 import ./model/fans { Fan }
 
 // Part 0 is on the board, and part 1 is on a sink.
@@ -12,7 +14,7 @@ fn two_parts() -> Design {
 }
 
 fn Simulation.run(edit self, loads: [F64], ticks: Int) {
-  for _ in 0..ticks { @tick(loads) }
+  for _ in 0..ticks { _ = @tick(loads) }
 }
 
 test "everything starts at the room's temperature, and stays there with no load" {
@@ -82,4 +84,64 @@ test "a part overshoots while a slow fan catches up" {
 
   slow.run([10.0, 0.0], 200)
   expect slow.zone_readings().all(zone => zone.cfm == 4.0 and zone.celsius.is_near(29.414, 0.001))
+}
+
+// Part 1 is on a sink that stays cold, so it approaches 25 C + 0.5 K/W with a time constant of 5 s.
+fn throttled_design() -> Design {
+  var design = two_parts()
+  design.sinks[0].heat_capacity = 1e9
+  design.parts[1].heat_capacity = 10.0
+  design.parts[1].throttle = Throttle {
+    trip_celsius: 75.0,
+    release_celsius: 55.0,
+    release_ticks: 3,
+    limit_watts: 20.0,
+  }
+
+  design
+}
+
+test "a part is throttled when it's too hot, and resumes after three whole ticks of being cool" {
+  var simulation = Simulation.new(throttled_design()), events = List<Event>(), watts = List<F64>()
+  for _ in 0..13 {
+    events.extend(simulation.tick([0.0, 200.0]))
+    watts.push(simulation.part_readings()[1].watts)
+  }
+
+  // It passes 75 C at 3.5 s, and falls through 55 C at 8.1 s.
+  expect events == [
+    Event { seconds: 4.0, part: 1, change: :throttled },
+    Event { seconds: 12.0, part: 1, change: :resumed },
+  ]
+  expect watts == List.filled(4, 200.0) + List.filled(8, 20.0) + [200.0]
+  expect simulation.balance().supplied == 1160.0
+}
+
+test "a part that's too hot only in the middle of a tick is still throttled" {
+  // A hot, heavy neighbor warms part 1 through their sink, and then they all cool.
+  var design = Design { ..throttled_design(), tick_seconds: 60.0 }
+  design.sinks[0] = Sink { heat_capacity: 0.5, still_conductance: 1.0 }
+  design.parts[0] = Part { ..mounted_part(0), heat_capacity: 30.0 }
+  design.parts[1].heat_capacity = 30.0
+  design.parts[0].mount = Mount { sink: 0, resistance: 2.0 }
+  design.parts[1].throttle = Throttle {
+    trip_celsius: 50.0,
+    release_celsius: 30.0,
+    release_ticks: 1,
+    limit_watts: 0.0,
+  }
+
+  var simulation = Simulation.new(design)
+  expect simulation.tick([80.0, 0.0]).is_empty()
+  before = simulation.part_readings()[1].celsius
+  events = simulation.tick([0.0, 0.0])
+  after = simulation.part_readings()[1]
+  expect before < 50.0 and after.celsius < 50.0 <= after.peak_celsius
+  expect events == [Event { seconds: 120.0, part: 1, change: :throttled }]
+}
+
+test "in a room that's too hot, a part is throttled at once and never resumes" {
+  var simulation = Simulation.new(Design { ..throttled_design(), room_celsius: 75.0 })
+  expect simulation.tick([0.0, 0.0]) == [Event { seconds: 1.0, part: 1, change: :throttled }]
+  for _ in 0..20 { expect simulation.tick([0.0, 0.0]).is_empty() }
 }

@@ -3,6 +3,7 @@
 import ./air { AirPath }
 import ./board { Area, Board }
 import ./fans { Fan }
+import ./throttle { Throttle }
 import ./units {
   Celsius, Cfm, FilmCoefficient, JoulesPerKelvin, KelvinsPerWatt, TickSeconds, WattsPerKelvin,
 }
@@ -43,6 +44,7 @@ pub data Part {
   board_resistance: KelvinsPerWatt,
   // A part with no heat sink loses all of its heat through the board.
   mount: Mount? = none,
+  throttle: Throttle? = none,
 }
 
 pub data Design {
@@ -65,6 +67,7 @@ pub type BadDesign =
   | wrong_coverage_size
   | part_off_board(Size)
   | part_has_unknown_sink(Size)
+  | part_releases_above_trip(Size)
   | fan_has_unknown_part(Size)
   // One of its curves has no points, or has a point that's cooler than the one before.
   | fan_has_bad_curve(Size)
@@ -88,6 +91,9 @@ pub fn Design.check(self) fails BadDesign {
   for at, part in @parts {
     if not @board.has(part.footprint) { fail :part_off_board(at) }
     if part.mount is some(mount) and mount.sink >= @sinks.size { fail :part_has_unknown_sink(at) }
+    if part.throttle is some(throttle) and not throttle.is_valid() {
+      fail :part_releases_above_trip(at)
+    }
   }
 
   for at, fan in @fans {

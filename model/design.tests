@@ -48,3 +48,17 @@ test "a fan's paths can't take more than all of its air" {
   design.paths[2].share = 0.11
   expect design.check() fails :fan_oversubscribed(0)
 }
+
+test "a part may release at its trip temperature, but not above it" {
+  throttle = Throttle {
+    trip_celsius: 90.0,
+    release_celsius: 90.0,
+    release_ticks: 1,
+    limit_watts: 0.0,
+  }
+
+  var design = Design { ..strip(1), parts: [Part { ..bare_part(0), throttle }] }
+  design.check()
+  design.parts[0].throttle = Throttle { ..throttle, release_celsius: 90.1 }
+  expect design.check() fails :part_releases_above_trip(0)
+}

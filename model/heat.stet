@@ -30,6 +30,8 @@ pub type Network {
 pub type Heat {
   pub readonly cells: List<F64>,
   pub readonly parts: List<F64>,
+  // The highest that each part was during the last tick, including its start.
+  pub readonly peaks: List<F64>,
   pub readonly sinks: List<F64>,
   pub readonly zones: List<F64>,
   pub readonly joules_carried_away: F64 = 0.0,
@@ -83,6 +85,7 @@ pub fn Network.cold(self) -> Heat {
   Heat {
     cells: List.filled(@room.area.cell_count(), 0.0),
     parts: List.filled(@design.parts.size, 0.0),
+    peaks: List.filled(@design.parts.size, 0.0),
     sinks: List.filled(@design.sinks.size, 0.0),
     zones: List.filled(@design.zones.size, 0.0),
   }
@@ -98,6 +101,8 @@ pub fn Network.stored_joules(self, heat: Heat) -> F64 {
 // Runs one tick in which each part gives off its `watts`.
 pub fn Network.run_tick(self, edit heat: Heat, watts: [Watts], cooling: Cooling) {
   require watts.size == @design.parts.size
+
+  heat.peaks = heat.parts
 
   // The steps are added up first, since each would lose digits against a long run's total.
   var carried_watts = 0.0
@@ -136,6 +141,7 @@ fn Network.settle_parts(self, edit heat: Heat, watts: [Watts], edit exchange: Ex
 
     settled = rise + gain / conductance
     heat.parts[at] = settled
+    heat.peaks[at] = max(heat.peaks[at], settled)
     exchange.contacts.push(footprint_contact(part, settled))
     if part.mount is some(mount) {
       exchange.sink_watts[mount.sink] += (settled - heat.sinks[mount.sink]) / mount.resistance

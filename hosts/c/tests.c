@@ -51,8 +51,9 @@ static boardheat_Simulation start(const Sample *sample) {
 static void run(boardheat_Simulation *simulation, double watts, int ticks) {
   double loads[] = {watts, 0};
   for (int tick = 0; tick < ticks; tick++) {
-    boardheat_NothingOrTickProblem ran = boardheat_Simulation_tick(simulation, (boardheat_F64Slice){loads, 2});
-    EXPECT(ran.kind == boardheat_NothingOrTickProblem_ok);
+    boardheat_EventListOrTickProblem ran = boardheat_Simulation_tick(simulation, (boardheat_F64Slice){loads, 2});
+    EXPECT(ran.kind == boardheat_EventListOrTickProblem_ok && ran.ok.size == 0);
+    boardheat_drop_EventList(&ran.ok);
   }
 }
 
@@ -81,13 +82,39 @@ static void test_settles_after_its_design_is_gone(void) {
   boardheat_drop_Simulation(&simulation);
 }
 
+static void test_reports_throttling(void) {
+  Sample sample;
+  fill(&sample);
+  sample.parts[1].throttle = (boardheat_ThrottleOrNone){
+    .is_some = true, .value = {.trip_celsius = 40, .release_celsius = 35, .release_ticks = 2, .limit_watts = 0}};
+  boardheat_Simulation simulation = start(&sample);
+
+  double loads[] = {0, 30};
+  boardheat_Change next = boardheat_Change_throttled;
+  int count = 0;
+  for (int tick = 1; tick <= 200; tick++) {
+    boardheat_EventListOrTickProblem ran = boardheat_Simulation_tick(&simulation, (boardheat_F64Slice){loads, 2});
+    EXPECT(ran.kind == boardheat_EventListOrTickProblem_ok && ran.ok.size <= 1);
+    if (ran.ok.size == 1) {
+      boardheat_Event event = ran.ok.data[0];
+      EXPECT(event.part == 1 && event.seconds == tick && event.change == next);
+      next = next == boardheat_Change_throttled ? boardheat_Change_resumed : boardheat_Change_throttled;
+      count++;
+    }
+    boardheat_drop_EventList(&ran.ok);
+  }
+
+  EXPECT(count >= 4);
+  boardheat_drop_Simulation(&simulation);
+}
+
 static void test_refuses_a_bad_load_and_goes_on(void) {
   Sample sample;
   fill(&sample);
   boardheat_Simulation simulation = start(&sample);
   double loads[] = {1, NAN};
-  boardheat_NothingOrTickProblem ran = boardheat_Simulation_tick(&simulation, (boardheat_F64Slice){loads, 2});
-  EXPECT(ran.kind == boardheat_NothingOrTickProblem_failed);
+  boardheat_EventListOrTickProblem ran = boardheat_Simulation_tick(&simulation, (boardheat_F64Slice){loads, 2});
+  EXPECT(ran.kind == boardheat_EventListOrTickProblem_failed);
   EXPECT(ran.failed.kind == boardheat_TickProblem_bad_load && ran.failed.bad_load == 1);
 
   run(&simulation, 1, 1);
@@ -116,6 +143,7 @@ static void test_refuses_bad_designs(void) {
 
 int main(void) {
   test_settles_after_its_design_is_gone();
+  test_reports_throttling();
   test_refuses_a_bad_load_and_goes_on();
   test_refuses_bad_designs();
   puts("The C tests passed.");
