@@ -2,6 +2,7 @@
 
 import ./model/cooling { Cooling }
 import ./model/design { BadDesign, Design }
+import ./model/fans { combined_dba }
 import ./model/heat { Heat, Network }
 import ./model/throttle { Governor }
 import ./model/units { Fraction, Watts }
@@ -53,6 +54,8 @@ pub data FanReading {
   target: Fraction,
   speed: Fraction,
   rpm: F64,
+  // This is none while it's at rest.
+  noise_dba: F64?,
 }
 
 pub data ZoneReading {
@@ -165,8 +168,18 @@ export fn Simulation.fan_readings(self) -> List<FanReading> {
   celsius = @celsius(@heat.parts)
   List.filled_by(@design().fans.size, at => {
     (fan, speed) = (@design().fans[at], @fan_speeds[at])
-    FanReading { target: fan.target(celsius), speed, rpm: speed * fan.top_rpm }
+    FanReading {
+      target: fan.target(celsius),
+      speed,
+      rpm: speed * fan.top_rpm,
+      noise_dba: fan.noise_dba(speed),
+    }
   })
+}
+
+// Returns the noise of all the fans together, or none if they're all at rest.
+export fn Simulation.noise_dba(self) -> F64? {
+  combined_dba(@fan_readings().filter_map(fan => fan.noise_dba))
 }
 
 export fn Simulation.zone_readings(self) -> List<ZoneReading> {

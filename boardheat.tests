@@ -145,3 +145,11 @@ test "in a room that's too hot, a part is throttled at once and never resumes" {
   expect simulation.tick([0.0, 0.0]) == [Event { seconds: 1.0, part: 1, change: :throttled }]
   for _ in 0..20 { expect simulation.tick([0.0, 0.0]).is_empty() }
 }
+
+test "the noise is that of the fans that are turning" {
+  fans = [fixed_fan(1.0), fixed_fan(0.0), fixed_fan(1.0)]
+  var simulation = Simulation.new(Design { ..two_parts(), fans })
+  expect simulation.noise_dba() is none
+  simulation.run([0.0, 0.0], 2)
+  expect simulation.noise_dba() is some(dba) and dba.is_near(27.959, 0.001)
+}

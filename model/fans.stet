@@ -1,6 +1,7 @@
-// Decides how fast each fan turns. A speed is a fraction of the fan's top speed.
+// Decides how fast each fan turns, and how loud it is. A speed is a fraction of the fan's top
+// speed.
 
-import ./units { Celsius, Cfm, Fraction, Rpm, SpinSeconds, TickSeconds }
+import ./units { Celsius, Cfm, Decibels, Fraction, Rpm, SpinSeconds, TickSeconds }
 
 pub data CurvePoint { celsius: Celsius, speed: Fraction }
 
@@ -16,6 +17,8 @@ pub data Fan {
   top_rpm: Rpm,
   // The air that it moves at top speed, as installed. The flow is in proportion to the speed.
   top_cfm: Cfm,
+  // Its noise at top speed. Give every fan's for the same distance.
+  top_dba: Decibels,
   // The time from rest to top speed, and from top speed to rest.
   spin_up_seconds: SpinSeconds,
   spin_down_seconds: SpinSeconds,
@@ -62,4 +65,17 @@ pub fn Fan.next_speed(self, speed: Fraction, target: Fraction, seconds: TickSeco
   } else {
     max(target, speed - seconds / @spin_down_seconds)
   }
+}
+
+// Returns the fan's noise by the fan laws, in which sound power follows the speed to the fifth
+// power. A fan at rest has no level.
+pub fn Fan.noise_dba(self, speed: Fraction) -> F64? {
+  if speed == 0.0 { none } else { @top_dba + 50.0 * speed.log10() }
+}
+
+// Returns the level of several unrelated sounds together, or none if there are none.
+pub fn combined_dba(levels: [F64]) -> F64? {
+  // The powers are relative to the loudest, so that they can't all underflow.
+  loudest = try levels.max()
+  loudest + 10.0 * levels.sum(level => 10.0.pow((level - loudest) / 10.0)).log10()
 }

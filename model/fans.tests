@@ -29,3 +29,16 @@ test "a fan speeds up and slows down at its own rates, and stops at its target" 
   expect fan.next_speed(0.0, 1.0, 1.0) == 0.25 and fan.next_speed(1.0, 0.0, 1.0) == 0.875
   expect fan.next_speed(each(0.4, 0.5, 0.6), 0.5, 1.0) == 0.5
 }
+
+test "a fan is 15 dB quieter at half speed, and silent at rest" {
+  fan = fixed_fan(0.0)
+  expect fan.noise_dba(1.0) == 40.0 and fan.noise_dba(0.0) is none
+  expect fan.noise_dba(0.5) is some(dba) and dba.is_near(24.949, 0.001)
+}
+
+test "two equal fans are 3 dB louder than one, and a quiet one adds almost nothing" {
+  level = each(30.0, -9000.0)
+  expect combined_dba([level, level]) is some(both) and both.is_near(level + 3.010, 0.001)
+  expect combined_dba([20.0, 40.0]) is some(mixed) and mixed.is_near(40.043, 0.001)
+  expect combined_dba([]) is none
+}

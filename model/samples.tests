@@ -39,6 +39,7 @@ pub fn fixed_fan(speed: Fraction) -> Fan {
   Fan {
     top_rpm: 2000.0,
     top_cfm: 4.0,
+    top_dba: 40.0,
     spin_up_seconds: 4.0,
     spin_down_seconds: 8.0,
     min_speed: speed,
