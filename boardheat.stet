@@ -64,10 +64,19 @@ pub data ZoneReading {
   celsius: F64,
 }
 
+// How many kelvins of each present temperature came from one part's heat. If every part is traced,
+// their Warmings add up to each temperature's rise over the room's.
+pub data Warming { parts: List<F64>, sinks: List<F64>, zones: List<F64>, cells: List<F64> }
+
+// Where one part's heat has gone. At given fan speeds the network is linear, so that part's share
+// of the heat moves just as if it were alone.
+type Trace { source: Size, heat: Heat }
+
 // A design as it warms up, a tick at a time.
 pub type Simulation {
   network: Network,
   heat: Heat,
+  traces: List<Trace>,
   watts: List<Watts>,
   governors: List<Governor>,
   fan_speeds: List<Fraction>,
@@ -80,8 +89,14 @@ pub type Simulation {
 export fn Simulation.new(design: Design) -> Simulation fails BadDesign {
   design.check()
   network = Network.new(design)
+  var traces = List<Trace>()
+  for source, part in design.parts {
+    if part.is_traced { traces.push(Trace { source, heat: network.cold() }) }
+  }
+
   Simulation {
     heat: network.cold(),
+    traces,
     network,
     watts: List.filled(design.parts.size, 0.0),
     governors: design.parts.map(part => Governor.new(part.throttle)),
@@ -98,7 +113,9 @@ export fn Simulation.tick(edit self, loads: [F64]) -> List<Event> fails TickProb
   earlier_speeds = replace(edit @fan_speeds, @next_fan_speeds())
   mean_speeds =
     List.filled_by(@fan_speeds.size, at => Fraction((earlier_speeds[at] + @fan_speeds[at]) / 2.0))
-  @network.run_tick(edit @heat, @watts, Cooling.new(@design(), mean_speeds))
+  moving_air = Cooling.new(@design(), mean_speeds)
+  @network.run_tick(edit @heat, @watts, moving_air)
+  run_traces(edit @traces, @network, @watts, moving_air)
   @joules_supplied += @watts.sum() * @design().tick_seconds
   @ticks += 1
   events = update_throttles(edit @governors, @celsius(@heat.peaks), @seconds())
@@ -116,6 +133,14 @@ fn allowed_watts(governors: [Governor], loads: [F64]) -> List<Watts> fails TickP
   }
 
   watts
+}
+
+fn run_traces(edit traces: [Trace], network: Network, watts: [Watts], moving_air: Cooling) {
+  for edit traced in traces {
+    var own_watts: List<Watts> = List.filled(watts.size, 0.0)
+    own_watts[traced.source] = watts[traced.source]
+    network.run_tick(edit traced.heat, own_watts, moving_air)
+  }
 }
 
 fn update_throttles(edit governors: [Governor], peak_celsius: [F64], seconds: F64) -> List<Event> {
@@ -191,6 +216,12 @@ export fn Simulation.sink_celsius(self) -> List<F64> { @celsius(@heat.sinks) }
 
 // Returns the temperature of each cell, row by row.
 export fn Simulation.board_celsius(self) -> List<F64> { @celsius(@heat.cells) }
+
+// Returns what the part at position `source` has warmed, or none unless that's a traced part.
+export fn Simulation.warming_by(self, source: Int) -> Warming? {
+  its = (try @traces.first_where(traced => traced.source == source)).heat
+  Warming { parts: its.parts, sinks: its.sinks, zones: its.zones, cells: its.cells }
+}
 
 export fn Simulation.balance(self) -> Balance {
   Balance {

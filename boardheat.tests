@@ -153,3 +153,27 @@ test "the noise is that of the fans that are turning" {
   simulation.run([0.0, 0.0], 2)
   expect simulation.noise_dba() is some(dba) and dba.is_near(27.959, 0.001)
 }
+
+test "a trace shows that the upstream part warms the downstream one, and not the reverse" {
+  var design = tunnel(fixed_fan(1.0))
+  for edit part in design.parts { part.is_traced = true }
+  var simulation = Simulation.new(design)
+  simulation.run([10.0, 20.0], 200)
+
+  expect simulation.warming_by(0) is some(upstream)
+    and upstream.parts.map(rise => rise.round_to(3)) == [19.414, 4.414]
+  expect simulation.warming_by(1) is some(downstream)
+    and downstream.parts.map(rise => rise.round_to(3)) == [0.0, 38.829]
+}
+
+test "only a traced part has a warming, and tracing it changes nothing else" {
+  var design = throttled_design()
+  var plain = Simulation.new(design)
+  design.parts[1].is_traced = true
+  var traced = Simulation.new(design)
+  plain.run([1.0, 200.0], 20)
+  traced.run([1.0, 200.0], 20)
+
+  expect traced.warming_by(1) is not none and traced.warming_by(each(-1, 0, 2)) is none
+  expect traced.part_readings() == plain.part_readings() and traced.balance() == plain.balance()
+}

@@ -45,6 +45,9 @@ pub data Part {
   // A part with no heat sink loses all of its heat through the board.
   mount: Mount? = none,
   throttle: Throttle? = none,
+  // Whether to follow this part's heat by itself, to show what it warms. Each part that's traced
+  // costs as much time again as the simulation does with none.
+  is_traced: Bool = false,
 }
 
 pub data Design {
