@@ -1,0 +1,124 @@
+// Checks the rules in NOTES.md on made-up designs, using only what a caller can read.
+
+import random
+import /boardheat { Event, Simulation }
+import /model/design { BadDesign }
+import /model/fans { Curve }
+import ./random_designs { Dice }
+
+fn temperatures(simulation: Simulation) -> List<F64> {
+  parts = simulation.part_readings().map(part => part.celsius)
+  zones = simulation.zone_readings().map(zone => zone.celsius)
+  parts + simulation.sink_celsius() + zones + simulation.board_celsius()
+}
+
+test "heat balances, nothing is colder than the room, and the warmings add up" (seed: u32) {
+  // The wider spread gives designs that no one would build, where rounding is at its worst.
+  var dice = Dice { rng: random.new(seed), spread: if seed % 2 == 0 { 2.0 } else { 999.0 } }
+  var design = dice.design()
+
+  // A stiff design takes many steps to a tick, so it gets a shorter tick.
+  steps = (Simulation.new(design) catch :too_stiff { return }).steps_per_tick()
+  if steps > 10 { design.tick_seconds *= 10.0 / F64(steps) }
+  var simulation = Simulation.new(design), supplied = 0.0
+
+  for _ in 0..20 {
+    _ = simulation.tick(dice.loads())
+    supplied += simulation.part_readings().sum(part => part.watts) * design.tick_seconds
+    balance = simulation.balance()
+    expect (balance.stored + balance.carried_away).is_near(supplied, 1e-11 * supplied)
+
+    warmings = [0, 1, 2].map(source => {
+      its = simulation.warming_by(source) else panic("every part is traced")
+      its.parts + its.sinks + its.zones + its.cells
+    })
+
+    for at, celsius in temperatures(simulation) {
+      expect celsius >= design.room_celsius
+      blamed = warmings.sum(rises => rises[at])
+      expect celsius.is_near(design.room_celsius + blamed, 1e-10 * celsius)
+    }
+  }
+}
+
+// Goes along the curve from left to right, keeping the last answer that applies.
+fn plain_demand(curve: Curve, celsius: F64) -> F64 {
+  var speed: F64 = curve.points[0].speed
+  for at in 1..curve.points.size {
+    (a, b) = (curve.points[at - 1], curve.points[at])
+    if celsius >= b.celsius {
+      speed = b.speed
+    } else if celsius >= a.celsius {
+      speed = (a.speed * (b.celsius - celsius) + b.speed * (celsius - a.celsius))
+        / (b.celsius - a.celsius)
+    }
+  }
+
+  speed
+}
+
+test "each fan heads for the highest demand, as fast as it can and no faster" (seed: u32) {
+  var dice = Dice { rng: random.new(seed), spread: 2.0 }
+  design = dice.design()
+  var simulation = Simulation.new(design)
+
+  for _ in 0..20 {
+    (parts, before) = (simulation.part_readings(), simulation.fan_readings())
+    _ = simulation.tick(dice.loads())
+    for at, fan in design.fans {
+      demands = fan.curves.map(curve => plain_demand(curve, parts[curve.part].celsius))
+      highest = max(demands.max() else 0.0, fan.min_speed)
+      expect before[at].target.is_near(highest, 1e-12)
+
+      slowest = before[at].speed - design.tick_seconds / fan.spin_down_seconds
+      fastest = before[at].speed + design.tick_seconds / fan.spin_up_seconds
+      expect simulation.fan_readings()[at].speed.is_near(highest.clamp(slowest, fastest), 1e-12)
+    }
+  }
+}
+
+test "each part is throttled, limited and resumed as its whole history says" (seed: u32) {
+  var dice = Dice { rng: random.new(seed), spread: 2.0 }
+  design = dice.design()
+  var simulation = Simulation.new(design)
+
+  // For each part, its peaks since it was throttled, or none while it's running.
+  var histories: List<List<F64>?> = [none, none, none]
+  for tick in 1..=40 {
+    (loads, before) = (dice.loads(), simulation.part_readings())
+    events = simulation.tick(loads)
+    var expected = List<Event>()
+    seconds = F64(tick) * design.tick_seconds
+
+    for part, reading in simulation.part_readings() {
+      expect reading.peak_celsius >= max(before[part].celsius, reading.celsius)
+      throttle = design.parts[part].throttle else {
+        expect reading.watts == loads[part] and not reading.is_throttled
+        continue
+      }
+
+      if edit histories[part] is some(peaks) {
+        expect reading.watts == min(loads[part], throttle.limit_watts)
+        peaks.push(reading.peak_celsius)
+        cool =
+          peaks.last_items(throttle.release_ticks).count(peak => peak < throttle.release_celsius)
+        if cool == throttle.release_ticks {
+          expected.push(Event { seconds, part, change: :resumed })
+        }
+      } else {
+        expect reading.watts == loads[part]
+        if reading.peak_celsius >= throttle.trip_celsius {
+          expected.push(Event { seconds, part, change: :throttled })
+        }
+      }
+    }
+
+    expect events == expected
+    for event in expected {
+      histories[event.part] = if event.change is :resumed { none } else { some([]) }
+    }
+
+    expect simulation.part_readings().map(part => part.is_throttled)
+      == histories.map(peaks => peaks is not none)
+  }
+}
