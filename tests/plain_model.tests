@@ -1,0 +1,175 @@
+// Compares the library with a plain network of nodes and links, built from the physics that
+// README.md describes. It shares no code with the library, and takes just the fan speeds, the watts
+// and the number of steps from it.
+
+import random
+import /boardheat { Simulation }
+import /model/board { Area }
+import /model/design { Design }
+import ./random_designs { Dice }
+
+type Link { a: Int, b: Int, conductance: F64 }
+
+// Air that enters the node `to` at the temperature of the node `from`.
+type Inflow { from: Int, to: Int, watts_per_kelvin: F64 }
+
+// The nodes are the parts, the zones, the sinks, the cells and the room, in that order.
+type Model { design: Design, celsius: List<F64> }
+
+fn Model.zone(self, at: Int) -> Int { @design.parts.size + at }
+fn Model.sink(self, at: Int) -> Int { @zone(@design.zones.size) + at }
+fn Model.cell(self, at: Int) -> Int { @sink(@design.sinks.size) + at }
+fn Model.room(self) -> Int { @cell(@design.board.coverage.size) }
+
+fn Model.cells_in(self, area: Area) -> List<Int> {
+  List.filled_by(area.columns * area.rows, at => {
+    @cell((area.row + at / area.columns) * @design.board.columns + area.column + at % area.columns)
+  })
+}
+
+fn Model.face(self) -> F64 { (@design.board.cell_mm / 1000.0).powi(2) }
+
+fn Model.capacities(self) -> List<F64> {
+  board = @design.board
+  cells = board.coverage.map(copper => {
+    @face() * (3450.0 * copper * board.copper_mm + 2000.0 * board.laminate_mm)
+  })
+
+  parts = @design.parts.map(part => F64(part.heat_capacity))
+  sinks = @design.sinks.map(sink => F64(sink.heat_capacity))
+  parts + List.filled(@design.zones.size, 0.0) + sinks + cells
+}
+
+fn Model.inflows(self, speeds: [F64]) -> List<Inflow> {
+  var inflows = List<Inflow>()
+  for path in @design.paths {
+    cfm = speeds[path.fan] * @design.fans[path.fan].top_cfm * path.share
+    var from = @room()
+    for zone in path.zones {
+      inflows.push(Inflow { from, to: @zone(zone), watts_per_kelvin: cfm * 0.56633693184 })
+      from = @zone(zone)
+    }
+  }
+
+  inflows
+}
+
+fn Model.board_links(self) -> List<Link> {
+  board = @design.board
+  half_resistances = board.coverage.map(copper => {
+    0.5 / (0.39 * copper * board.copper_mm + 0.0003 * board.laminate_mm)
+  })
+
+  var links = List<Link>()
+  for a in 0..board.coverage.size {
+    links.push(Link { a: @cell(a), b: @room(), conductance: 2.0 * @face() * @design.still_film })
+    for b in 0..a {
+      across = (a % board.columns - b % board.columns).abs()
+      down = a / board.columns - b / board.columns
+      conductance = 1.0 / (half_resistances[a] + half_resistances[b])
+      if across + down == 1 { links.push(Link { a: @cell(a), b: @cell(b), conductance }) }
+    }
+  }
+
+  links
+}
+
+fn Model.links(self, inflows: [Inflow]) -> List<Link> {
+  cfm = List.filled_by(@design.zones.size, at => {
+    inflows
+      .filter(inflow => inflow.to == @zone(at))
+      .sum(inflow => inflow.watts_per_kelvin / 0.56633693184)
+  })
+
+  var links = @board_links()
+  for a, part in @design.parts {
+    cells = @cells_in(part.footprint)
+    for b in cells {
+      links.push(Link { a, b, conductance: 1.0 / part.board_resistance / F64(cells.size) })
+    }
+
+    if part.mount is some(mount) {
+      links.push(Link { a, b: @sink(mount.sink), conductance: 1.0 / mount.resistance })
+    }
+  }
+
+  for at, sink in @design.sinks {
+    links.push(Link { a: @sink(at), b: @room(), conductance: sink.still_conductance })
+    fins = sink.fins else continue
+    conductance = fins.conductance * (cfm[fins.zone] / fins.rated_cfm).pow(0.8)
+    links.push(Link { a: @sink(at), b: @zone(fins.zone), conductance })
+  }
+
+  for at, zone in @design.zones {
+    sweep = zone.sweep else continue
+    conductance = @face() * sweep.film * (cfm[at] / sweep.rated_cfm).pow(0.8)
+    for b in @cells_in(sweep.area) { links.push(Link { a: @zone(at), b, conductance }) }
+  }
+
+  links
+}
+
+fn Model.step(edit self, watts: [F64], links: [Link], inflows: [Inflow], seconds: F64) {
+  capacities = @capacities()
+
+  // A part or a zone becomes the weighted mean of its own past, its neighbors and the incoming air.
+  var weights = capacities.map(capacity => capacity / seconds) + [0.0]
+  var sums = List.filled_by(
+    weights.size,
+    node => weights[node] * @celsius[node] + (watts.get(node) else 0.0),
+  )
+  for link in links {
+    for (node, other) in [(link.a, link.b), (link.b, link.a)] {
+      weights[node] += link.conductance
+      sums[node] += link.conductance * @celsius[other]
+    }
+  }
+
+  // The zones depend on each other, so this goes round until they stop changing.
+  var change = 1.0
+  while change > 1e-12 {
+    change = 0.0
+    for node in 0..@sink(0) {
+      incoming = inflows.filter(inflow => inflow.to == node)
+      weight = weights[node] + incoming.sum(inflow => inflow.watts_per_kelvin)
+      sum = sums[node] + incoming.sum(inflow => inflow.watts_per_kelvin * @celsius[inflow.from])
+      settled = if weight == 0.0 { @design.room_celsius } else { sum / weight }
+      change = max(change, (settled - @celsius[node]).abs())
+      @celsius[node] = settled
+    }
+  }
+
+  var joules = List.filled(@celsius.size, 0.0)
+  for link in links {
+    moved = link.conductance * (@celsius[link.a] - @celsius[link.b]) * seconds
+    joules[link.a] -= moved
+    joules[link.b] += moved
+  }
+
+  for node in @sink(0)..@room() { @celsius[node] += joules[node] / capacities[node] }
+}
+
+test "every temperature agrees with a plain network's" (seed: u32) {
+  var dice = Dice { rng: random.new(seed), spread: 2.0 }
+  design = dice.design()
+  var simulation = Simulation.new(design), model = Model { design, celsius: [] }
+  model.celsius = List.filled(model.room() + 1, F64(design.room_celsius))
+
+  for _ in 0..8 {
+    before = simulation.fan_readings()
+    _ = simulation.tick(dice.loads())
+    (after, parts) = (simulation.fan_readings(), simulation.part_readings())
+    inflows = model.inflows([0, 1].map(at => (before[at].speed + after[at].speed) / 2.0))
+    (links, steps) = (model.links(inflows), simulation.steps_per_tick())
+    for _ in 0..steps {
+      model.step(parts.map(part => part.watts), links, inflows, design.tick_seconds / F64(steps))
+    }
+
+    zones = simulation.zone_readings().map(zone => zone.celsius)
+    nodes = parts.map(part => part.celsius)
+      + zones
+      + simulation.sink_celsius()
+      + simulation.board_celsius()
+    for node, celsius in nodes { expect celsius.is_near(model.celsius[node], 1e-8) }
+  }
+}
