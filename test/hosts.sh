@@ -11,3 +11,12 @@ compile() {
 
 compile tests
 dist/tests
+
+compile demo
+dist/demo > dist/quiet.txt
+dist/demo 70 > dist/loud.txt
+
+# The quiet fan setting lets the processor throttle, and the loud one doesn't.
+grep -q 'CPU slows down' dist/quiet.txt
+grep -q 'CPU resumes' dist/quiet.txt
+if grep 'CPU slows down' dist/loud.txt; then exit 1; fi
