@@ -20,3 +20,6 @@ dist/demo 70 > dist/loud.txt
 grep -q 'CPU slows down' dist/quiet.txt
 grep -q 'CPU resumes' dist/quiet.txt
 if grep 'CPU slows down' dist/loud.txt; then exit 1; fi
+
+compile full_size
+dist/full_size

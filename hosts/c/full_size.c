@@ -1,0 +1,34 @@
+// Runs ten minutes of the whole sample board in 1 mm cells, times it, and checks that 2 mm cells
+// give nearly the same answers.
+#include <time.h>
+#include "sample_board.h"
+
+static boardheat_PartReadingList run(double cell_mm) {
+  clock_t started = clock();
+  boardheat_Simulation simulation = start_sample_board(cell_mm, 70, false);
+  for (int tick = 0; tick < 6000; tick++) {
+    boardheat_EventList events = tick_sample_board(&simulation);
+    boardheat_drop_EventList(&events);
+  }
+
+  boardheat_Balance heat = boardheat_Simulation_balance(&simulation);
+  double error = fabs(heat.supplied - heat.stored - heat.carried_away) / heat.supplied;
+  printf("%g mm cells: %d steps a tick, %.1f s, balanced to %.0e\n", cell_mm,
+         (int)boardheat_Simulation_steps_per_tick(&simulation), (double)(clock() - started) / CLOCKS_PER_SEC, error);
+  if (!(error < 1e-11)) exit(1);
+
+  boardheat_PartReadingList parts = boardheat_Simulation_part_readings(&simulation);
+  boardheat_drop_Simulation(&simulation);
+  return parts;
+}
+
+int main(void) {
+  boardheat_PartReadingList coarse = run(2), fine = run(1);
+  for (int part = 0; part < PART_COUNT; part++) {
+    printf("part %d: %.3f C and %.3f C\n", part, coarse.data[part].celsius, fine.data[part].celsius);
+    if (!(fabs(coarse.data[part].celsius - fine.data[part].celsius) < 0.1)) return 1;
+  }
+
+  boardheat_drop_PartReadingList(&coarse);
+  boardheat_drop_PartReadingList(&fine);
+}
