@@ -83,10 +83,21 @@ pub type Simulation {
   joules_supplied: F64 = 0.0,
   ticks: Size = 0,
 }
+  // Each part is governed by the throttle that the design gave it.
+  claim @governors.size == @network.design.parts.size
+  claim every at, governor in @governors {
+    identical(governor.throttle, @network.design.parts[at].throttle)
+  }
+  claim every method { identical(@network, old @network) }
 
 // Starts with everything at the room's temperature, and the fans at rest. It keeps no pointer into
 // the design.
 export fn Simulation.new(design: Design) -> Simulation fails BadDesign {
+  claim if succeeds { identical(result.network.design, design) }
+  claim if succeeds {
+    every governor in result.governors { not governor.is_throttled and governor.peaks.size == 0 }
+  }
+
   design.check()
   network = Network.new(design)
   var traces = List<Trace>()
@@ -109,6 +120,30 @@ export fn Simulation.new(design: Design) -> Simulation fails BadDesign {
 export fn Simulation.tick(edit self, loads: [F64]) -> List<Event> fails TickProblem {
   claim if succeeds { @balance().is_within_tolerance() }
 
+  // Loads are refused just when they're bad, and then nothing changes.
+  claim if are_good_loads(loads, (old @governors).size) {
+    succeeds or fails :out_of_balance
+  } else {
+    (fails :wrong_load_count or fails :bad_load(_)) and identical(self, old self)
+  }
+
+  // Each part draws what its throttle allowed, and the throttle then goes by that part's peak.
+  claim if succeeds {
+    every part, before in old @governors {
+      Watts.of(loads[part]) is some(load) and @watts[part] == before.allowed_watts(load)
+    }
+  }
+
+  claim if succeeds {
+    every part, before in old @governors {
+      @governors[part].follows(before, @celsius(@heat.peaks)[part])
+    }
+  }
+
+  claim if succeeds {
+    are_the_changes(result, old @governors, @governors, @seconds())
+  }
+
   @watts = allowed_watts(@governors, loads)
   earlier_speeds = replace(edit @fan_speeds, @next_fan_speeds())
   mean_speeds =
@@ -123,7 +158,20 @@ export fn Simulation.tick(edit self, loads: [F64]) -> List<Event> fails TickProb
   events
 }
 
+spec fn are_good_loads(loads: [F64], part_count: Int) -> Bool {
+  loads.size == part_count and every load in loads { 0.0 <= load <= 1e6 }
+}
+
 fn allowed_watts(governors: [Governor], loads: [F64]) -> List<Watts> fails TickProblem {
+  claim succeeds == are_good_loads(loads, governors.size)
+  claim never fails :out_of_balance
+  claim if succeeds { result.size == governors.size == loads.size }
+  claim if succeeds {
+    every part, governor in governors {
+      Watts.of(loads[part]) is some(load) and result[part] == governor.allowed_watts(load)
+    }
+  }
+
   if loads.size != governors.size { fail :wrong_load_count }
 
   var watts = List<Watts>()
@@ -143,9 +191,40 @@ fn run_traces(edit traces: [Trace], network: Network, watts: [Watts], moving_air
   }
 }
 
+// Says that there's one event for each part whose state has changed, and no other.
+spec fn are_the_changes(
+  events: [Event],
+  before: [Governor],
+  after: [Governor],
+  seconds: F64,
+) -> Bool {
+  before.size == after.size
+    and (every at in 1..events.size { events[at - 1].part < events[at].part })
+    and (every event in events {
+      event.part < after.size
+        and identical(event.seconds, seconds)
+        and before[event.part].is_throttled == (event.change is :resumed)
+        and after[event.part].is_throttled == (event.change is :throttled)
+    })
+    and (every part in 0..after.size {
+      before[part].is_throttled == after[part].is_throttled
+        or any event in events { event.part == part }
+    })
+}
+
 fn update_throttles(edit governors: [Governor], peak_celsius: [F64], seconds: F64) -> List<Event> {
+  claim every part, before in old governors { governors[part].follows(before, peak_celsius[part]) }
+  claim are_the_changes(result, old governors, governors, seconds)
+
   var events = List<Event>()
   for part in 0..governors.size {
+    invariant every done in 0..part {
+      governors[done].follows((old governors)[done], peak_celsius[done])
+    }
+
+    invariant identical(governors[part..], (old governors)[part..])
+    invariant are_the_changes(events, (old governors)[..part], governors[..part], seconds)
+
     was_throttled = governors[part].is_throttled
     governors[part].observe(peak_celsius[part])
     if governors[part].is_throttled != was_throttled {
@@ -181,6 +260,13 @@ export fn Simulation.seconds(self) -> F64 { F64(@ticks) * @design().tick_seconds
 export fn Simulation.steps_per_tick(self) -> Int { @network.steps_per_tick }
 
 export fn Simulation.part_readings(self) -> List<PartReading> {
+  claim every part, reading in result {
+    reading.is_throttled == @governors[part].is_throttled
+      and reading.watts == @watts[part]
+      and identical(reading.celsius, @design().room_celsius + @heat.parts[part])
+      and identical(reading.peak_celsius, @design().room_celsius + @heat.peaks[part])
+  }
+
   List.filled_by(@watts.size, at => PartReading {
     celsius: @design().room_celsius + @heat.parts[at],
     peak_celsius: @design().room_celsius + @heat.peaks[at],

@@ -48,7 +48,8 @@ test "bad loads are refused, and change nothing" {
   before = copy simulation
   expect simulation.tick([1.0]) fails :wrong_load_count
   expect simulation.tick([1.0, each(-0.1, 1.1e6, F64.nan(), F64.infinity())]) fails :bad_load(1)
-  expect simulation == before
+  expect simulation.heat == before.heat and simulation.part_readings() == before.part_readings()
+  expect simulation.balance() == before.balance() and simulation.seconds() == before.seconds()
 }
 
 test "a design whose items don't fit is refused" {

@@ -89,6 +89,12 @@ const share_rounding = 1e-9
 
 // Fails unless the design's items fit each other.
 pub fn Design.check(self) fails BadDesign {
+  claim if succeeds {
+    every part in @parts {
+      if part.throttle is some(throttle) { throttle.is_valid() }
+    }
+  }
+
   if @board.coverage.size != @board.area().cell_count() { fail :wrong_coverage_size }
 
   for at, part in @parts {
