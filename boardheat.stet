@@ -127,6 +127,14 @@ export fn Simulation.tick(edit self, loads: [F64]) -> List<Event> fails TickProb
     (fails :wrong_load_count or fails :bad_load(_)) and identical(self, old self)
   }
 
+  // Each fan moves toward the highest demand at the temperatures that the tick began with.
+  claim if succeeds {
+    every at, fan in @design().fans {
+      target = fan.target(@celsius((old @heat).parts))
+      @fan_speeds[at] == fan.next_speed((old @fan_speeds)[at], target, @design().tick_seconds)
+    }
+  }
+
   // Each part draws what its throttle allowed, and the throttle then goes by that part's peak.
   claim if succeeds {
     every part, before in old @governors {
@@ -276,6 +284,11 @@ export fn Simulation.part_readings(self) -> List<PartReading> {
 }
 
 export fn Simulation.fan_readings(self) -> List<FanReading> {
+  claim result.size == @design().fans.size
+  claim every at, fan in @design().fans {
+    result[at].speed == @fan_speeds[at] and result[at].target == fan.target(@celsius(@heat.parts))
+  }
+
   celsius = @celsius(@heat.parts)
   List.filled_by(@design().fans.size, at => {
     (fan, speed) = (@design().fans[at], @fan_speeds[at])

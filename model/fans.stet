@@ -36,6 +36,11 @@ pub fn Curve.is_valid(self) -> Bool {
 }
 
 pub fn Curve.demand(self, celsius: F64) -> Fraction {
+  // A part that's hotter than its whole curve never gets less than the curve's last speed.
+  claim if every point in @points { point.celsius <= celsius } {
+    result == @points[@points.size - 1].speed
+  }
+
   next =
     @points.find_where(point => point.celsius > celsius) else return @points[@points.size - 1].speed
 
@@ -50,6 +55,12 @@ pub fn Curve.demand(self, celsius: F64) -> Fraction {
 
 // Returns the speed that the fan aims for, given each part's temperature.
 pub fn Fan.target(self, part_celsius: [F64]) -> Fraction {
+  // No part gets less than it demands, and the fan is no faster than something calls for.
+  claim result >= @min_speed
+  claim every curve in @curves { result >= curve.demand(part_celsius[curve.part]) }
+  claim result == @min_speed
+    or any curve in @curves { result == curve.demand(part_celsius[curve.part]) }
+
   var highest = @min_speed
   for curve in @curves {
     highest = max(highest, curve.demand(part_celsius[curve.part]))
@@ -60,6 +71,14 @@ pub fn Fan.target(self, part_celsius: [F64]) -> Fraction {
 
 // Returns the fan's speed after it has moved toward its target for one tick.
 pub fn Fan.next_speed(self, speed: Fraction, target: Fraction, seconds: TickSeconds) -> Fraction {
+  spec fastest = speed + seconds / @spin_up_seconds
+  spec slowest = speed - seconds / @spin_down_seconds
+
+  // It never moves away from the target or passes it, and only its rates hold it back.
+  claim min(speed, target) <= result <= max(speed, target)
+  claim slowest <= result <= fastest
+  claim result == target or result == if target > speed { fastest } else { slowest }
+
   if target > speed {
     min(target, speed + seconds / @spin_up_seconds)
   } else {
