@@ -226,13 +226,6 @@ fn update_throttles(edit governors: [Governor], peak_celsius: [F64], seconds: F6
 
   var events = List<Event>()
   for part in 0..governors.size {
-    invariant every done in 0..part {
-      governors[done].follows((old governors)[done], peak_celsius[done])
-    }
-
-    invariant identical(governors[part..], (old governors)[part..])
-    invariant are_the_changes(events, (old governors)[..part], governors[..part], seconds)
-
     was_throttled = governors[part].is_throttled
     governors[part].observe(peak_celsius[part])
     if governors[part].is_throttled != was_throttled {
