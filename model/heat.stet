@@ -17,6 +17,10 @@ const shortest_step_seconds = 1e-6
 // With a step of a whole time constant, a checkerboard of hot and cold cells would never fade.
 const step_per_time_constant = 0.9
 
+// With no load, heat fades forever, into subnormal floats on which a step is 25 times slower. So
+// when less than this is left, it's counted as carried away.
+const faded_joules = 1e-100
+
 // A design as heat capacities and conductances.
 pub type Network {
   pub readonly design: Design,
@@ -108,6 +112,19 @@ pub fn Network.run_tick(self, edit heat: Heat, watts: [Watts], cooling: Cooling)
   var carried_watts = 0.0
   for _ in 0..@steps_per_tick { carried_watts += @step(edit heat, watts, cooling) }
   heat.joules_carried_away += carried_watts * @step_seconds
+
+  if watts.all(power => power == 0.0) { @drop_faded(edit heat) }
+}
+
+fn Network.drop_faded(self, edit heat: Heat) {
+  left = @stored_joules(heat)
+  if 0.0 < left < faded_joules {
+    heat = Heat {
+      ..@cold(),
+      peaks: heat.peaks,
+      joules_carried_away: heat.joules_carried_away + left,
+    }
+  }
 }
 
 // What the sinks and the cells are about to receive in one step.

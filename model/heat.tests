@@ -83,3 +83,19 @@ test "air takes a bare part's heat from the board, and brings it to a sink downs
   heat = heat_after(design, [10.0, 0.0], 300)
   expect heat.cells[0].is_near(air_rise + 20.0, 1e-6) and heat.parts[1].is_near(air_rise, 1e-6)
 }
+
+test "with no load, the last of the heat goes, and doesn't linger as subnormal floats" {
+  design = Design {
+    ..strip(1),
+    still_film: 5000.0,
+    parts: [Part { ..bare_part(0), heat_capacity: 0.1 }],
+  }
+
+  (network, still_air) = (Network.new(design), Cooling.new(design, []))
+  var heat = network.cold()
+  network.run_tick(edit heat, [3.0], still_air)
+  for _ in 0..200 { network.run_tick(edit heat, [0.0], still_air) }
+  expect heat.parts == [0.0]
+    and heat.cells == [0.0]
+    and heat.joules_carried_away.is_near(3.0, 1e-12)
+}
