@@ -19,3 +19,13 @@
 5. Nothing gets colder than the room, and air carries heat only downstream.
 6. The warming that's blamed on each part adds up to the temperatures that I see.
 7. A design or a load that makes no sense is refused, and a refused load changes nothing.
+
+## Other rules
+- Fans start at rest, and parts start unthrottled, even in a room that's above their trip temperature.
+  Such a part is throttled at the end of the first tick.
+- Throttling doesn't itself speed up a fan. Only the curves do.
+- A release temperature may equal the trip temperature, but not exceed it.
+- Footprints may overlap, and so may the areas that zones sweep, as on the two faces of a board. A cell
+  under a part still loses heat to the air, which stands for the top of the part.
+- A fan's paths may take less than all of its air. The rest cools nothing.
+- A design that would need steps of under a microsecond is refused as `too_stiff`.
