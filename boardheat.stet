@@ -21,7 +21,15 @@ pub data Balance {
 export const balance_tolerance = 1e-6
 export const balance_tolerance_joules = 1e-6
 
+// The tolerance as README.md states it. The numbers are written out, so that the constants can't
+// drift from them.
+spec fn is_balanced(heat: Balance) -> Bool {
+  (heat.supplied - (heat.stored + heat.carried_away)).abs() <= 1e-6 * heat.supplied + 1e-6
+}
+
 fn Balance.is_within_tolerance(self) -> Bool {
+  claim result == is_balanced(self)
+
   error = (@supplied - (@stored + @carried_away)).abs()
   error <= balance_tolerance * @supplied + balance_tolerance_joules
 }
@@ -118,7 +126,7 @@ export fn Simulation.new(design: Design) -> Simulation fails BadDesign {
 // Runs one tick, given the watts that each part is asked to draw. Returns an Event for each part
 // that was throttled or resumed, in the parts' order.
 export fn Simulation.tick(edit self, loads: [F64]) -> List<Event> fails TickProblem {
-  claim if succeeds { @balance().is_within_tolerance() }
+  claim if succeeds { is_balanced(@balance()) }
 
   // Loads are refused just when they're bad, and then nothing changes.
   claim if are_good_loads(loads, (old @governors).size) {

@@ -35,10 +35,32 @@ test "the heat that's supplied is stored, and then all carried away" {
   expect simulation.balance().carried_away.is_near(100.0, 1e-6)
 }
 
+const readme: Str = embed "README.md"
+
+test "the tolerance is the one that README.md states" {
+  expect readme.words()
+    .list()
+    .join(" ")
+    .contains("a millionth of the heat supplied plus a microjoule")
+  expect balance_tolerance == 1e-6 and balance_tolerance_joules == 1e-6
+}
+
+test "a tick allows an error of just under the tolerance, and not just over" {
+  (watts, allowed_joules) = each((0.0, 1e-6), (0.1, 2e-6), (1e5, 1.000001))
+  error = each(allowed_joules, -allowed_joules)
+  var simulation = Simulation.new(two_parts())
+  simulation.run([0.0, watts], 10)
+
+  simulation.joules_supplied += 0.999 * error
+  expect simulation.tick([0.0, 0.0]) succeeds
+  simulation.joules_supplied += 0.002 * error
+  expect simulation.tick([0.0, 0.0]) fails :out_of_balance
+}
+
 test "a tick reports heat that has gone missing, or come from nowhere" {
   var simulation = Simulation.new(two_parts())
   simulation.run([1.0, 9.0], 10)
-  simulation.joules_supplied += each(0.001, -0.001)
+  simulation.joules_supplied += each(0.001, -0.001, F64.nan())
   expect simulation.tick([0.0, 0.0]) fails :out_of_balance
 }
 
