@@ -5,6 +5,8 @@
 #include <string.h>
 #include "boardheat.h"
 
+#define COUNT(array) (sizeof(array) / sizeof *(array))
+
 #define EXPECT(condition) \
   do { \
     if (!(condition)) { \
@@ -141,10 +143,79 @@ static void test_refuses_bad_designs(void) {
   EXPECT(strstr(boardheat_stopped(), "JoulesPerKelvin"));
 }
 
+static bool is_out_of_range(const boardheat_Design *design) {
+  boardheat_SimulationOrBadDesign made;
+  if (boardheat_try_Simulation_new(NULL, design, &made) != boardheat_RETURNED) return true;
+  if (made.kind == boardheat_SimulationOrBadDesign_ok) boardheat_drop_Simulation(&made.ok);
+  return false;
+}
+
+// C can put anything in a field, so each one has to be tested on the way in, however deep it lies.
+static void test_refuses_a_bad_number_in_any_field(void) {
+  Sample sample;
+  fill(&sample);
+  boardheat_CurvePoint point = {.celsius = 50, .speed = 1};
+  boardheat_Curve curve = {.part = 0, .points = {.data = &point, .size = 1}};
+  boardheat_Fan fan = {.top_rpm = 2000, .top_cfm = 4, .top_dba = 40, .spin_up_seconds = 4,
+                       .spin_down_seconds = 8, .curves = {.data = &curve, .size = 1}};
+  boardheat_Zone zone = {
+    .sweep = {.is_some = true, .value = {.area = {.columns = 1, .rows = 1}, .film = 20, .rated_cfm = 4}}};
+  int64_t first_zone = 0;
+  boardheat_AirPath path = {.fan = 0, .share = 1, .zones = {.data = &first_zone, .size = 1}};
+  boardheat_Design *design = &sample.design;
+  design->fans = (boardheat_FanList){.data = &fan, .size = 1};
+  design->zones = (boardheat_ZoneList){.data = &zone, .size = 1};
+  design->paths = (boardheat_AirPathList){.data = &path, .size = 1};
+  sample.sink.fins = (boardheat_FinsOrNone){.is_some = true, .value = {.conductance = 1, .rated_cfm = 4}};
+  boardheat_Part *part = &sample.parts[0];
+  part->throttle = (boardheat_ThrottleOrNone){
+    .is_some = true, .value = {.trip_celsius = 90, .release_celsius = 80, .release_ticks = 1}};
+
+  // Each field is given with a number that would make no sense there.
+  struct { double *field, senseless; } floats[] = {
+    {&design->room_celsius, -274}, {&design->tick_seconds, 0}, {&design->still_film, -1},
+    {&design->board.cell_mm, 0}, {&design->board.laminate_mm, 0}, {&design->board.copper_mm, 0},
+    {&sample.coverage[1], 1.01},
+    {&part->heat_capacity, 0}, {&part->board_resistance, 0}, {&part->mount.value.resistance, 0},
+    {&part->throttle.value.trip_celsius, -274}, {&part->throttle.value.release_celsius, -274},
+    {&part->throttle.value.limit_watts, -1},
+    {&sample.sink.heat_capacity, 0}, {&sample.sink.still_conductance, -1},
+    {&sample.sink.fins.value.conductance, -1}, {&sample.sink.fins.value.rated_cfm, 0},
+    {&fan.top_rpm, 0}, {&fan.top_cfm, 0}, {&fan.top_dba, 201}, {&fan.spin_up_seconds, 0},
+    {&fan.spin_down_seconds, 0}, {&fan.min_speed, 1.01}, {&point.celsius, -274}, {&point.speed, 1.01},
+    {&zone.sweep.value.film, -1}, {&zone.sweep.value.rated_cfm, 0}, {&path.share, -0.01},
+  };
+  for (size_t at = 0; at < COUNT(floats); at++) {
+    double good = *floats[at].field, bad[] = {floats[at].senseless, NAN, INFINITY, -INFINITY};
+    for (size_t choice = 0; choice < COUNT(bad); choice++) {
+      *floats[at].field = bad[choice];
+      EXPECT(is_out_of_range(design));
+    }
+    *floats[at].field = good;
+    EXPECT(!is_out_of_range(design));
+  }
+
+  struct { int64_t *field, senseless; } integers[] = {
+    {&design->board.columns, 0}, {&design->board.rows, 0},
+    {&part->footprint.column, -1}, {&part->footprint.row, -1},
+    {&part->footprint.columns, 0}, {&part->footprint.rows, 0}, {&zone.sweep.value.area.rows, 0},
+    {&part->mount.value.sink, -1}, {&part->throttle.value.release_ticks, 0},
+    {&sample.sink.fins.value.zone, -1}, {&curve.part, -1}, {&path.fan, -1}, {&first_zone, -1},
+  };
+  for (size_t at = 0; at < COUNT(integers); at++) {
+    int64_t good = *integers[at].field;
+    *integers[at].field = integers[at].senseless;
+    EXPECT(is_out_of_range(design));
+    *integers[at].field = good;
+    EXPECT(!is_out_of_range(design));
+  }
+}
+
 int main(void) {
   test_settles_after_its_design_is_gone();
   test_reports_throttling();
   test_refuses_a_bad_load_and_goes_on();
   test_refuses_bad_designs();
+  test_refuses_a_bad_number_in_any_field();
   puts("The C tests passed.");
 }
