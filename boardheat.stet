@@ -3,7 +3,7 @@
 import ./model/cooling { Cooling }
 import ./model/design { BadDesign, Design }
 import ./model/fans { combined_dba }
-import ./model/heat { Heat, Network }
+import ./model/heat { Heat, Network, is_too_stiff }
 import ./model/throttle { Governor }
 import ./model/units { Fraction, Watts }
 
@@ -101,6 +101,13 @@ pub type Simulation {
 // Starts with everything at the room's temperature, and the fans at rest. It keeps no pointer into
 // the design.
 export fn Simulation.new(design: Design) -> Simulation fails BadDesign {
+  // A design is refused just when its items don't fit or it's too stiff, and for a true reason.
+  claim if design.fits() {
+    if is_too_stiff(design) { fails :too_stiff } else { succeeds }
+  } else {
+    fails BadDesign(fault) and design.has_fault(fault)
+  }
+
   claim if succeeds { identical(result.network.design, design) }
   claim if succeeds {
     every governor in result.governors { not governor.is_throttled and governor.peaks.size == 0 }

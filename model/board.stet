@@ -27,7 +27,14 @@ pub fn Area.cell_count(self) -> Int { @columns * @rows }
 
 pub fn Board.area(self) -> Area { Area { column: 0, row: 0, columns: @columns, rows: @rows } }
 
+// Says that the area's last column and row are the board's own.
+pub spec fn lies_on(area: Area, board: Board) -> Bool {
+  area.column + area.columns - 1 < board.columns and area.row + area.rows - 1 < board.rows
+}
+
 pub fn Board.has(self, area: Area) -> Bool {
+  claim result == lies_on(area, self)
+
   area.column + area.columns <= @columns and area.row + area.rows <= @rows
 }
 

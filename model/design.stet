@@ -1,8 +1,8 @@
 // Describes what's simulated. One item refers to another by its position in the Design's list.
 
 import ./air { AirPath }
-import ./board { Area, Board }
-import ./fans { Fan }
+import ./board { Area, Board, lies_on }
+import ./fans { Fan, is_in_order }
 import ./throttle { Throttle }
 import ./units {
   Celsius, Cfm, FilmCoefficient, JoulesPerKelvin, KelvinsPerWatt, TickSeconds, WattsPerKelvin,
@@ -87,13 +87,65 @@ pub type BadDesign =
 // Shares such as 0.34, 0.56 and 0.1 add up to just over 1.
 const share_rounding = 1e-9
 
+// Says that the design's items fit each other.
+pub spec fn Design.fits(self) -> Bool {
+  @board.coverage.size == @board.columns * @board.rows
+    and (every part in @parts {
+      lies_on(part.footprint, @board)
+        and (if part.mount is some(mount) { mount.sink < @sinks.size })
+        and (if part.throttle is some(its) { its.release_celsius <= its.trip_celsius })
+    })
+    and (every at, fan in @fans {
+      (every curve in fan.curves { curve.part < @parts.size and is_in_order(curve.points) })
+        and not @is_oversubscribed(at)
+    })
+    and (every sink in @sinks {
+      if sink.fins is some(fins) { fins.zone < @zones.size }
+    })
+    and (every zone in @zones {
+      if zone.sweep is some(sweep) { lies_on(sweep.area, @board) }
+    })
+    and (every path in @paths {
+      path.fan < @fans.size and every zone in path.zones { zone < @zones.size }
+    })
+}
+
+// The allowance for rounding is written out, so that `share_rounding` can't grow unnoticed.
+spec fn Design.is_oversubscribed(self, fan: Int) -> Bool {
+  @paths.sum(path => if path.fan == fan { path.share } else { 0.0 }) > 1.000000001
+}
+
+// Says that the item that `fault` names is there, and has that fault.
+pub spec fn Design.has_fault(self, fault: BadDesign) -> Bool {
+  match fault {
+    :wrong_coverage_size => @board.coverage.size != @board.columns * @board.rows
+    :part_off_board(at) => at < @parts.size and not lies_on(@parts[at].footprint, @board)
+    :part_has_unknown_sink(at) =>
+      at < @parts.size and @parts[at].mount is some(mount) and mount.sink >= @sinks.size
+    :part_releases_above_trip(at) => at < @parts.size
+      and @parts[at].throttle is some(throttle)
+      and throttle.release_celsius > throttle.trip_celsius
+    :fan_has_unknown_part(at) => at < @fans.size
+      and any curve in @fans[at].curves { curve.part >= @parts.size }
+    :fan_has_bad_curve(at) => at < @fans.size
+      and any curve in @fans[at].curves { not is_in_order(curve.points) }
+    :fan_oversubscribed(at) => at < @fans.size and @is_oversubscribed(at)
+    :sink_has_unknown_zone(at) =>
+      at < @sinks.size and @sinks[at].fins is some(fins) and fins.zone >= @zones.size
+    :zone_off_board(at) =>
+      at < @zones.size and @zones[at].sweep is some(sweep) and not lies_on(sweep.area, @board)
+    :path_has_unknown_fan(at) => at < @paths.size and @paths[at].fan >= @fans.size
+    :path_has_unknown_zone(at) => at < @paths.size
+      and any zone in @paths[at].zones { zone >= @zones.size }
+    // That takes a Network to tell.
+    :too_stiff => false
+  }
+}
+
 // Fails unless the design's items fit each other.
 pub fn Design.check(self) fails BadDesign {
-  claim if succeeds {
-    every part in @parts {
-      if part.throttle is some(throttle) { throttle.is_valid() }
-    }
-  }
+  claim succeeds == @fits()
+  claim if fails BadDesign(fault) { @has_fault(fault) }
 
   if @board.coverage.size != @board.area().cell_count() { fail :wrong_coverage_size }
 

@@ -45,8 +45,16 @@ test "a fan's paths can't take more than all of its air" {
   var design = tunnel(fixed_fan(1.0))
   design.paths = [0.34, 0.56, 0.1].map(share => AirPath { fan: 0, share, zones: [0] })
   design.check()
-  design.paths[2].share = 0.11
+  design.paths[2].share = each(0.11, 0.100000002)
   expect design.check() fails :fan_oversubscribed(0)
+}
+
+test "each fan has all of its own air to share out" {
+  var design = Design { ..tunnel(fixed_fan(1.0)), fans: [fixed_fan(1.0), fixed_fan(1.0)] }
+  design.paths.push(AirPath { fan: 1, share: 1.0, zones: [0] })
+  design.check()
+  design.paths.push(AirPath { fan: 1, share: 0.5, zones: [] })
+  expect design.check() fails :fan_oversubscribed(1)
 }
 
 test "a part may release at its trip temperature, but not above it" {

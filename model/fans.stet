@@ -27,7 +27,16 @@ pub data Fan {
   curves: List<Curve> = [],
 }
 
+// Says that there's a point, and that none is cooler than an earlier one.
+pub spec fn is_in_order(points: [CurvePoint]) -> Bool {
+  points.size > 0 and every later, point in points {
+    every at in 0..later { points[at].celsius <= point.celsius }
+  }
+}
+
 pub fn Curve.is_valid(self) -> Bool {
+  claim result == is_in_order(@points)
+
   for at in 1..@points.size {
     if @points[at].celsius < @points[at - 1].celsius { return false }
   }

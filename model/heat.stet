@@ -41,12 +41,17 @@ pub type Heat {
   pub readonly joules_carried_away: F64 = 0.0,
 }
 
-// The design has to have passed its check.
-pub fn Network.new(design: Design) -> Network fails BadDesign {
-  grid = Grid.new(design.board)
-  both_faces = 2.0 * design.board.cell_square_meters()
-  room = Contact { area: design.board.area(), conductance: design.still_film * both_faces }
+// Says that a stable step would be under a microsecond.
+pub spec fn is_too_stiff(design: Design) -> Bool {
+  0.9 * shortest_time_constant(design, Grid.new(design.board), room_contact(design)) < 1e-6
+}
 
+pub fn Network.new(design: Design) -> Network fails BadDesign {
+  proved require design.fits()
+
+  claim if is_too_stiff(design) { fails :too_stiff } else { succeeds }
+
+  (grid, room) = (Grid.new(design.board), room_contact(design))
   stable_seconds = step_per_time_constant * shortest_time_constant(design, grid, room)
   if stable_seconds < shortest_step_seconds { fail :too_stiff }
   steps = (design.tick_seconds / min(stable_seconds, longest_step_seconds)).ceil()
@@ -58,6 +63,11 @@ pub fn Network.new(design: Design) -> Network fails BadDesign {
     steps_per_tick: steps.to_int() else panic("a step is at least a microsecond"),
     step_seconds: design.tick_seconds / steps,
   }
+}
+
+fn room_contact(design: Design) -> Contact {
+  both_faces = 2.0 * design.board.cell_square_meters()
+  Contact { area: design.board.area(), conductance: design.still_film * both_faces }
 }
 
 // Heat moves fastest with every fan at top speed.
