@@ -96,6 +96,8 @@ pub type Simulation {
   claim every at, governor in @governors {
     identical(governor.throttle, @network.design.parts[at].throttle)
   }
+  // No watts count toward the heat supplied but the parts' own.
+  claim @watts.size == @network.design.parts.size
   claim every method { identical(@network, old @network) }
 
 // Starts with everything at the room's temperature, and the fans at rest. It keeps no pointer into
@@ -109,6 +111,7 @@ export fn Simulation.new(design: Design) -> Simulation fails BadDesign {
   }
 
   claim if succeeds { identical(result.network.design, design) }
+  claim if succeeds { result.ticks == 0 and result.joules_supplied == 0.0 }
   claim if succeeds {
     every governor in result.governors { not governor.is_throttled and governor.peaks.size == 0 }
   }
@@ -133,17 +136,29 @@ export fn Simulation.new(design: Design) -> Simulation fails BadDesign {
 // Runs one tick, given the watts that each part is asked to draw. Returns an Event for each part
 // that was throttled or resumed, in the parts' order.
 export fn Simulation.tick(edit self, loads: [F64]) -> List<Event> fails TickProblem {
-  claim if succeeds { is_balanced(@balance()) }
+  spec runs = are_good_loads(loads, (old @governors).size)
 
   // Loads are refused just when they're bad, and then nothing changes.
-  claim if are_good_loads(loads, (old @governors).size) {
-    succeeds or fails :out_of_balance
-  } else {
+  claim if not runs {
     (fails :wrong_load_count or fails :bad_load(_)) and identical(self, old self)
   }
 
+  claim if fails :wrong_load_count { loads.size != @governors.size }
+  claim if fails :bad_load(at) { at < loads.size and not 0.0 <= loads[at] <= 1e6 }
+
+  // With good loads, it succeeds exactly when the heat balances.
+  claim if runs {
+    if is_balanced(@balance()) { succeeds } else { fails :out_of_balance }
+  }
+
+  // One tick passes, and the heat supplied grows by what the parts drew in that time.
+  claim if runs {
+    @ticks == old @ticks + 1
+      and identical(@joules_supplied, old @joules_supplied + @watts.sum() * @design().tick_seconds)
+  }
+
   // Each fan moves toward the highest demand at the temperatures that the tick began with.
-  claim if succeeds {
+  claim if runs {
     every at, fan in @design().fans {
       target = fan.target(@celsius((old @heat).parts))
       @fan_speeds[at] == fan.next_speed((old @fan_speeds)[at], target, @design().tick_seconds)
@@ -151,13 +166,13 @@ export fn Simulation.tick(edit self, loads: [F64]) -> List<Event> fails TickProb
   }
 
   // Each part draws what its throttle allowed, and the throttle then goes by that part's peak.
-  claim if succeeds {
+  claim if runs {
     every part, before in old @governors {
       Watts.of(loads[part]) is some(load) and @watts[part] == before.allowed_watts(load)
     }
   }
 
-  claim if succeeds {
+  claim if runs {
     every part, before in old @governors {
       @governors[part].follows(before, @celsius(@heat.peaks)[part])
     }
@@ -188,6 +203,8 @@ spec fn are_good_loads(loads: [F64], part_count: Int) -> Bool {
 fn allowed_watts(governors: [Governor], loads: [F64]) -> List<Watts> fails TickProblem {
   claim succeeds == are_good_loads(loads, governors.size)
   claim never fails :out_of_balance
+  claim if fails :wrong_load_count { loads.size != governors.size }
+  claim if fails :bad_load(at) { at < loads.size and not 0.0 <= loads[at] <= 1e6 }
   claim if succeeds { result.size == governors.size == loads.size }
   claim if succeeds {
     every part, governor in governors {
@@ -270,7 +287,11 @@ fn Simulation.next_fan_speeds(self) -> List<Fraction> {
 }
 
 // Returns the simulated time since the start.
-export fn Simulation.seconds(self) -> F64 { F64(@ticks) * @design().tick_seconds }
+export fn Simulation.seconds(self) -> F64 {
+  claim identical(result, F64(@ticks) * @network.design.tick_seconds)
+
+  F64(@ticks) * @design().tick_seconds
+}
 
 // Returns how many steps a tick is divided into. A tick's cost is this times the number of cells.
 export fn Simulation.steps_per_tick(self) -> Int { @network.steps_per_tick }
@@ -331,6 +352,11 @@ export fn Simulation.warming_by(self, source: Int) -> Warming? {
 }
 
 export fn Simulation.balance(self) -> Balance {
+  // Each is measured by itself, so none can be made to fit the other two.
+  claim identical(result.supplied, @joules_supplied)
+    and identical(result.stored, @network.stored_joules(@heat))
+    and identical(result.carried_away, @heat.joules_carried_away)
+
   Balance {
     supplied: @joules_supplied,
     stored: @network.stored_joules(@heat),

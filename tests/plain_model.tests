@@ -14,7 +14,7 @@ type Link { a: Int, b: Int, conductance: F64 }
 type Inflow { from: Int, to: Int, watts_per_kelvin: F64 }
 
 // The nodes are the parts, the zones, the sinks, the cells and the room, in that order.
-type Model { design: Design, celsius: List<F64> }
+type Model { design: Design, celsius: List<F64>, joules_carried_away: F64 = 0.0 }
 
 fn Model.zone(self, at: Int) -> Int { @design.parts.size + at }
 fn Model.sink(self, at: Int) -> Int { @zone(@design.zones.size) + at }
@@ -147,9 +147,21 @@ fn Model.step(edit self, watts: [F64], links: [Link], inflows: [Inflow], seconds
   }
 
   for node in @sink(0)..@room() { @celsius[node] += joules[node] / capacities[node] }
+
+  // The air takes to the room all that the zones were given.
+  @joules_carried_away += joules[@room()] + joules[@zone(0)..@sink(0)].sum()
 }
 
-test "every temperature agrees with a plain network's" (seed: u32) {
+fn Model.stored_joules(self) -> F64 {
+  var joules = 0.0
+  for node, capacity in @capacities() {
+    joules += capacity * (@celsius[node] - @design.room_celsius)
+  }
+
+  joules
+}
+
+test "every temperature, and where the heat went, agrees with a plain network's" (seed: u32) {
   var dice = Dice { rng: random.new(seed), spread: 2.0 }
   design = dice.design()
   var simulation = Simulation.new(design), model = Model { design, celsius: [] }
@@ -171,5 +183,9 @@ test "every temperature agrees with a plain network's" (seed: u32) {
       + simulation.sink_celsius()
       + simulation.board_celsius()
     for node, celsius in nodes { expect celsius.is_near(model.celsius[node], 1e-8) }
+
+    heat = simulation.balance()
+    expect heat.stored.is_near(model.stored_joules(), 1e-8)
+    expect heat.carried_away.is_near(model.joules_carried_away, 1e-8)
   }
 }
