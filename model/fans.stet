@@ -44,9 +44,27 @@ pub fn Curve.is_valid(self) -> Bool {
   not @points.is_empty()
 }
 
+// Says that `speed` is on the straight line between two points, to within rounding, and never
+// beyond either end of it.
+spec fn is_on_line(cooler: CurvePoint, hotter: CurvePoint, celsius: F64, speed: F64) -> Bool {
+  along = (celsius - cooler.celsius) / (hotter.celsius - cooler.celsius)
+  (speed - ((1.0 - along) * cooler.speed + along * hotter.speed)).abs() <= 1e-14
+    and (cooler.speed <= speed <= hotter.speed or hotter.speed <= speed <= cooler.speed)
+    and (if celsius == cooler.celsius { speed == cooler.speed })
+}
+
 pub fn Curve.demand(self, celsius: F64) -> Fraction {
+  proved require is_in_order(@points)
+
+  claim if celsius < @points[0].celsius { result == @points[0].speed }
+  claim every at in 1..@points.size {
+    if @points[at - 1].celsius <= celsius < @points[at].celsius {
+      is_on_line(@points[at - 1], @points[at], celsius, result)
+    }
+  }
+
   // A part that's hotter than its whole curve never gets less than the curve's last speed.
-  claim if every point in @points { point.celsius <= celsius } {
+  claim if celsius >= @points[@points.size - 1].celsius {
     result == @points[@points.size - 1].speed
   }
 
@@ -56,14 +74,76 @@ pub fn Curve.demand(self, celsius: F64) -> Fraction {
   if next == 0 { return @points[0].speed }
   (cooler, hotter) = (@points[next - 1], @points[next])
   share = (celsius - cooler.celsius) / (hotter.celsius - cooler.celsius)
+  prove 0.0 <= celsius - cooler.celsius <= hotter.celsius - cooler.celsius
+  prove hotter.celsius - cooler.celsius > 0.0
+  prove 0.0 <= share <= 1.0
+  blend(cooler.speed, hotter.speed, share)
+}
+
+// Returns the speed that's `share` of the way from one to another.
+fn blend(from: Fraction, to: Fraction, share: Fraction) -> Fraction {
+  claim (result - ((1.0 - share) * from + share * to)).abs() <= 1e-14
 
   // Rounding could otherwise put the result just past the end of the line.
-  speed = cooler.speed + share * (hotter.speed - cooler.speed)
-  speed.clamp(min(cooler.speed, hotter.speed), max(cooler.speed, hotter.speed))
+  speed = from + share * (to - from)
+  prove (speed - ((1.0 - share) * from + share * to)).abs() <= 2e-15
+  prove min(from, to) - 2e-15 <= speed <= max(from, to) + 2e-15
+  speed.clamp(min(from, to), max(from, to))
+}
+
+proof fn blend_rises(from: Fraction, to: Fraction, less: Fraction, more: Fraction) {
+  require from <= to, less <= more
+
+  claim blend(from, to, less) <= blend(from, to, more)
+  prove 0.0 <= to - from <= 1.0
+  prove 0.0 <= less * (to - from) <= more * (to - from) <= 1.0
+  prove from + less * (to - from) <= from + more * (to - from)
+  prove min(from, to) == from and max(from, to) == to
+  prove blend(from, to, less) == min(from + less * (to - from), to)
+  prove blend(from, to, more) == min(from + more * (to - from), to)
+}
+
+proof fn share_rises(from: Celsius, to: Celsius, cool: F64, hot: F64) {
+  require from <= cool <= hot < to
+
+  claim (cool - from) / (to - from) <= (hot - from) / (to - from)
+  claim 0.0 <= (cool - from) / (to - from) and (hot - from) / (to - from) <= 1.0
+  prove 0.0 <= cool - from <= hot - from <= to - from
+  prove 0.0 < to - from <= 3000.0
+}
+
+// If a curve never falls, then a part never gets less air for being hotter.
+pub proof fn hotter_never_demands_less(curve: Curve, cool: F64, hot: F64) {
+  require is_in_order(curve.points), cool <= hot
+  require every later, point in curve.points {
+    every at in 0..later { curve.points[at].speed <= point.speed }
+  }
+
+  claim curve.demand(cool) <= curve.demand(hot)
+
+  points = curve.points
+  first = points.find_where(point => point.celsius > cool) else points.size
+  second = points.find_where(point => point.celsius > hot) else points.size
+  prove first <= second
+  if first < second {
+    prove curve.demand(cool) <= points[first].speed
+    prove points[second - 1].speed <= curve.demand(hot)
+  } else if 0 < first < points.size {
+    (from, to) = (points[first - 1], points[first])
+    share_rises(from.celsius, to.celsius, cool, hot)
+    blend_rises(
+      from.speed,
+      to.speed,
+      (cool - from.celsius) / (to.celsius - from.celsius),
+      (hot - from.celsius) / (to.celsius - from.celsius),
+    )
+  }
 }
 
 // Returns the speed that the fan aims for, given each part's temperature.
 pub fn Fan.target(self, part_celsius: [F64]) -> Fraction {
+  proved require every curve in @curves { is_in_order(curve.points) }
+
   // No part gets less than it demands, and the fan is no faster than something calls for.
   claim result >= @min_speed
   claim every curve in @curves { result >= curve.demand(part_celsius[curve.part]) }

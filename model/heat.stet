@@ -29,6 +29,7 @@ pub type Network {
   pub readonly steps_per_tick: Int,
   step_seconds: F64,
 }
+  claim @design.fits()
 
 // Where the heat in a Network is.
 pub type Heat {
