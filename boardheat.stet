@@ -1,5 +1,8 @@
 // Spreads heat through a circuit board and its heat sinks, while fans and throttling respond.
 
+// A panic would abort the C program, so no design that's accepted and no load may cause one.
+must only panic explicitly
+
 import ./model/cooling { Cooling }
 import ./model/design { BadDesign, Design }
 import ./model/fans { combined_dba }
@@ -96,6 +99,10 @@ pub type Simulation {
   claim every at, governor in @governors {
     identical(governor.throttle, @network.design.parts[at].throttle)
   }
+  claim @network.holds(@heat) and @fan_speeds.size == @network.design.fans.size
+  claim every traced in @traces {
+    traced.source < @network.design.parts.size and @network.holds(traced.heat)
+  }
   // No watts count toward the heat supplied but the parts' own.
   claim @watts.size == @network.design.parts.size
   claim every method { identical(@network, old @network) }
@@ -184,9 +191,7 @@ export fn Simulation.tick(edit self, loads: [F64]) -> List<Event> fails TickProb
 
   @watts = allowed_watts(@governors, loads)
   earlier_speeds = replace(edit @fan_speeds, @next_fan_speeds())
-  mean_speeds =
-    List.filled_by(@fan_speeds.size, at => Fraction((earlier_speeds[at] + @fan_speeds[at]) / 2.0))
-  moving_air = Cooling.new(@design(), mean_speeds)
+  moving_air = Cooling.new(@design(), mean_speeds(earlier_speeds, @fan_speeds))
   @network.run_tick(edit @heat, @watts, moving_air)
   run_traces(edit @traces, @network, @watts, moving_air)
   @joules_supplied += @watts.sum() * @design().tick_seconds
@@ -194,6 +199,22 @@ export fn Simulation.tick(edit self, loads: [F64]) -> List<Event> fails TickProb
   events = update_throttles(edit @governors, @celsius(@heat.peaks), @seconds())
   if not @balance().is_within_tolerance() { fail :out_of_balance }
   events
+}
+
+fn mean_speeds(earlier: [Fraction], later: [Fraction]) -> List<Fraction> {
+  proved require earlier.size == later.size
+
+  claim result.size == later.size
+
+  List.filled_by(later.size, at => mean(earlier[at], later[at]))
+}
+
+fn mean(a: Fraction, b: Fraction) -> Fraction {
+  claim (2.0 * result - a - b).abs() <= 1e-14
+
+  prove 0.0 <= a + b <= 2.0
+  prove 0.0 <= (a + b) / 2.0 <= 1.0
+  (a + b) / 2.0
 }
 
 spec fn are_good_loads(loads: [F64], part_count: Int) -> Bool {
@@ -224,6 +245,11 @@ fn allowed_watts(governors: [Governor], loads: [F64]) -> List<Watts> fails TickP
 }
 
 fn run_traces(edit traces: [Trace], network: Network, watts: [Watts], moving_air: Cooling) {
+  proved require watts.size == network.design.parts.size and moving_air.fits(network.design)
+  proved require every traced in traces {
+    traced.source < watts.size and network.holds(traced.heat)
+  }
+
   for edit traced in traces {
     var own_watts: List<Watts> = List.filled(watts.size, 0.0)
     own_watts[traced.source] = watts[traced.source]
@@ -253,6 +279,8 @@ spec fn are_the_changes(
 }
 
 fn update_throttles(edit governors: [Governor], peak_celsius: [F64], seconds: F64) -> List<Event> {
+  proved require peak_celsius.size == governors.size
+
   claim every part, before in old governors { governors[part].follows(before, peak_celsius[part]) }
   claim are_the_changes(result, old governors, governors, seconds)
 

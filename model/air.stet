@@ -19,8 +19,19 @@ pub data AirPath {
 // Air holds 1,200 J/(m^3 K), and a cubic foot is 0.3048^3 m^3.
 const watts_per_kelvin_per_cfm = 1200.0 * 0.3048 * 0.3048 * 0.3048 / 60.0
 
+// Says that the paths name only fans and zones that exist.
+spec fn are_connected(paths: [AirPath], fan_count: Int, zone_count: Int) -> Bool {
+  every path in paths {
+    path.fan < fan_count and every zone in path.zones { zone < zone_count }
+  }
+}
+
 // Returns the CFM through each zone, given each fan's.
 pub fn zone_flows(paths: [AirPath], fan_cfm: [F64], zone_count: Size) -> List<F64> {
+  proved require are_connected(paths, fan_cfm.size, zone_count)
+
+  claim result.size == zone_count
+
   var flows = List.filled(zone_count, 0.0)
   for path in paths {
     for zone in path.zones { flows[zone] += path.share * fan_cfm[path.fan] }
@@ -38,9 +49,20 @@ pub type Airflow {
   factors: List<List<F64>>,
   outlets: List<Outlet>,
 }
+  claim is_square(@factors) and every outlet in @outlets { outlet.zone < @factors.size }
+
+spec fn is_square(rows: [List<F64>]) -> Bool {
+  every row in rows { row.size == rows.size }
+}
+
+pub spec fn Airflow.zone_count(self) -> Int { @factors.size }
 
 // `conductances` has the W/K between each zone's air and all the surfaces that it touches.
 pub fn Airflow.new(paths: [AirPath], fan_cfm: [F64], conductances: [F64]) -> Airflow {
+  proved require are_connected(paths, fan_cfm.size, conductances.size)
+
+  claim result.zone_count() == conductances.size
+
   var rows = List.filled(conductances.size, List.filled(conductances.size, 0.0))
   var outlets = List<Outlet>()
   for path in paths {
@@ -66,6 +88,10 @@ pub fn Airflow.new(paths: [AirPath], fan_cfm: [F64], conductances: [F64]) -> Air
 
 // No rows need swapping, since as much air leaves each zone as enters it from the others.
 fn factor(edit rows: [List<F64>]) {
+  proved require is_square(rows)
+
+  claim is_square(rows)
+
   for pivot in 0..rows.size {
     for row in pivot + 1..rows.size {
       if rows[row][pivot] == 0.0 { continue }
@@ -80,6 +106,8 @@ fn factor(edit rows: [List<F64>]) {
 // temperature.
 pub fn Airflow.rises(self, take watts: List<F64>) -> List<F64> {
   require watts.size == @factors.size
+
+  claim result.size == @zone_count()
 
   var rises = watts
   for zone, row in @factors {
@@ -96,5 +124,7 @@ pub fn Airflow.rises(self, take watts: List<F64>) -> List<F64> {
 
 // Returns the watts that the air takes with it to the room.
 pub fn Airflow.watts_carried_out(self, rises: [F64]) -> F64 {
+  proved require rises.size == @zone_count()
+
   @outlets.sum(outlet => outlet.watts_per_kelvin * rises[outlet.zone])
 }

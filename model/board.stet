@@ -59,6 +59,8 @@ fn Board.cell_capacity(self, coverage: Fraction) -> F64 {
 // Returns the W/K between the centers of two cells. Heat crosses half of each in turn, so a gap in
 // the copper blocks it even beside a full plane.
 fn Board.link(self, from: Int, to: Int) -> F64 {
+  proved require 0 <= from < to < @coverage.size
+
   a = @cell_conductance(@coverage[from])
   b = @cell_conductance(@coverage[to])
   2.0 * a * b / (a + b)
@@ -82,9 +84,22 @@ pub type Grid {
   east: List<F64>,
   south: List<F64>,
 }
+  claim @kelvins_per_joule.size == @east.size == @south.size == @columns * @rows
+
+pub spec fn Grid.cell_count(self) -> Int { @columns * @rows }
+
+pub spec fn Grid.is_for(self, board: Board) -> Bool {
+  @columns == board.columns and @rows == board.rows
+}
+
+pub spec fn Grid.has(self, area: Area) -> Bool {
+  area.column + area.columns <= @columns and area.row + area.rows <= @rows
+}
 
 pub fn Grid.new(board: Board) -> Grid {
   require board.coverage.size == board.area().cell_count()
+
+  claim result.is_for(board)
 
   (columns, count) = (board.columns, board.coverage.size)
   Grid {
@@ -105,10 +120,14 @@ pub fn Grid.new(board: Board) -> Grid {
 }
 
 pub fn Grid.stored_joules(self, rises: [F64]) -> F64 {
+  proved require rises.size == @cell_count()
+
   math.sum_of_pairs(rises, @kelvins_per_joule, (rise, per_joule) => rise / per_joule)
 }
 
 pub simd fn Grid.total_rise(self, rises: [F64], area: Area) -> F64 {
+  proved require rises.size == @cell_count() and @has(area)
+
   var total = 0.0
   for row in area.row..area.row + area.rows {
     start = row * @columns + area.column
@@ -121,6 +140,8 @@ pub simd fn Grid.total_rise(self, rises: [F64], area: Area) -> F64 {
 // Returns the shortest time constant of any cell, in seconds. A longer step would take more heat
 // from that cell than it has.
 pub fn Grid.time_constant(self, contacts: [Contact]) -> F64 {
+  proved require every contact in contacts { @has(contact.area) }
+
   var conductances = List.filled_by(@east.size, at => {
     west = if at >= 1 { @east[at - 1] } else { 0.0 }
     north = if at >= @columns { @south[at - @columns] } else { 0.0 }
@@ -146,6 +167,8 @@ pub fn Grid.time_constant(self, contacts: [Contact]) -> F64 {
 // Lets heat flow between the cells, and to and from the contacts, for one step of at most
 // `time_constant`. It finishes a row at a time, so that the board goes through the cache only once.
 pub simd fn Grid.conduct(self, edit rises: [F64], contacts: [Contact], seconds: F64) {
+  proved require rises.size == @cell_count() and every contact in contacts { @has(contact.area) }
+
   var gains = List.filled(@columns, 0.0), from_north = List.filled(@columns, 0.0)
   for row in 0..@rows {
     (start, end) = (row * @columns, (row + 1) * @columns)

@@ -1,7 +1,7 @@
 // Works out how well the moving air cools each surface, at one set of fan speeds.
 
 import ./air { Airflow }
-import ./board { Contact }
+import ./board { Contact, lies_on }
 import ./design { Design }
 import ./units { Cfm, Fraction }
 
@@ -15,12 +15,24 @@ pub data Cooling {
   airflow: Airflow,
 }
 
+pub spec fn Cooling.fits(self, design: Design) -> Bool {
+  @fin_conductances.size == design.sinks.size
+    and @airflow.zone_count() == design.zones.size
+    and every swept in @swept_areas {
+      swept.zone < design.zones.size and lies_on(swept.contact.area, design.board)
+    }
+}
+
 // Returns the CFM through each zone.
 pub fn zone_flows(design: Design, fan_speeds: [Fraction]) -> List<F64> {
+  proved require design.fits() and fan_speeds.size == design.fans.size
+
   air.zone_flows(design.paths, fan_flows(design, fan_speeds), design.zones.size)
 }
 
 fn fan_flows(design: Design, fan_speeds: [Fraction]) -> List<F64> {
+  proved require fan_speeds.size == design.fans.size
+
   List.filled_by(design.fans.size, at => fan_speeds[at] * design.fans[at].top_cfm)
 }
 
@@ -28,6 +40,10 @@ fn fan_flows(design: Design, fan_speeds: [Fraction]) -> List<F64> {
 fn share_of_rating(cfm: F64, rated_cfm: Cfm) -> F64 { (cfm / rated_cfm).pow(0.8) }
 
 pub fn Cooling.new(design: Design, fan_speeds: [Fraction]) -> Cooling {
+  proved require design.fits() and fan_speeds.size == design.fans.size
+
+  claim result.fits(design)
+
   flows = zone_flows(design, fan_speeds)
   var zone_conductances = List.filled(design.zones.size, 0.0)
 

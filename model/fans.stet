@@ -142,7 +142,9 @@ pub proof fn hotter_never_demands_less(curve: Curve, cool: F64, hot: F64) {
 
 // Returns the speed that the fan aims for, given each part's temperature.
 pub fn Fan.target(self, part_celsius: [F64]) -> Fraction {
-  proved require every curve in @curves { is_in_order(curve.points) }
+  proved require every curve in @curves {
+    curve.part < part_celsius.size and is_in_order(curve.points)
+  }
 
   // No part gets less than it demands, and the fan is no faster than something calls for.
   claim result >= @min_speed

@@ -29,7 +29,7 @@ pub type Network {
   pub readonly steps_per_tick: Int,
   step_seconds: F64,
 }
-  claim @design.fits()
+  claim @design.fits() and @grid.is_for(@design.board) and @room.area == @design.board.area()
 
 // Where the heat in a Network is.
 pub type Heat {
@@ -42,26 +42,37 @@ pub type Heat {
   pub readonly joules_carried_away: F64 = 0.0,
 }
 
+// Says that `heat` has a temperature for each thing in this network.
+pub spec fn Network.holds(self, heat: Heat) -> Bool {
+  heat.cells.size == @design.board.coverage.size
+    and heat.parts.size == heat.peaks.size == @design.parts.size
+    and heat.sinks.size == @design.sinks.size
+    and heat.zones.size == @design.zones.size
+}
+
 // Says that a stable step would be under a microsecond.
 pub spec fn is_too_stiff(design: Design) -> Bool {
-  0.9 * shortest_time_constant(design, Grid.new(design.board), room_contact(design)) < 1e-6
+  require design.fits()
+
+  not (0.9 * shortest_time_constant(design, Grid.new(design.board), room_contact(design)) >= 1e-6)
 }
 
 pub fn Network.new(design: Design) -> Network fails BadDesign {
   proved require design.fits()
 
   claim if is_too_stiff(design) { fails :too_stiff } else { succeeds }
+  claim if succeeds { result.steps_per_tick >= 1 }
 
   (grid, room) = (Grid.new(design.board), room_contact(design))
   stable_seconds = step_per_time_constant * shortest_time_constant(design, grid, room)
-  if stable_seconds < shortest_step_seconds { fail :too_stiff }
+  if not (stable_seconds >= shortest_step_seconds) { fail :too_stiff }
   steps = (design.tick_seconds / min(stable_seconds, longest_step_seconds)).ceil()
 
   Network {
     design,
     grid,
     room,
-    steps_per_tick: steps.to_int() else panic("a step is at least a microsecond"),
+    steps_per_tick: steps.to_int() else never,
     step_seconds: design.tick_seconds / steps,
   }
 }
@@ -73,6 +84,8 @@ fn room_contact(design: Design) -> Contact {
 
 // Heat moves fastest with every fan at top speed.
 fn shortest_time_constant(design: Design, grid: Grid, room: Contact) -> F64 {
+  proved require design.fits() and grid.is_for(design.board) and grid.has(room.area)
+
   fastest = Cooling.new(design, List.filled(design.fans.size, 1.0))
   var contacts = fastest.swept_areas.map(swept => swept.contact) + [room]
   var sink_conductances = fastest.fin_conductances
@@ -97,6 +110,8 @@ fn footprint_contact(part: Part, rise: F64 = 0.0) -> Contact {
 
 // Returns the state in which everything is at the room's temperature.
 pub fn Network.cold(self) -> Heat {
+  claim @holds(result)
+
   Heat {
     cells: List.filled(@room.area.cell_count(), 0.0),
     parts: List.filled(@design.parts.size, 0.0),
@@ -107,6 +122,8 @@ pub fn Network.cold(self) -> Heat {
 }
 
 pub fn Network.stored_joules(self, heat: Heat) -> F64 {
+  proved require @holds(heat)
+
   var joules = @grid.stored_joules(heat.cells)
   for at, part in @design.parts { joules += part.heat_capacity * heat.parts[at] }
   for at, sink in @design.sinks { joules += sink.heat_capacity * heat.sinks[at] }
@@ -116,6 +133,9 @@ pub fn Network.stored_joules(self, heat: Heat) -> F64 {
 // Runs one tick in which each part gives off its `watts`.
 pub fn Network.run_tick(self, edit heat: Heat, watts: [Watts], cooling: Cooling) {
   require watts.size == @design.parts.size
+  proved require @holds(heat) and cooling.fits(@design)
+
+  claim @holds(heat)
 
   heat.peaks = heat.parts
 
@@ -128,6 +148,8 @@ pub fn Network.run_tick(self, edit heat: Heat, watts: [Watts], cooling: Cooling)
 }
 
 fn Network.drop_faded(self, edit heat: Heat) {
+  proved require @holds(heat)
+
   left = @stored_joules(heat)
   if 0.0 < left < faded_joules {
     heat = Heat {
@@ -141,8 +163,17 @@ fn Network.drop_faded(self, edit heat: Heat) {
 // What the sinks and the cells are about to receive in one step.
 type Exchange { sink_watts: List<F64>, contacts: List<Contact> }
 
+spec fn Network.can_take(self, exchange: Exchange) -> Bool {
+  exchange.sink_watts.size == @design.sinks.size
+    and every contact in exchange.contacts { @grid.has(contact.area) }
+}
+
 // Returns the watts that were carried away.
 fn Network.step(self, edit heat: Heat, watts: [Watts], cooling: Cooling) -> F64 {
+  proved require @holds(heat) and watts.size == @design.parts.size and cooling.fits(@design)
+
+  claim @holds(heat)
+
   var exchange = Exchange { sink_watts: List.filled(@design.sinks.size, 0.0), contacts: [] }
   @settle_parts(edit heat, watts, edit exchange)
   @settle_air(edit heat, cooling, edit exchange)
@@ -157,6 +188,10 @@ fn Network.step(self, edit heat: Heat, watts: [Watts], cooling: Cooling) -> F64 
 }
 
 fn Network.settle_parts(self, edit heat: Heat, watts: [Watts], edit exchange: Exchange) {
+  proved require @holds(heat) and watts.size == @design.parts.size and @can_take(exchange)
+
+  claim @holds(heat) and @can_take(exchange)
+
   for at, part in @design.parts {
     rise = heat.parts[at]
     board_rise = @grid.total_rise(heat.cells, part.footprint) / F64(part.footprint.cell_count())
@@ -178,6 +213,10 @@ fn Network.settle_parts(self, edit heat: Heat, watts: [Watts], edit exchange: Ex
 }
 
 fn Network.settle_air(self, edit heat: Heat, cooling: Cooling, edit exchange: Exchange) {
+  proved require @holds(heat) and cooling.fits(@design) and @can_take(exchange)
+
+  claim @holds(heat) and @can_take(exchange)
+
   var offered_watts = List.filled(heat.zones.size, 0.0)
   for swept in cooling.swept_areas {
     offered_watts[swept.zone] += swept.contact.conductance
@@ -204,6 +243,10 @@ fn Network.settle_air(self, edit heat: Heat, cooling: Cooling, edit exchange: Ex
 
 // Returns the watts that the room takes directly.
 fn Network.lose_to_room(self, heat: Heat, edit exchange: Exchange) -> F64 {
+  proved require @holds(heat) and @can_take(exchange)
+
+  claim @can_take(exchange)
+
   exchange.contacts.push(@room)
   var total = @room.conductance * @grid.total_rise(heat.cells, @room.area)
   for at, sink in @design.sinks {
