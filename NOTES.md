@@ -27,5 +27,6 @@
 - A release temperature may equal the trip temperature, but not exceed it.
 - Footprints may overlap, and so may the areas that zones sweep, as on the two faces of a board. A cell
   under a part still loses heat to the air, which stands for the top of the part.
-- A fan's paths may take less than all of its air. The rest cools nothing.
+- A fan's paths may take less than all of its air. The rest cools nothing. A path with under 1e-100 CFM
+  has none.
 - A design that would need steps of under a microsecond is refused as `too_stiff`.

@@ -19,6 +19,15 @@ pub data AirPath {
 // Air holds 1,200 J/(m^3 K), and a cubic foot is 0.3048^3 m^3.
 const watts_per_kelvin_per_cfm = 1200.0 * 0.3048 * 0.3048 * 0.3048 / 60.0
 
+// A flow that's near the smallest float has too few digits to give a temperature, so less than this
+// counts as none.
+const least_cfm = 1e-100
+
+fn AirPath.cfm(self, fan_cfm: F64) -> F64 {
+  cfm = @share * fan_cfm
+  if cfm < least_cfm { 0.0 } else { cfm }
+}
+
 // Says that the paths name only fans and zones that exist.
 spec fn are_connected(paths: [AirPath], fan_count: Int, zone_count: Int) -> Bool {
   every path in paths {
@@ -34,7 +43,7 @@ pub fn zone_flows(paths: [AirPath], fan_cfm: [F64], zone_count: Size) -> List<F6
 
   var flows = List.filled(zone_count, 0.0)
   for path in paths {
-    for zone in path.zones { flows[zone] += path.share * fan_cfm[path.fan] }
+    for zone in path.zones { flows[zone] += path.cfm(fan_cfm[path.fan]) }
   }
 
   flows
@@ -66,7 +75,7 @@ pub fn Airflow.new(paths: [AirPath], fan_cfm: [F64], conductances: [F64]) -> Air
   var rows = List.filled(conductances.size, List.filled(conductances.size, 0.0))
   var outlets = List<Outlet>()
   for path in paths {
-    watts_per_kelvin = path.share * fan_cfm[path.fan] * watts_per_kelvin_per_cfm
+    watts_per_kelvin = path.cfm(fan_cfm[path.fan]) * watts_per_kelvin_per_cfm
     for at, zone in path.zones {
       rows[zone][zone] += watts_per_kelvin
       if at > 0 { rows[zone][path.zones[at - 1]] -= watts_per_kelvin }

@@ -35,6 +35,12 @@ test "a zone that no air reaches stays at the room's temperature" {
   expect_rises([path(0, [0]), path(1, [])], [1.0, 0.0], [1.0, 0.0])
 }
 
+test "a flow that's too small to give a temperature counts as none" {
+  paths = [path(0, [0]), path(1, [0, 1], share: each(5e-324, 1e-320))]
+  expect_rises(paths, [1.4, 0.0], [1.4, 0.0])
+  expect zone_flows(paths, [1.0, 1.0], 2) == [1.0, 0.0]
+}
+
 test "the air carries out what it took from the surfaces, on any paths" (seed: u32) {
   var rng = random.new(seed)
   paths = List.filled_by(4, fan => path(fan, List.filled_by(rng.below(6), _ => rng.below(4))))

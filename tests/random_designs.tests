@@ -47,13 +47,13 @@ pub fn Dice.loads(edit self) -> List<F64> {
   List.filled_by(3, _ => if @rng.chance(0.5) { 0.0 } else { @around(3.0) })
 }
 
-fn Dice.area(edit self, board: Board) -> Area {
-  (column, row) = (@rng.below(board.columns), @rng.below(board.rows))
+pub fn area_on(board: Board, edit rng: Rng) -> Area {
+  (column, row) = (rng.below(board.columns), rng.below(board.rows))
   Area {
     column,
     row,
-    columns: 1 + @rng.below(board.columns - column),
-    rows: 1 + @rng.below(board.rows - row),
+    columns: 1 + rng.below(board.columns - column),
+    rows: 1 + rng.below(board.rows - row),
   }
 }
 
@@ -68,7 +68,7 @@ fn Dice.part(edit self, board: Board) -> Part {
   }
 
   Part {
-    footprint: @area(board),
+    footprint: area_on(board, edit @rng),
     heat_capacity: @around(0.01),
     board_resistance: @around(20.0),
     mount: if @rng.chance(0.7) { mount } else { none },
@@ -108,7 +108,7 @@ fn Dice.curve(edit self) -> Curve {
 }
 
 fn Dice.zone(edit self, board: Board) -> Zone {
-  sweep = Sweep { area: @area(board), film: @around(1000.0), rated_cfm: @around(1.0) }
+  sweep = Sweep { area: area_on(board, edit @rng), film: @around(1000.0), rated_cfm: @around(1.0) }
   Zone { sweep: if @rng.chance(0.7) { sweep } else { none } }
 }
 

@@ -2,8 +2,9 @@
 
 import random
 import /boardheat { Event, Simulation }
-import /model/design { BadDesign }
+import /model/design { BadDesign, Design }
 import /model/fans { Curve }
+import ./extreme_designs { Extremes }
 import ./random_designs { Dice }
 
 fn temperatures(simulation: Simulation) -> List<F64> {
@@ -12,21 +13,26 @@ fn temperatures(simulation: Simulation) -> List<F64> {
   parts + simulation.sink_celsius() + zones + simulation.board_celsius()
 }
 
-test "heat balances, nothing is colder than the room, and the warmings add up" (seed: u32) {
-  // The wider spread gives designs that no one would build, where rounding is at its worst.
-  var dice = Dice { rng: random.new(seed), spread: if seed % 2 == 0 { 2.0 } else { 999.0 } }
-  var design = dice.design()
-
+// Runs 20 ticks, each of which has to succeed. Returns false if the design is too stiff to run.
+fn keeps_heat_rules(
+  take design: Design,
+  next_loads: fn() -> List<F64>,
+  is_extreme: Bool = false,
+) -> Bool {
   // A stiff design takes many steps to a tick, so it gets a shorter tick.
-  steps = (Simulation.new(design) catch :too_stiff { return }).steps_per_tick()
+  steps = (Simulation.new(design) catch :too_stiff { return false }).steps_per_tick()
   if steps > 10 { design.tick_seconds *= 10.0 / F64(steps) }
   var simulation = Simulation.new(design), supplied = 0.0
+  var highest = temperatures(simulation).map(_ => 0.0)
+
+  // Heat of under 1e-100 J is dropped, which in the lightest cell is about 1e-88 K.
+  dropped = if is_extreme { 1e-80 } else { 0.0 }
 
   for _ in 0..20 {
-    _ = simulation.tick(dice.loads())
+    _ = simulation.tick(next_loads())
     supplied += simulation.part_readings().sum(part => part.watts) * design.tick_seconds
     balance = simulation.balance()
-    expect (balance.stored + balance.carried_away).is_near(supplied, 1e-11 * supplied)
+    expect (balance.stored + balance.carried_away).is_near(supplied, 1e-11 * supplied + dropped)
 
     warmings = [0, 1, 2].map(source => {
       its = simulation.warming_by(source) else panic("every part is traced")
@@ -36,9 +42,26 @@ test "heat balances, nothing is colder than the room, and the warmings add up" (
     for at, celsius in temperatures(simulation) {
       expect celsius >= design.room_celsius
       blamed = warmings.sum(rises => rises[at])
-      expect celsius.is_near(design.room_celsius + blamed, 1e-10 * celsius)
+
+      // What has cooled to a millionth of its rise still has the rounding from when it was hot.
+      highest[at] = max(highest[at], blamed)
+      allowed = 1e-10 * celsius.abs() + if is_extreme { 1e-13 * highest[at] + dropped } else { 0.0 }
+      expect celsius.is_near(design.room_celsius + blamed, allowed)
     }
   }
+
+  true
+}
+
+test "heat balances, nothing is colder than the room, and the warmings add up" (seed: u32) {
+  // The wider spread gives designs that no one would build, where rounding is at its worst.
+  var dice = Dice { rng: random.new(seed), spread: if seed % 2 == 0 { 2.0 } else { 999.0 } }
+  expect keeps_heat_rules(dice.design(), () => dice.loads()) or seed % 2 == 1
+}
+
+test "those rules hold at the ends of every range, and no tick is out of balance" (seed: u32) {
+  var extremes = Extremes { rng: random.new(seed) }
+  while not keeps_heat_rules(extremes.design(), () => extremes.loads(), is_extreme: true) {}
 }
 
 // Goes along the curve from left to right, keeping the last answer that applies.
