@@ -8,7 +8,7 @@ import ./model/design { BadDesign, Design }
 import ./model/fans { combined_dba }
 import ./model/heat { Heat, Network, is_too_stiff }
 import ./model/throttle { Governor }
-import ./model/units { Fraction, Watts }
+import ./model/units { Celsius, Fraction, Watts }
 
 // The heat since the start, in joules. Each of the three is measured by itself.
 pub data Balance {
@@ -303,7 +303,20 @@ fn update_throttles(edit governors: [Governor], peak_celsius: [F64], seconds: F6
 fn Simulation.design(self) -> read Design { @network.design }
 
 fn Simulation.celsius(self, rises: [F64]) -> List<F64> {
-  rises.map(rise => @design().room_celsius + rise)
+  claim result.size == rises.size
+  claim every at, rise in rises {
+    identical(result[at], to_celsius(@network.design.room_celsius, rise))
+  }
+
+  rises.map(rise => to_celsius(@design().room_celsius, rise))
+}
+
+// Rounding among the smallest floats can leave a rise just under zero, which would show in a room
+// at 0 C. A rise that's any lower would be a bug, and isn't hidden.
+fn to_celsius(room: Celsius, rise: F64) -> F64 {
+  claim if -1e-300 < rise < 0.0 { result == room } else { identical(result, room + rise) }
+
+  if -1e-300 < rise < 0.0 { room } else { room + rise }
 }
 
 fn Simulation.next_fan_speeds(self) -> List<Fraction> {
@@ -328,13 +341,13 @@ export fn Simulation.part_readings(self) -> List<PartReading> {
   claim every part, reading in result {
     reading.is_throttled == @governors[part].is_throttled
       and reading.watts == @watts[part]
-      and identical(reading.celsius, @design().room_celsius + @heat.parts[part])
-      and identical(reading.peak_celsius, @design().room_celsius + @heat.peaks[part])
+      and identical(reading.celsius, @celsius(@heat.parts)[part])
+      and identical(reading.peak_celsius, @celsius(@heat.peaks)[part])
   }
 
   List.filled_by(@watts.size, at => PartReading {
-    celsius: @design().room_celsius + @heat.parts[at],
-    peak_celsius: @design().room_celsius + @heat.peaks[at],
+    celsius: to_celsius(@design().room_celsius, @heat.parts[at]),
+    peak_celsius: to_celsius(@design().room_celsius, @heat.peaks[at]),
     watts: @watts[at],
     is_throttled: @governors[at].is_throttled,
   })

@@ -169,6 +169,23 @@ test "in a room that's too hot, a part is throttled at once and never resumes" {
   for _ in 0..20 { expect simulation.tick([0.0, 0.0]).is_empty() }
 }
 
+test "a part that cools through the smallest floats is never colder than a room at 0 C" {
+  part = Part {
+    ..bare_part(0),
+    heat_capacity: 0.001,
+    board_resistance: 50.0,
+    mount: Mount { sink: 0, resistance: 10.0 },
+  }
+
+  design = Design { ..strip(1), room_celsius: 0.0, parts: [part], sinks: [passive_sink] }
+  var simulation = Simulation.new(design)
+  simulation.run([1e-322], 1)
+  for _ in 0..2 {
+    simulation.run([0.0], 1)
+    expect simulation.part_readings().all(its => 0.0 <= its.celsius <= its.peak_celsius)
+  }
+}
+
 test "the noise is that of the fans that are turning" {
   fans = [fixed_fan(1.0), fixed_fan(0.0), fixed_fan(1.0)]
   var simulation = Simulation.new(Design { ..two_parts(), fans })
