@@ -186,6 +186,12 @@ export fn Simulation.tick(edit self, loads: [F64]) -> List<Event> fails TickProb
   }
 
   claim if succeeds {
+    every part, peak in @celsius(@heat.peaks) {
+      peak >= @celsius((old @heat).parts)[part] and peak >= @celsius(@heat.parts)[part]
+    }
+  }
+
+  claim if succeeds {
     are_the_changes(result, old @governors, @governors, @seconds())
   }
 
@@ -198,6 +204,19 @@ export fn Simulation.tick(edit self, loads: [F64]) -> List<Event> fails TickProb
   @ticks += 1
   events = update_throttles(edit @governors, @celsius(@heat.peaks), @seconds())
   if not @balance().is_within_tolerance() { fail :out_of_balance }
+
+  prove @balance().stored == @balance().stored
+  prove every rise in @heat.parts { rise == rise }
+  prove every part, peak in @heat.peaks {
+    to_celsius(@design().room_celsius, peak)
+        >= to_celsius(@design().room_celsius, (old @heat).parts[part])
+      and to_celsius(@design().room_celsius, peak)
+        >= to_celsius(@design().room_celsius, @heat.parts[part])
+  } by {
+    higher_is_hotter(@design().room_celsius, (old @heat).parts[part], peak)
+    higher_is_hotter(@design().room_celsius, @heat.parts[part], peak)
+  }
+
   events
 }
 
@@ -309,6 +328,10 @@ fn Simulation.celsius(self, rises: [F64]) -> List<F64> {
   }
 
   rises.map(rise => to_celsius(@design().room_celsius, rise))
+}
+
+proof fn higher_is_hotter(room: Celsius, low: F64, high: F64) {
+  claim if low <= high { to_celsius(room, low) <= to_celsius(room, high) }
 }
 
 // Rounding among the smallest floats can leave a rise just under zero, which would show in a room

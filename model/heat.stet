@@ -50,6 +50,22 @@ pub spec fn Network.holds(self, heat: Heat) -> Bool {
     and heat.zones.size == @design.zones.size
 }
 
+// Says that each part's peak is at least its rise now, and at least its rise in `start`. Only a NaN
+// is let off, and the heat that's stored is then a NaN too.
+pub spec fn Heat.has_peaks_since(self, start: [F64]) -> Bool {
+  @parts.size == @peaks.size == start.size and every at, rise in @parts {
+    rise != rise or (@peaks[at] >= rise and @peaks[at] >= start[at])
+  }
+}
+
+// Says that each peak has taken in the part's new rise and nothing else, and that no NaN has
+// healed.
+spec fn Heat.has_stepped_from(self, parts: [F64], peaks: [F64]) -> Bool {
+  @parts.size == @peaks.size == parts.size == peaks.size and every at, rise in @parts {
+    identical(@peaks[at], max(peaks[at], rise)) and (rise != rise or parts[at] == parts[at])
+  }
+}
+
 // Says that a stable step would be under a microsecond.
 pub spec fn is_too_stiff(design: Design) -> Bool {
   require design.fits()
@@ -124,9 +140,27 @@ pub fn Network.cold(self) -> Heat {
 pub fn Network.stored_joules(self, heat: Heat) -> F64 {
   proved require @holds(heat)
 
+  claim if result == result {
+    every rise in heat.parts { rise == rise }
+  }
+
   var joules = @grid.stored_joules(heat.cells)
-  for at, part in @design.parts { joules += part.heat_capacity * heat.parts[at] }
-  for at, sink in @design.sinks { joules += sink.heat_capacity * heat.sinks[at] }
+  for at, part in @design.parts {
+    invariant if joules == joules {
+      every done in 0..at { heat.parts[done] == heat.parts[done] }
+    }
+
+    joules += part.heat_capacity * heat.parts[at]
+  }
+
+  for at, sink in @design.sinks {
+    invariant if joules == joules {
+      every rise in heat.parts { rise == rise }
+    }
+
+    joules += sink.heat_capacity * heat.sinks[at]
+  }
+
   joules
 }
 
@@ -135,13 +169,18 @@ pub fn Network.run_tick(self, edit heat: Heat, watts: [Watts], cooling: Cooling)
   require watts.size == @design.parts.size
   proved require @holds(heat) and cooling.fits(@design)
 
-  claim @holds(heat)
+  claim @holds(heat) and heat.has_peaks_since(old heat.parts)
 
   heat.peaks = heat.parts
 
   // The steps are added up first, since each would lose digits against a long run's total.
   var carried_watts = 0.0
-  for _ in 0..@steps_per_tick { carried_watts += @step(edit heat, watts, cooling) }
+  for _ in 0..@steps_per_tick {
+    invariant @holds(heat) and heat.has_peaks_since(old heat.parts)
+
+    carried_watts += @step(edit heat, watts, cooling)
+  }
+
   heat.joules_carried_away += carried_watts * @step_seconds
 
   if watts.all(power => power == 0.0) { @drop_faded(edit heat) }
@@ -154,7 +193,8 @@ fn Network.drop_faded(self, edit heat: Heat) {
   if 0.0 < left < faded_joules {
     heat = Heat {
       ..@cold(),
-      peaks: heat.peaks,
+      // A rise that was rounded to just under zero goes up here.
+      peaks: heat.peaks.map(peak => max(peak, 0.0)),
       joules_carried_away: heat.joules_carried_away + left,
     }
   }
@@ -172,7 +212,7 @@ spec fn Network.can_take(self, exchange: Exchange) -> Bool {
 fn Network.step(self, edit heat: Heat, watts: [Watts], cooling: Cooling) -> F64 {
   proved require @holds(heat) and watts.size == @design.parts.size and cooling.fits(@design)
 
-  claim @holds(heat)
+  claim @holds(heat) and heat.has_stepped_from(old heat.parts, old heat.peaks)
 
   var exchange = Exchange { sink_watts: List.filled(@design.sinks.size, 0.0), contacts: [] }
   @settle_parts(edit heat, watts, edit exchange)
@@ -191,6 +231,7 @@ fn Network.settle_parts(self, edit heat: Heat, watts: [Watts], edit exchange: Ex
   proved require @holds(heat) and watts.size == @design.parts.size and @can_take(exchange)
 
   claim @holds(heat) and @can_take(exchange)
+  claim heat.has_stepped_from(old heat.parts, old heat.peaks)
 
   for at, part in @design.parts {
     rise = heat.parts[at]

@@ -173,9 +173,13 @@ test "every temperature, and where the heat went, agrees with a plain network's"
     (after, parts) = (simulation.fan_readings(), simulation.part_readings())
     inflows = model.inflows([0, 1].map(at => (before[at].speed + after[at].speed) / 2.0))
     (links, steps) = (model.links(inflows), simulation.steps_per_tick())
+    var peaks = copy model.celsius[..parts.size]
     for _ in 0..steps {
       model.step(parts.map(part => part.watts), links, inflows, design.tick_seconds / F64(steps))
+      for at in 0..parts.size { peaks[at] = max(peaks[at], model.celsius[at]) }
     }
+
+    for at, part in parts { expect part.peak_celsius.is_near(peaks[at], 1e-8) }
 
     zones = simulation.zone_readings().map(zone => zone.celsius)
     nodes = parts.map(part => part.celsius)
