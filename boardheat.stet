@@ -7,7 +7,7 @@ import ./model/cooling { Cooling }
 import ./model/design { BadDesign, Design }
 import ./model/fans { combined_dba }
 import ./model/heat { Heat, Network, is_too_stiff }
-import ./model/throttle { Governor }
+import ./model/throttle { Governor, Throttle }
 import ./model/units { Celsius, Fraction, Watts }
 
 // The heat since the start, in joules. Each of the three is measured by itself.
@@ -120,6 +120,10 @@ export fn Simulation.new(design: Design) -> Simulation fails BadDesign {
   claim if succeeds { identical(result.network.design, design) }
   claim if succeeds { result.ticks == 0 and result.joules_supplied == 0.0 }
   claim if succeeds {
+    every speed in result.fan_speeds { speed == 0.0 }
+  }
+
+  claim if succeeds {
     every governor in result.governors { not governor.is_throttled and governor.peaks.size == 0 }
   }
 
@@ -191,6 +195,15 @@ export fn Simulation.tick(edit self, loads: [F64]) -> List<Event> fails TickProb
     }
   }
 
+  // By what a caller reads, a part that's too hot never runs on, and a warm one never resumes.
+  claim if succeeds {
+    every at, part in @design().parts {
+      if part.throttle is some(throttle) {
+        is_protected((old self).part_readings()[at], @part_readings()[at], throttle)
+      }
+    }
+  }
+
   claim if succeeds {
     are_the_changes(result, old @governors, @governors, @seconds())
   }
@@ -234,6 +247,15 @@ fn mean(a: Fraction, b: Fraction) -> Fraction {
   prove 0.0 <= a + b <= 2.0
   prove 0.0 <= (a + b) / 2.0 <= 1.0
   (a + b) / 2.0
+}
+
+spec fn is_protected(before: PartReading, after: PartReading, throttle: Throttle) -> Bool {
+  after.is_throttled
+    or before.celsius < throttle.trip_celsius
+      and after.celsius < throttle.trip_celsius
+      and if before.is_throttled {
+        before.celsius < throttle.release_celsius and after.celsius < throttle.release_celsius
+      }
 }
 
 spec fn are_good_loads(loads: [F64], part_count: Int) -> Bool {
@@ -361,6 +383,7 @@ export fn Simulation.seconds(self) -> F64 {
 export fn Simulation.steps_per_tick(self) -> Int { @network.steps_per_tick }
 
 export fn Simulation.part_readings(self) -> List<PartReading> {
+  claim result.size == @design().parts.size
   claim every part, reading in result {
     reading.is_throttled == @governors[part].is_throttled
       and reading.watts == @watts[part]
@@ -379,7 +402,16 @@ export fn Simulation.part_readings(self) -> List<PartReading> {
 export fn Simulation.fan_readings(self) -> List<FanReading> {
   claim result.size == @design().fans.size
   claim every at, fan in @design().fans {
-    result[at].speed == @fan_speeds[at] and result[at].target == fan.target(@celsius(@heat.parts))
+    result[at].speed == @fan_speeds[at]
+      and result[at].target == fan.target(@celsius(@heat.parts))
+      and identical(result[at].rpm, @fan_speeds[at] * fan.top_rpm)
+  }
+
+  // By what a caller reads, no part on a shared fan gets less than it demands.
+  claim every at, fan in @design().fans {
+    every curve in fan.curves {
+      result[at].target >= curve.demand(@part_readings()[curve.part].celsius)
+    }
   }
 
   celsius = @celsius(@heat.parts)
