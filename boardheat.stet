@@ -93,6 +93,8 @@ pub type Simulation {
   fan_speeds: List<Fraction>,
   joules_supplied: F64 = 0.0,
   ticks: Size = 0,
+  // The design that it was started with, which only the claims read.
+  first_design: ProofOnly<Design>,
 }
   // Each part is governed by the throttle that the design gave it.
   claim @governors.size == @network.design.parts.size
@@ -105,7 +107,8 @@ pub type Simulation {
   }
   // No watts count toward the heat supplied but the parts' own.
   claim @watts.size == @network.design.parts.size
-  claim every method { identical(@network, old @network) }
+  // The design never changes.
+  claim identical(@network.design, @first_design)
 
 // Starts with everything at the room's temperature, and the fans at rest. It keeps no pointer into
 // the design.
@@ -141,6 +144,7 @@ export fn Simulation.new(design: Design) -> Simulation fails BadDesign {
     watts: List.filled(design.parts.size, 0.0),
     governors: design.parts.map(part => Governor.new(part.throttle)),
     fan_speeds: List.filled(design.fans.size, 0.0),
+    first_design: proof_only(design),
   }
 }
 
@@ -148,6 +152,8 @@ export fn Simulation.new(design: Design) -> Simulation fails BadDesign {
 // that was throttled or resumed, in the parts' order.
 export fn Simulation.tick(edit self, loads: [F64]) -> List<Event> fails TickProblem {
   spec runs = are_good_loads(loads, (old @governors).size)
+
+  claim identical(@network, old @network)
 
   // Loads are refused just when they're bad, and then nothing changes.
   claim if not runs {
