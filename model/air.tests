@@ -21,6 +21,28 @@ test "heat goes downstream and never upstream, however the zones are numbered" {
   expect_rises([path(0, [2, 1, 0])], [0.0, 5.0, 2.0], [7.0, 7.0, 2.0])
 }
 
+test "a heater warms just the zones that its air goes on to, on any paths" (seed: u32) {
+  var rng = random.new(seed)
+  paths = List.filled_by(3, fan => path(fan, List.filled_by(rng.below(4), _ => rng.below(6))))
+  fan_cfm = List.filled_by(3, _ => if rng.chance(0.2) { 0.0 } else { 0.1 + 50.0 * rng.float() })
+  heated = rng.below(6)
+
+  var is_downstream = List.filled_by(6, zone => zone == heated)
+  for _ in 0..6 {
+    for stream in paths.filter(its => fan_cfm[its.fan] > 0.0) {
+      for at in 1..stream.zones.size {
+        if is_downstream[stream.zones[at - 1]] { is_downstream[stream.zones[at]] = true }
+      }
+    }
+  }
+
+  airflow = Airflow.new(paths, fan_cfm, List.filled_by(6, _ => rng.float()))
+  rises = airflow.rises(List.filled_by(6, zone => if zone == heated { 1.0 } else { 0.0 }))
+  for zone, rise in rises {
+    expect if is_downstream[zone] { rise > 0.0 } else { rise == 0.0 }
+  }
+}
+
 test "streams mix in proportion to their flows" {
   paths = [path(0, [0, 2], share: 0.25), path(1, [1, 2])]
   expect_rises(paths, [5.0, 0.0, 0.0], [20.0, 0.0, 4.0])

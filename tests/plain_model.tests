@@ -3,7 +3,7 @@
 // and the number of steps from it.
 
 import random
-import /boardheat { Simulation }
+import /boardheat { FanReading, Simulation }
 import /model/board { Area }
 import /model/design { Design }
 import ./random_designs { Dice }
@@ -15,6 +15,12 @@ type Inflow { from: Int, to: Int, watts_per_kelvin: F64 }
 
 // The nodes are the parts, the zones, the sinks, the cells and the room, in that order.
 type Model { design: Design, celsius: List<F64>, joules_carried_away: F64 = 0.0 }
+
+fn Model.new(design: Design) -> Model {
+  var model = Model { design, celsius: [] }
+  model.celsius = List.filled(model.room() + 1, F64(design.room_celsius))
+  model
+}
 
 fn Model.zone(self, at: Int) -> Int { @design.parts.size + at }
 fn Model.sink(self, at: Int) -> Int { @zone(@design.zones.size) + at }
@@ -152,6 +158,20 @@ fn Model.step(edit self, watts: [F64], links: [Link], inflows: [Inflow], seconds
   @joules_carried_away += joules[@room()] + joules[@zone(0)..@sink(0)].sum()
 }
 
+// Runs the tick that `simulation` has just run, and returns each part's peak.
+fn Model.tick(edit self, watts: [F64], before: [FanReading], simulation: Simulation) -> List<F64> {
+  after = simulation.fan_readings()
+  inflows = @inflows([0, 1].map(at => (before[at].speed + after[at].speed) / 2.0))
+  (links, steps) = (@links(inflows), simulation.steps_per_tick())
+  var peaks = copy @celsius[..watts.size]
+  for _ in 0..steps {
+    @step(watts, links, inflows, @design.tick_seconds / F64(steps))
+    for at in 0..watts.size { peaks[at] = max(peaks[at], @celsius[at]) }
+  }
+
+  peaks
+}
+
 fn Model.stored_joules(self) -> F64 {
   var joules = 0.0
   for node, capacity in @capacities() {
@@ -164,21 +184,13 @@ fn Model.stored_joules(self) -> F64 {
 test "every temperature, and where the heat went, agrees with a plain network's" (seed: u32) {
   var dice = Dice { rng: random.new(seed), spread: 2.0 }
   design = dice.design()
-  var simulation = Simulation.new(design), model = Model { design, celsius: [] }
-  model.celsius = List.filled(model.room() + 1, F64(design.room_celsius))
+  var simulation = Simulation.new(design), model = Model.new(design)
 
   for _ in 0..8 {
     before = simulation.fan_readings()
     _ = simulation.tick(dice.loads())
-    (after, parts) = (simulation.fan_readings(), simulation.part_readings())
-    inflows = model.inflows([0, 1].map(at => (before[at].speed + after[at].speed) / 2.0))
-    (links, steps) = (model.links(inflows), simulation.steps_per_tick())
-    var peaks = copy model.celsius[..parts.size]
-    for _ in 0..steps {
-      model.step(parts.map(part => part.watts), links, inflows, design.tick_seconds / F64(steps))
-      for at in 0..parts.size { peaks[at] = max(peaks[at], model.celsius[at]) }
-    }
-
+    parts = simulation.part_readings()
+    peaks = model.tick(parts.map(part => part.watts), before, simulation)
     for at, part in parts { expect part.peak_celsius.is_near(peaks[at], 1e-8) }
 
     zones = simulation.zone_readings().map(zone => zone.celsius)
@@ -191,5 +203,29 @@ test "every temperature, and where the heat went, agrees with a plain network's"
     heat = simulation.balance()
     expect heat.stored.is_near(model.stored_joules(), 1e-8)
     expect heat.carried_away.is_near(model.joules_carried_away, 1e-8)
+  }
+}
+
+test "a part's warming is what a plain network gives with just that part's heat" (seed: u32) {
+  var dice = Dice { rng: random.new(seed), spread: 2.0 }
+  var design = dice.design()
+  source = dice.rng.below(3)
+  for at in 0..3 {
+    design.parts[at].is_traced = at == source or dice.rng.chance(0.5)
+  }
+
+  var simulation = Simulation.new(design), model = Model.new(design)
+
+  for _ in 0..8 {
+    before = simulation.fan_readings()
+    _ = simulation.tick(dice.loads())
+    var watts = [0.0; 3]
+    watts[source] = simulation.part_readings()[source].watts
+    _ = model.tick(watts, before, simulation)
+
+    its = simulation.warming_by(source) else panic("it's traced")
+    for node, rise in its.parts + its.zones + its.sinks + its.cells {
+      expect rise.is_near(model.celsius[node] - design.room_celsius, 1e-8)
+    }
   }
 }

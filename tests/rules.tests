@@ -100,6 +100,39 @@ test "each fan heads for the highest demand, as fast as it can and no faster" (s
   }
 }
 
+test "the noise and each zone's flow go by the fans' present speeds" (seed: u32) {
+  var dice = Dice { rng: random.new(seed), spread: 2.0 }
+  var design = dice.design()
+  for edit fan in design.fans { fan.top_dba = dice.around(35.0) }
+  var simulation = Simulation.new(design)
+
+  for _ in 0..10 {
+    _ = simulation.tick(dice.loads())
+    fans = simulation.fan_readings()
+    var sound_power = 0.0
+    for at, fan in design.fans {
+      power = 10.0.pow(fan.top_dba / 10.0) * fans[at].speed.powi(5)
+      expect is_level_of(fans[at].noise_dba, power)
+      sound_power += power
+    }
+
+    expect is_level_of(simulation.noise_dba(), sound_power)
+
+    for zone, reading in simulation.zone_readings() {
+      cfm = design.paths.sum(path => {
+        passes = F64(path.zones.count(its => its == zone))
+        passes * path.share * design.fans[path.fan].top_cfm * fans[path.fan].speed
+      })
+
+      expect reading.cfm.is_near(cfm, 1e-12)
+    }
+  }
+}
+
+fn is_level_of(dba: F64?, power: F64) -> Bool {
+  if dba is some(level) { level.is_near(10.0 * power.log10(), 1e-9) } else { power == 0.0 }
+}
+
 test "each part is throttled, limited and resumed as its whole history says" (seed: u32) {
   var dice = Dice { rng: random.new(seed), spread: 2.0 }
   design = dice.design()
