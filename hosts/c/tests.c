@@ -1,5 +1,6 @@
 // Tests what only a C caller can see: the layouts, the failures and who frees what.
 #include <math.h>
+#include <pthread.h>
 #include <stdio.h>
 #include <stdlib.h>
 #include <string.h>
@@ -143,6 +144,39 @@ static void test_refuses_bad_designs(void) {
   EXPECT(strstr(boardheat_stopped(), "JoulesPerKelvin"));
 }
 
+typedef struct {
+  const Sample *sample;
+  double watts;
+  boardheat_Balance heat;
+} Trial;
+
+static void *run_trial(void *argument) {
+  Trial *trial = argument;
+  boardheat_Simulation simulation = start(trial->sample);
+  run(&simulation, trial->watts, 5000);
+  trial->heat = boardheat_Simulation_balance(&simulation);
+  boardheat_drop_Simulation(&simulation);
+  return NULL;
+}
+
+static void test_threads_get_the_answers_that_each_would_alone(void) {
+  Sample sample;
+  fill(&sample);
+  Trial together[4];
+  pthread_t threads[COUNT(together)];
+  for (size_t at = 0; at < COUNT(together); at++) {
+    together[at] = (Trial){.sample = &sample, .watts = 1 + at};
+    EXPECT(pthread_create(&threads[at], NULL, run_trial, &together[at]) == 0);
+  }
+
+  for (size_t at = 0; at < COUNT(together); at++) {
+    EXPECT(pthread_join(threads[at], NULL) == 0);
+    Trial alone = {.sample = &sample, .watts = 1 + at};
+    run_trial(&alone);
+    EXPECT(memcmp(&alone.heat, &together[at].heat, sizeof alone.heat) == 0);
+  }
+}
+
 static bool is_out_of_range(const boardheat_Design *design) {
   boardheat_SimulationOrBadDesign made;
   if (boardheat_try_Simulation_new(NULL, design, &made) != boardheat_RETURNED) return true;
@@ -215,6 +249,7 @@ int main(void) {
   test_settles_after_its_design_is_gone();
   test_reports_throttling();
   test_refuses_a_bad_load_and_goes_on();
+  test_threads_get_the_answers_that_each_would_alone();
   test_refuses_bad_designs();
   test_refuses_a_bad_number_in_any_field();
   puts("The C tests passed.");
