@@ -1,4 +1,4 @@
-import ./design { Sink, Sweep }
+import ./design { Fins, Sink, Sweep }
 import ./samples { bare_part, cell, fixed_fan, mounted_part, passive_sink, strip, tunnel }
 
 fn heat_after(design: Design, watts: [Watts], ticks: Int) -> Heat {
@@ -55,6 +55,28 @@ test "a light sink gets shorter steps, until they're absurd" {
   expect Network.new(design) fails :too_stiff
 }
 
+test "no step is longer than 50 ms" {
+  (tick_seconds, steps) = each((1e-6, 1), (0.05, 1), (0.05001, 2), (3600.0, 72_000))
+  expect Network.new(Design { ..strip(1), tick_seconds }).steps_per_tick == steps
+}
+
+test "the steps allow for all that a sink touches, with its fan at top speed" {
+  // The fan is set to rest. At top speed the sink would have 1 + 2 + 2 + 2 W/K, which is 10 ms.
+  var design = tunnel(fixed_fan(0.0))
+  design.parts[1] = mounted_part(0)
+  fins = Fins { zone: 0, conductance: 2.0, rated_cfm: 4.0 }
+  design.sinks[0] = Sink { heat_capacity: 0.07, still_conductance: 1.0, fins }
+  expect Network.new(design).steps_per_tick == 112
+}
+
+test "the steps allow for all that a cell touches, with its fan at top speed" {
+  // The cell has 10 W/K to each of the room, the air and a part, which is 14.5 ms.
+  var design = Design { ..tunnel(fixed_fan(0.0)), still_film: 50_000.0 }
+  design.zones[0].sweep = Sweep { area: cell(0), film: 100_000.0, rated_cfm: 4.0 }
+  design.parts[0].board_resistance = 0.1
+  expect Network.new(design).steps_per_tick == 77
+}
+
 // How much 10 W warms 4 CFM of air.
 const air_rise = 10.0 / (1200.0 * 4.0 * 0.00047194745)
 
@@ -94,7 +116,12 @@ test "with no load, the last of the heat goes, and doesn't linger as subnormal f
   (network, still_air) = (Network.new(design), Cooling.new(design, []))
   var heat = network.cold()
   network.run_tick(edit heat, [3.0], still_air)
-  for _ in 0..200 { network.run_tick(edit heat, [0.0], still_air) }
+  for _ in 0..200 {
+    before = heat.parts[0]
+    network.run_tick(edit heat, [0.0], still_air)
+    expect heat.peaks == [before]
+  }
+
   expect heat.parts == [0.0]
     and heat.cells == [0.0]
     and heat.joules_carried_away.is_near(3.0, 1e-12)
