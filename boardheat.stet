@@ -105,6 +105,10 @@ pub type Simulation {
   claim every traced in @traces {
     traced.source < @network.design.parts.size and @network.holds(traced.heat)
   }
+  // The parts that are traced are the ones that the design asks for.
+  claim every at, part in @network.design.parts {
+    part.is_traced == any traced in @traces { traced.source == at }
+  }
   // No watts count toward the heat supplied but the parts' own.
   claim @watts.size == @network.design.parts.size
   // The design never changes.
@@ -123,7 +127,8 @@ export fn Simulation.new(design: Design) -> Simulation fails BadDesign {
   claim if succeeds { identical(result.network.design, design) }
   claim if succeeds { result.ticks == 0 and result.joules_supplied == 0.0 }
   claim if succeeds {
-    every speed in result.fan_speeds { speed == 0.0 }
+    (every speed in result.fan_speeds { speed == 0.0 })
+      and every watts in result.watts { watts == 0.0 }
   }
 
   claim if succeeds {
@@ -449,6 +454,9 @@ export fn Simulation.board_celsius(self) -> List<F64> { @celsius(@heat.cells) }
 
 // Returns what the part at position `source` has warmed, or none unless that's a traced part.
 export fn Simulation.warming_by(self, source: Int) -> Warming? {
+  claim (result is not none)
+    == (0 <= source < @design().parts.size and @design().parts[source].is_traced)
+
   its = (try @traces.first_where(traced => traced.source == source)).heat
   Warming { parts: its.parts, sinks: its.sinks, zones: its.zones, cells: its.cells }
 }
