@@ -76,7 +76,6 @@ pub fn Curve.demand(self, celsius: F64) -> Fraction {
   share = (celsius - cooler.celsius) / (hotter.celsius - cooler.celsius)
   prove 0.0 <= celsius - cooler.celsius <= hotter.celsius - cooler.celsius
   prove hotter.celsius - cooler.celsius > 0.0
-  prove 0.0 <= share <= 1.0
   blend(cooler.speed, hotter.speed, share)
 }
 

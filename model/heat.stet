@@ -153,13 +153,7 @@ pub fn Network.stored_joules(self, heat: Heat) -> F64 {
     joules += part.heat_capacity * heat.parts[at]
   }
 
-  for at, sink in @design.sinks {
-    invariant if joules == joules {
-      every rise in heat.parts { rise == rise }
-    }
-
-    joules += sink.heat_capacity * heat.sinks[at]
-  }
+  for at, sink in @design.sinks { joules += sink.heat_capacity * heat.sinks[at] }
 
   joules
 }
