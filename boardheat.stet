@@ -200,6 +200,7 @@ export fn Simulation.tick(edit self, loads: [F64]) -> List<Event> fails TickProb
     }
   }
 
+  // A part's peak is at least its temperature at the tick's start and at its end.
   claim if succeeds {
     every part, peak in @celsius(@heat.peaks) {
       peak >= @celsius((old @heat).parts)[part] and peak >= @celsius(@heat.parts)[part]
@@ -229,6 +230,7 @@ export fn Simulation.tick(edit self, loads: [F64]) -> List<Event> fails TickProb
   events = update_throttles(edit @governors, @celsius(@heat.peaks), @seconds())
   if not @balance().is_within_tolerance() { fail :out_of_balance }
 
+  // A NaN can't balance, so no part has one, and each peak can be compared.
   prove @balance().stored == @balance().stored
   prove every rise in @heat.parts { rise == rise }
   prove every part, peak in @heat.peaks {
@@ -248,6 +250,7 @@ fn mean_speeds(earlier: [Fraction], later: [Fraction]) -> List<Fraction> {
   proved require earlier.size == later.size
 
   claim result.size == later.size
+  claim every at, speed in result { speed == mean(earlier[at], later[at]) }
 
   List.filled_by(later.size, at => mean(earlier[at], later[at]))
 }
