@@ -96,22 +96,54 @@ them). Each traced part adds as much again. None of this has been compared with 
 
 ## What's proved, checked and tested
 
-**Proved.** The first four are about each tick that succeeds.
-- A fan moves toward the highest of its curves' demands and its minimum speed. It never
-  passes that, and only its spin-up or spin-down time holds it back. Reading each demand off its
-  curve is only tested.
-- A running part is throttled exactly when its peak reaches its trip temperature. It resumes exactly when
-  its last `release_ticks` peaks were all below its release temperature. Finding the peak is only tested.
-- A throttled part is given its load or its limit, whichever is less, and any other part its whole load.
-- The tick reports each part that slowed down or resumed, once, and no other.
+### Proved
+**Designs and loads**
+- Each number in a design is within the range that model/ranges.stet gives. So none is a NaN or
+  infinite, and none that's divided by is zero. A number from C is checked on its way in.
+- Such a design is accepted exactly when its items fit each other and it isn't too stiff. A refusal
+  names an item that has that fault. Finding the time constant that makes it too stiff is only tested.
 - Loads are refused exactly when their count is wrong or one isn't from 0 to a million watts, and then
   nothing changes.
+- No accepted design and no load can take an index or a number out of range, short of 2^56 ticks. Running
+  out of memory still stops the call, and there's no limit on how long a tick takes.
+- The design never changes. Just the parts that it traces have a warming.
 
-**Checked on every tick:** the heat supplied equals the heat stored plus the heat carried away, **to within
-a millionth of the heat supplied plus a microjoule.** A tick fails with `out_of_balance` otherwise. On
-the sample board the error is under a trillionth.
+**Heat**
+- The heat supplied starts at zero. Each tick adds the watts that the parts drew, times its length.
+- A tick with good loads succeeds exactly when the heat balances, by the check below. That it does
+  balance is only tested.
 
-**Only tested:** the temperatures, against textbook cases, a plain model and a finer grid; that nothing is
-colder than the room; that air carries heat only downstream; that the warmings add up; noise; the refusal
-of bad designs; and the calls from C. Indexes and ranges are checked as it runs, so a bug there would
-stop the call.
+**Fans**
+- A curve demands its first speed below its first point, and its last speed from its last point on.
+  In between it's within 1e-14 of the straight line. If its speeds never fall, a hotter part never
+  demands less.
+- A fan's target is the highest of its minimum speed and its curves' demands, at the temperatures in
+  `part_readings`.
+- In each tick a fan moves toward the target that the tick began with. It never passes that, and only
+  its spin-up or spin-down time holds it back.
+
+**Throttles,** in each tick that succeeds
+- A running part is throttled exactly when its peak reaches its trip temperature. It resumes exactly when
+  its last `release_ticks` peaks were all below its release temperature.
+- A part's peak is at least its temperature at the tick's start and end. So a part that reads at or above
+  its trip temperature is throttled, and one that reads at or above its release temperature doesn't resume.
+  That the peak is exactly the highest of the tick's steps is only tested.
+- A throttled part is given its load or its limit, whichever is less, and any other part its whole load.
+- The tick reports each part that slowed down or resumed, once, and no other.
+
+No proof says that a temperature is right. The proofs are about the Stet source, and not the C interface.
+
+### Checked on every tick
+The heat supplied equals the heat stored plus the heat carried away, **to within a millionth of the heat
+supplied plus a microjoule.** A tick fails with `out_of_balance` otherwise. On the sample board the error
+is under a trillionth.
+
+### Only tested
+- That the heat balances, that nothing is colder than the room, and that the warmings add up. These are
+  tried on made-up designs, including short runs with numbers at the ends of their ranges.
+- The temperatures, against textbook cases, a plain model and a finer grid. The plain model also checks
+  the peaks, each part's warming, the heat stored and the heat carried away.
+- That air carries heat only downstream, and each zone's flow.
+- That a step is short enough to be stable.
+- Noise.
+- The calls from C, including a bad number in each field, and several threads at once.
