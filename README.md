@@ -101,7 +101,7 @@ them). Each traced part adds as much again. None of this has been compared with 
 - Each number in a design is within the range that model/ranges.stet gives. So none is a NaN or
   infinite, and none that's divided by is zero. A number from C is checked on its way in.
 - Such a design is accepted exactly when its items fit each other and it isn't too stiff. A refusal
-  names an item that has that fault. Finding the time constant that makes it too stiff is only tested.
+  gives a fault that it really has. Finding the time constant that makes it too stiff is only tested.
 - Loads are refused exactly when their count is wrong or one isn't from 0 to a million watts, and then
   nothing changes.
 - No accepted design and no load can take an index or a number out of range, short of 2^56 ticks. Running
