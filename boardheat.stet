@@ -32,6 +32,7 @@ spec fn is_balanced(heat: Balance) -> Bool {
 
 fn Balance.is_within_tolerance(self) -> Bool {
   claim result == is_balanced(self)
+  claim if result { @stored == @stored }  // A NaN never balances.
 
   error = (@supplied - (@stored + @carried_away)).abs()
   error <= balance_tolerance * @supplied + balance_tolerance_joules
