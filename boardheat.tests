@@ -109,6 +109,15 @@ test "a part overshoots while a slow fan catches up" {
   expect slow.zone_readings().all(zone => zone.cfm == 4.0 and zone.celsius.is_near(29.414, 0.001))
 }
 
+test "a fan that's up to speed early in a long tick cools at that speed for the rest of it" {
+  design = tunnel(Fan { ..fixed_fan(1.0), spin_up_seconds: 0.1 })
+  var long = Simulation.new(Design { ..design, tick_seconds: 10.0 })
+  var short = Simulation.new(Design { ..design, tick_seconds: 0.1 })
+  long.run([40.0, 0.0], 1)
+  short.run([40.0, 0.0], 100)
+  expect long.part_readings()[0].celsius.is_near(short.part_readings()[0].celsius, 0.25)
+}
+
 // Part 1 is on a sink that stays cold, so it approaches 25 C + 0.5 K/W with a time constant of 5 s.
 fn throttled_design() -> Design {
   var design = two_parts()
