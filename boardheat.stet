@@ -223,7 +223,7 @@ export fn Simulation.tick(edit self, loads: [F64]) -> List<Event> fails TickProb
 
   @watts = allowed_watts(@governors, loads)
   earlier_speeds = replace(edit @fan_speeds, @next_fan_speeds())
-  moving_air = Cooling.new(@design(), mean_speeds(earlier_speeds, @fan_speeds))
+  moving_air = Cooling.new(@design(), mean_speeds(@design(), earlier_speeds, @fan_speeds))
   @network.run_tick(edit @heat, @watts, moving_air)
   run_traces(edit @traces, @network, @watts, moving_air)
   @joules_supplied += @watts.sum() * @design().tick_seconds
@@ -247,21 +247,17 @@ export fn Simulation.tick(edit self, loads: [F64]) -> List<Event> fails TickProb
   events
 }
 
-fn mean_speeds(earlier: [Fraction], later: [Fraction]) -> List<Fraction> {
-  proved require earlier.size == later.size
+fn mean_speeds(design: Design, earlier: [Fraction], later: [Fraction]) -> List<Fraction> {
+  proved require earlier.size == later.size == design.fans.size
 
   claim result.size == later.size
-  claim every at, speed in result { speed == mean(earlier[at], later[at]) }
+  claim every at, fan in design.fans {
+    result[at] == fan.mean_speed(earlier[at], later[at], design.tick_seconds)
+  }
 
-  List.filled_by(later.size, at => mean(earlier[at], later[at]))
-}
-
-fn mean(a: Fraction, b: Fraction) -> Fraction {
-  claim (2.0 * result - a - b).abs() <= 1e-14
-
-  prove 0.0 <= a + b <= 2.0
-  prove 0.0 <= (a + b) / 2.0 <= 1.0
-  (a + b) / 2.0
+  List.filled_by(later.size, at => {
+    design.fans[at].mean_speed(earlier[at], later[at], design.tick_seconds)
+  })
 }
 
 spec fn is_protected(before: PartReading, after: PartReading, throttle: Throttle) -> Bool {

@@ -176,6 +176,13 @@ pub fn Fan.next_speed(self, speed: Fraction, target: Fraction, seconds: TickSeco
   }
 }
 
+// Returns the fan's mean speed over a tick in which it went from one speed to another.
+pub fn Fan.mean_speed(self, from: Fraction, to: Fraction, _seconds: TickSeconds) -> Fraction {
+  claim min(from, to) <= result <= max(from, to)
+
+  blend(to, from, 0.5)
+}
+
 // Returns the fan's noise by the fan laws, in which sound power follows the speed to the fifth
 // power. A fan at rest has no level.
 pub fn Fan.noise_dba(self, speed: Fraction) -> F64? {

@@ -1,3 +1,4 @@
+import random
 import ./samples { fixed_fan, ramp }
 
 fn point(celsius: Celsius, speed: Fraction) -> CurvePoint { CurvePoint { celsius, speed } }
@@ -28,6 +29,29 @@ test "a fan speeds up and slows down at its own rates, and stops at its target" 
   fan = fixed_fan(0.0)
   expect fan.next_speed(0.0, 1.0, 1.0) == 0.25 and fan.next_speed(1.0, 0.0, 1.0) == 0.875
   expect fan.next_speed(each(0.4, 0.5, 0.6), 0.5, 1.0) == 0.5
+}
+
+// From 10 ms to 100 s.
+fn any_seconds(edit rng: random.Rng) -> F64 { 0.01 * 10.0.pow(4.0 * rng.float()) }
+
+test "a fan's mean speed over a tick is its mean over a thousand slices of it" (seed: u32) {
+  var rng = random.new(seed)
+  fan = Fan {
+    ..fixed_fan(0.0),
+    spin_up_seconds: any_seconds(edit rng),
+    spin_down_seconds: any_seconds(edit rng),
+  }
+
+  seconds = any_seconds(edit rng)
+  (start, target) = (F64(rng.below(11)) / 10.0, F64(rng.below(11)) / 10.0)
+
+  var speed: Fraction = start, mean = 0.0
+  for _ in 0..1000 {
+    speed = fan.next_speed(speed, target, seconds / 1000.0)
+    mean += speed / 1000.0
+  }
+
+  expect fan.mean_speed(start, fan.next_speed(start, target, seconds), seconds).is_near(mean, 0.001)
 }
 
 test "a fan is 15 dB quieter at half speed, and silent at rest" {

@@ -6,6 +6,7 @@ import random
 import /boardheat { FanReading, Simulation }
 import /model/board { Area }
 import /model/design { Design }
+import /model/fans { Fan }
 import ./random_designs { Dice }
 
 type Link { a: Int, b: Int, conductance: F64 }
@@ -158,10 +159,18 @@ fn Model.step(edit self, watts: [F64], links: [Link], inflows: [Inflow], seconds
   @joules_carried_away += joules[@room()] + joules[@zone(0)..@sink(0)].sum()
 }
 
+// A fan goes at a steady rate until it reaches its target, and then stays there.
+fn Model.mean_speed(self, fan: Fan, from: F64, to: F64) -> F64 {
+  changing = max((to - from) * fan.spin_up_seconds, (from - to) * fan.spin_down_seconds)
+  steady = @design.tick_seconds - changing
+  (changing * (from + to) / 2.0 + steady * to) / @design.tick_seconds
+}
+
 // Runs the tick that `simulation` has just run, and returns each part's peak.
 fn Model.tick(edit self, watts: [F64], before: [FanReading], simulation: Simulation) -> List<F64> {
   after = simulation.fan_readings()
-  inflows = @inflows([0, 1].map(at => (before[at].speed + after[at].speed) / 2.0))
+  speeds = [0, 1].map(at => @mean_speed(@design.fans[at], before[at].speed, after[at].speed))
+  inflows = @inflows(speeds)
   (links, steps) = (@links(inflows), simulation.steps_per_tick())
   var peaks = copy @celsius[..watts.size]
   for _ in 0..steps {
