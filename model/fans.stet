@@ -177,10 +177,17 @@ pub fn Fan.next_speed(self, speed: Fraction, target: Fraction, seconds: TickSeco
 }
 
 // Returns the fan's mean speed over a tick in which it went from one speed to another.
-pub fn Fan.mean_speed(self, from: Fraction, to: Fraction, _seconds: TickSeconds) -> Fraction {
+pub fn Fan.mean_speed(self, from: Fraction, to: Fraction, seconds: TickSeconds) -> Fraction {
   claim min(from, to) <= result <= max(from, to)
 
-  blend(to, from, 0.5)
+  // It's halfway between the two on average while it changes, and at `to` from then on.
+  changing_seconds = if to > from {
+    (to - from) * @spin_up_seconds
+  } else {
+    (from - to) * @spin_down_seconds
+  }
+
+  blend(to, from, 0.5 * min(changing_seconds / seconds, 1.0))
 }
 
 // Returns the fan's noise by the fan laws, in which sound power follows the speed to the fifth
