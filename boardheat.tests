@@ -203,6 +203,14 @@ test "the noise is that of the fans that are turning" {
   expect simulation.noise_dba() is some(dba) and dba.is_near(27.959, 0.001)
 }
 
+test "a fan is silent once its spin-down time has passed" {
+  fan = Fan { ..fixed_fan(0.0), spin_down_seconds: 1.0 }
+  var simulation = Simulation.new(Design { ..two_parts(), tick_seconds: 0.1, fans: [fan] })
+  simulation.fan_speeds = [1.0]
+  simulation.run([0.0, 0.0], 10)
+  expect simulation.noise_dba() == none
+}
+
 test "a trace shows that the upstream part warms the downstream one, and not the reverse" {
   var design = tunnel(fixed_fan(1.0))
   for edit part in design.parts { part.is_traced = true }
