@@ -169,6 +169,9 @@ pub fn Fan.next_speed(self, speed: Fraction, target: Fraction, seconds: TickSeco
   claim slowest <= result <= fastest
   claim result == target or result == if target > speed { fastest } else { slowest }
 
+  // Rounding never leaves it just short of the target, such as all but stopped.
+  claim result == target or result + 1e-9 < target or result - 1e-9 > target
+
   if target > speed {
     min(target, speed + seconds / @spin_up_seconds)
   } else {

@@ -34,6 +34,23 @@ test "a fan speeds up and slows down at its own rates, and stops at its target" 
 // From 10 ms to 100 s.
 fn any_seconds(edit rng: random.Rng) -> F64 { 0.01 * 10.0.pow(4.0 * rng.float()) }
 
+test "a fan reaches its target in just the ticks that its rate calls for" (seed: u32) {
+  var rng = random.new(seed)
+  (seconds, ticks_per_tenth) = ([0.001, 0.01, 0.1, 0.3][rng.below(4)], 1 + rng.below(200))
+  spin_seconds = 10.0 * F64(ticks_per_tenth) * seconds
+  fan = Fan { ..fixed_fan(0.0), spin_up_seconds: spin_seconds, spin_down_seconds: spin_seconds }
+  (from_tenths, to_tenths) = (rng.below(11), rng.below(11))
+  target = F64(to_tenths) / 10.0
+
+  var speed: Fraction = F64(from_tenths) / 10.0
+  for _ in 0..(to_tenths - from_tenths).abs() * ticks_per_tenth {
+    expect speed != target
+    speed = fan.next_speed(speed, target, seconds)
+  }
+
+  expect speed == target
+}
+
 test "a fan's mean speed over a tick is its mean over a thousand slices of it" (seed: u32) {
   var rng = random.new(seed)
   fan = Fan {
