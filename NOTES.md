@@ -13,7 +13,8 @@
 ## Rules that must always hold
 1. The heat that I supplied is either stored or was carried away, within the tolerance.
 2. A shared fan follows the highest demand among its parts, so a cool part never slows a hot part's fan.
-3. A fan never changes speed faster than its spin-up and spin-down times allow.
+3. A fan never changes speed faster than its spin-up and spin-down times allow, except that it
+   arrives once it's within a billionth of top speed of its target.
 4. A part that reaches its trip temperature is throttled, and resumes only after staying below its
    release temperature for the full count of ticks. I'm told each time that either happens.
 5. Nothing gets colder than the room, and air carries heat only downstream.

@@ -120,7 +120,8 @@ them). Each traced part adds as much again. None of this has been compared with 
 - A fan's target is the highest of its minimum speed and its curves' demands, at the temperatures in
   `part_readings`.
 - In each tick a fan moves toward the target that the tick began with. It never passes that, and only
-  its spin-up or spin-down time holds it back.
+  its spin-up or spin-down time holds it back. It keeps to that rate, except to close a last gap of up to
+  a billionth of top speed.
 
 **Throttles,** in each tick that succeeds
 - A running part is throttled exactly when its peak reaches its trip temperature. It resumes exactly when

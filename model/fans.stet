@@ -159,6 +159,9 @@ pub fn Fan.target(self, part_celsius: [F64]) -> Fraction {
   highest
 }
 
+// Ten steps of 0.1 down from 1 end at 1.4e-16, so a fan that's this near its target has arrived.
+const speed_rounding = 1e-9
+
 // Returns the fan's speed after it has moved toward its target for one tick.
 pub fn Fan.next_speed(self, speed: Fraction, target: Fraction, seconds: TickSeconds) -> Fraction {
   spec fastest = speed + seconds / @spin_up_seconds
@@ -166,17 +169,16 @@ pub fn Fan.next_speed(self, speed: Fraction, target: Fraction, seconds: TickSeco
 
   // It never moves away from the target or passes it, and only its rates hold it back.
   claim min(speed, target) <= result <= max(speed, target)
-  claim slowest <= result <= fastest
+  claim slowest - 1e-9 <= result <= fastest + 1e-9
   claim result == target or result == if target > speed { fastest } else { slowest }
 
   // Rounding never leaves it just short of the target, such as all but stopped.
   claim result == target or result + 1e-9 < target or result - 1e-9 > target
 
-  if target > speed {
-    min(target, speed + seconds / @spin_up_seconds)
-  } else {
-    max(target, speed - seconds / @spin_down_seconds)
-  }
+  (faster, slower) = (speed + seconds / @spin_up_seconds, speed - seconds / @spin_down_seconds)
+  if target > faster + speed_rounding { return faster }
+  if target < slower - speed_rounding { return slower }
+  target
 }
 
 // Returns the fan's mean speed over a tick in which it went from one speed to another.
