@@ -106,13 +106,17 @@ test "air takes a bare part's heat from the board, and brings it to a sink downs
   expect heat.cells[0].is_near(air_rise + 20.0, 1e-6) and heat.parts[1].is_near(air_rise, 1e-6)
 }
 
-test "with no load, the last of the heat goes, and doesn't linger as subnormal floats" {
-  design = Design {
-    ..strip(1),
-    still_film: 5000.0,
-    parts: [Part { ..bare_part(0), heat_capacity: 0.1 }],
-  }
+fn Heat.has_subnormal(self) -> Bool {
+  (@cells + @parts + @sinks + @zones).any(rise => 0.0 < rise.abs() < 2.3e-308)
+}
 
+// Its heat fades by a factor of e in about half a second.
+fn quick_to_cool() -> Design {
+  Design { ..strip(1), still_film: 5000.0, parts: [Part { ..bare_part(0), heat_capacity: 0.1 }] }
+}
+
+test "with no load, the last of the heat goes, and doesn't linger as subnormal floats" {
+  design = quick_to_cool()
   (network, still_air) = (Network.new(design), Cooling.new(design, []))
   var heat = network.cold()
   network.run_tick(edit heat, [3.0], still_air)
@@ -125,4 +129,9 @@ test "with no load, the last of the heat goes, and doesn't linger as subnormal f
   expect heat.parts == [0.0]
     and heat.cells == [0.0]
     and heat.joules_carried_away.is_near(3.0, 1e-12)
+}
+
+test "a load that has died away to almost nothing leaves no subnormal floats" {
+  // This is where a load ends up if it's multiplied by 0.9 in every tick.
+  expect not heat_after(quick_to_cool(), [2.5e-323], 10).has_subnormal()
 }
