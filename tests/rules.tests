@@ -64,6 +64,28 @@ test "those rules hold at the ends of every range, and no tick is out of balance
   while not keeps_heat_rules(extremes.design(), () => extremes.loads(), is_extreme: true) {}
 }
 
+test "no load is so faint that it leaves subnormal floats, on which steps are slow" (seed: u32) {
+  var dice = Dice { rng: random.new(seed), spread: 2.0 }
+  var simulation = Simulation.new(dice.design())
+  scale = 10.0.pow(-324.0 * dice.rng.float().pow(0.25))
+
+  for _ in 0..5 {
+    _ = simulation.tick(dice.loads().map(load => load * scale))
+    for source in 0..3 {
+      its = simulation.warming_by(source) else panic("every part is traced")
+      for rise in its.parts + its.sinks + its.zones + its.cells {
+        expect rise == 0.0 or rise > 2.3e-308
+      }
+    }
+
+    balance = simulation.balance()
+    expect (balance.stored + balance.carried_away).is_near(
+      balance.supplied,
+      1e-11 * balance.supplied + 1e-320,
+    )
+  }
+}
+
 // Goes along the curve from left to right, keeping the last answer that applies.
 fn plain_demand(curve: Curve, celsius: F64) -> F64 {
   var speed: F64 = curve.points[0].speed
