@@ -30,6 +30,8 @@
   under a part still loses heat to the air, which stands for the top of the part.
 - A fan's paths may take less than all of its air. The rest cools nothing. A path with under 1e-100 CFM
   has none.
+- A load of under 1e-100 W warms nothing, and the last 1e-100 J of an idle board is dropped. Both count as
+  carried away.
 - A fan's shares may add up to a billionth over 1, to allow for rounding.
 - A tick that fails as `out_of_balance` has still run, and returns no events. `part_readings` shows which
   parts are throttled.

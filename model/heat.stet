@@ -21,6 +21,9 @@ const step_per_time_constant = 0.9
 // when less than this is left, it's counted as carried away.
 const faded_joules = 1e-100
 
+// A caller's load can fade in the same way, so one that's under this goes straight to the room.
+const faded_watts = 1e-100
+
 // A design as heat capacities and conductances.
 pub type Network {
   pub readonly design: Design,
@@ -166,18 +169,21 @@ pub fn Network.run_tick(self, edit heat: Heat, watts: [Watts], cooling: Cooling)
   claim @holds(heat) and heat.has_peaks_since(old heat.parts)
 
   heat.peaks = heat.parts
+  warming_watts: List<Watts> = watts.map(power => if power < faded_watts { 0.0 } else { power })
+  heat.joules_carried_away += watts.sum(power => if power < faded_watts { power } else { 0.0 })
+    * @design.tick_seconds
 
   // The steps are added up first, since each would lose digits against a long run's total.
   var carried_watts = 0.0
   for _ in 0..@steps_per_tick {
     invariant @holds(heat) and heat.has_peaks_since(old heat.parts)
 
-    carried_watts += @step(edit heat, watts, cooling)
+    carried_watts += @step(edit heat, warming_watts, cooling)
   }
 
   heat.joules_carried_away += carried_watts * @step_seconds
 
-  if watts.all(power => power == 0.0) { @drop_faded(edit heat) }
+  if warming_watts.all(power => power == 0.0) { @drop_faded(edit heat) }
 }
 
 fn Network.drop_faded(self, edit heat: Heat) {
