@@ -75,3 +75,9 @@ test "the air carries out what it took from the surfaces, on any paths" (seed: u
   expect airflow.watts_carried_out(rises).is_near(taken, 1e-9)
   expect rises.all(rise => 0.0 <= rise <= 50.0)
 }
+
+test "a path through 10,000 zones doesn't take seconds for each tick" {
+  paths = [path(0, List.filled_by(10_000, zone => zone))]
+  watts = List.filled_by(10_000, zone => if zone == 0 { 1.0 } else { 0.0 })
+  for _ in 0..60 { expect_rises(paths, watts, List.filled(10_000, 1.0)) }
+}
