@@ -81,3 +81,23 @@ test "a path through 10,000 zones doesn't take seconds for each tick" {
   watts = List.filled_by(10_000, zone => if zone == 0 { 1.0 } else { 0.0 })
   for _ in 0..60 { expect_rises(paths, watts, List.filled(10_000, 1.0)) }
 }
+
+// Returns how many numbers it keeps for the solution, each of which is used in every step.
+fn Airflow.term_count(self) -> Int { @factors.sum(row => row.size) }
+
+test "the work of a step grows just as the paths do, however the zones are numbered" (seed: u32) {
+  var rng = random.new(seed)
+  side = 2 + rng.below(15)
+  var numbers: List<Size> = List.filled_by(side * side, zone => zone)
+  rng.shuffle(edit numbers)
+
+  rows = List.filled_by(side, row => copy numbers[row * side..(row + 1) * side])
+  crossing = rows + List.filled_by(side, column => rows.map(row => row[column]))
+  there_and_back = rows + rows.map(row => row.reversed())
+  through_one_zone = rows.map(row => row[..1] + numbers[..1] + row[1..])
+  for streams in [rows, crossing, there_and_back, through_one_zone] {
+    paths = streams.map(zones => path(0, zones))
+    airflow = Airflow.new(paths, [1.0], List.filled(numbers.size, 1.0))
+    expect airflow.term_count() <= numbers.size + streams.sum(zones => zones.size)
+  }
+}
