@@ -4,6 +4,7 @@
 // heat that enters the zone equals the heat that leaves. Paths may cross in opposite directions, so
 // all the zones are solved together.
 
+import ./mixing { Balances, Solution }
 import ./units { Fraction }
 
 // A stream of air that comes from the room, passes through some zones and returns to the room.
@@ -52,19 +53,11 @@ pub fn zone_flows(paths: [AirPath], fan_cfm: [F64], zone_count: Size) -> List<F6
 // Air that leaves for the room from a zone.
 type Outlet { zone: Size, watts_per_kelvin: F64 }
 
-// The zones' heat balances at one set of fan speeds, ready to solve.
-pub type Airflow {
-  // The LU factors of the balances, with a row for each zone.
-  factors: List<List<F64>>,
-  outlets: List<Outlet>,
-}
-  claim is_square(@factors) and every outlet in @outlets { outlet.zone < @factors.size }
+// The air at one set of fan speeds.
+pub type Airflow { solution: Solution, outlets: List<Outlet> }
+  claim every outlet in @outlets { outlet.zone < @solution.zone_count() }
 
-spec fn is_square(rows: [List<F64>]) -> Bool {
-  every row in rows { row.size == rows.size }
-}
-
-pub spec fn Airflow.zone_count(self) -> Int { @factors.size }
+pub spec fn Airflow.zone_count(self) -> Int { @solution.zone_count() }
 
 // `conductances` has the W/K between each zone's air and all the surfaces that it touches.
 pub fn Airflow.new(paths: [AirPath], fan_cfm: [F64], conductances: [F64]) -> Airflow {
@@ -72,63 +65,29 @@ pub fn Airflow.new(paths: [AirPath], fan_cfm: [F64], conductances: [F64]) -> Air
 
   claim result.zone_count() == conductances.size
 
-  var rows = List.filled(conductances.size, List.filled(conductances.size, 0.0))
-  var outlets = List<Outlet>()
+  var balances = Balances.new(conductances), outlets = List<Outlet>()
   for path in paths {
     watts_per_kelvin = path.cfm(fan_cfm[path.fan]) * watts_per_kelvin_per_cfm
     for at, zone in path.zones {
-      rows[zone][zone] += watts_per_kelvin
-      if at > 0 { rows[zone][path.zones[at - 1]] -= watts_per_kelvin }
+      if at == 0 {
+        balances.add_fresh_air(zone, watts_per_kelvin)
+      } else {
+        balances.add_stream(path.zones[at - 1], zone, watts_per_kelvin)
+      }
     }
 
     if path.zones.last() is some(zone) { outlets.push(Outlet { zone, watts_per_kelvin }) }
   }
 
-  for zone, conductance in conductances {
-    rows[zone][zone] += conductance
-
-    // Still air that touches nothing has no balance to solve, and is at the room's temperature.
-    if rows[zone][zone] == 0.0 { rows[zone][zone] = 1.0 }
-  }
-
-  factor(edit rows)
-  Airflow { factors: rows, outlets }
-}
-
-// No rows need swapping, since as much air leaves each zone as enters it from the others.
-fn factor(edit rows: [List<F64>]) {
-  proved require is_square(rows)
-
-  claim is_square(rows)
-
-  for pivot in 0..rows.size {
-    for row in pivot + 1..rows.size {
-      if rows[row][pivot] == 0.0 { continue }
-      multiple = rows[row][pivot] / rows[pivot][pivot]
-      rows[row][pivot] = multiple
-      for column in pivot + 1..rows.size { rows[row][column] -= multiple * rows[pivot][column] }
-    }
-  }
+  Airflow { solution: balances.solve(), outlets }
 }
 
 // Returns each zone's rise, given the watts that its surfaces would give to air at the room's
 // temperature.
 pub fn Airflow.rises(self, take watts: List<F64>) -> List<F64> {
-  require watts.size == @factors.size
+  proved require watts.size == @zone_count()
 
-  claim result.size == @zone_count()
-
-  var rises = watts
-  for zone, row in @factors {
-    for other in 0..zone { rises[zone] -= row[other] * rises[other] }
-  }
-
-  for zone, row in reverse @factors {
-    for other in zone + 1..row.size { rises[zone] -= row[other] * rises[other] }
-    rises[zone] /= row[zone]
-  }
-
-  rises
+  @solution.rises(watts)
 }
 
 // Returns the watts that the air takes with it to the room.

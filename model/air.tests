@@ -76,6 +76,27 @@ test "the air carries out what it took from the surfaces, on any paths" (seed: u
   expect rises.all(rise => 0.0 <= rise <= 50.0)
 }
 
+test "as much heat leaves each zone as enters it, on any paths" (seed: u32) {
+  var rng = random.new(seed)
+  count = 1 + rng.below(30)
+  paths = List.filled_by(6, fan => path(fan, List.filled_by(rng.below(20), _ => rng.below(count))))
+  fan_cfm = List.filled_by(6, _ => if rng.chance(0.2) { 0.0 } else { 50.0 * rng.float() })
+  conductances = List.filled_by(count, _ => if rng.chance(0.5) { 0.0 } else { rng.float() })
+  offered = conductances.map(conductance => conductance * 50.0 * rng.float())
+  rises = Airflow.new(paths, fan_cfm, conductances).rises(offered)
+
+  var gains = List.filled_by(count, zone => offered[zone] - conductances[zone] * rises[zone])
+  for stream in paths {
+    var incoming = 0.0
+    for zone in stream.zones {
+      gains[zone] += fan_cfm[stream.fan] / unit_flow * (incoming - rises[zone])
+      incoming = rises[zone]
+    }
+  }
+
+  for gain in gains { expect gain.is_near(0.0, 1e-10) }
+}
+
 test "a path through 10,000 zones doesn't take seconds for each tick" {
   paths = [path(0, List.filled_by(10_000, zone => zone))]
   watts = List.filled_by(10_000, zone => if zone == 0 { 1.0 } else { 0.0 })
@@ -83,7 +104,9 @@ test "a path through 10,000 zones doesn't take seconds for each tick" {
 }
 
 // Returns how many numbers it keeps for the solution, each of which is used in every step.
-fn Airflow.term_count(self) -> Int { @factors.sum(row => row.size) }
+fn Airflow.term_count(self) -> Int {
+  @solution.watt_shares.size + @solution.watts_per_kelvin.size + @solution.rise_shares.size
+}
 
 test "the work of a step grows just as the paths do, however the zones are numbered" (seed: u32) {
   var rng = random.new(seed)
