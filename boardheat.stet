@@ -43,8 +43,9 @@ pub type TickProblem =
   | wrong_load_count
   // This part's load isn't from 0 to a million watts. Nothing has changed.
   | bad_load(Size)
-  // The tick ran, but the Balance is outside its tolerance, so the results can't be trusted.
-  | out_of_balance
+  // The tick ran, but the Balance is outside its tolerance, so the results can't be trusted. This
+  // holds the tick's events, which C has to drop.
+  | out_of_balance(List<Event>)
 
 pub data PartReading {
   celsius: F64,
@@ -171,7 +172,7 @@ export fn Simulation.tick(edit self, loads: [F64]) -> List<Event> fails TickProb
 
   // With good loads, it succeeds exactly when the heat balances.
   claim if runs {
-    if is_balanced(@balance()) { succeeds } else { fails :out_of_balance }
+    if is_balanced(@balance()) { succeeds } else { fails :out_of_balance(_) }
   }
 
   // One tick passes, and the heat supplied grows by what the parts drew in that time.
@@ -229,7 +230,7 @@ export fn Simulation.tick(edit self, loads: [F64]) -> List<Event> fails TickProb
   @joules_supplied += @watts.sum() * @design().tick_seconds
   @ticks += 1
   events = update_throttles(edit @governors, @celsius(@heat.peaks), @seconds())
-  if not @balance().is_within_tolerance() { fail :out_of_balance }
+  if not @balance().is_within_tolerance() { fail :out_of_balance([]) }
 
   // A NaN can't balance, so no part has one, and each peak can be compared.
   prove @balance().stored == @balance().stored
@@ -275,7 +276,7 @@ spec fn are_good_loads(loads: [F64], part_count: Int) -> Bool {
 
 fn allowed_watts(governors: [Governor], loads: [F64]) -> List<Watts> fails TickProblem {
   claim succeeds == are_good_loads(loads, governors.size)
-  claim never fails :out_of_balance
+  claim never fails :out_of_balance(_)
   claim if fails :wrong_load_count { loads.size != governors.size }
   claim if fails :bad_load(at) { at < loads.size and not 0.0 <= loads[at] <= 1e6 }
   claim if succeeds { result.size == governors.size == loads.size }

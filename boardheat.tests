@@ -54,14 +54,14 @@ test "a tick allows an error of just under the tolerance, and not just over" {
   simulation.joules_supplied += 0.999 * error
   expect simulation.tick([0.0, 0.0]) succeeds
   simulation.joules_supplied += 0.002 * error
-  expect simulation.tick([0.0, 0.0]) fails :out_of_balance
+  expect simulation.tick([0.0, 0.0]) fails :out_of_balance(_)
 }
 
 test "a tick reports heat that has gone missing, or come from nowhere" {
   var simulation = Simulation.new(two_parts())
   simulation.run([1.0, 9.0], 10)
   simulation.joules_supplied += each(0.001, -0.001, F64.nan())
-  expect simulation.tick([0.0, 0.0]) fails :out_of_balance
+  expect simulation.tick([0.0, 0.0]) fails :out_of_balance(_)
 }
 
 test "bad loads are refused, and change nothing" {
@@ -147,6 +147,14 @@ test "a part is throttled when it's too hot, and resumes after three whole ticks
   ]
   expect watts == List.filled(4, 200.0) + List.filled(8, 20.0) + [200.0]
   expect simulation.balance().supplied == 1160.0
+}
+
+test "a tick that's out of balance still says which part it throttled" {
+  var simulation = Simulation.new(throttled_design())
+  simulation.run([0.0, 200.0], 3)
+  simulation.joules_supplied += 1.0
+  expect simulation.tick([0.0, 200.0]) fails :out_of_balance(events)
+    and events == [Event { seconds: 4.0, part: 1, change: :throttled }]
 }
 
 test "a part that's too hot only in the middle of a tick is still throttled" {
