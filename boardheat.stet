@@ -218,8 +218,13 @@ export fn Simulation.tick(edit self, loads: [F64]) -> List<Event> fails TickProb
     }
   }
 
+  // However a tick that runs ends, it reports each part that slowed down or resumed.
   claim if succeeds {
     are_the_changes(result, old @governors, @governors, @seconds())
+  }
+
+  claim if fails :out_of_balance(events) {
+    are_the_changes(events, old @governors, @governors, @seconds())
   }
 
   @watts = allowed_watts(@governors, loads)
