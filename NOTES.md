@@ -33,6 +33,4 @@
 - A load of under 1e-100 W warms nothing, and the last 1e-100 J of an idle board is dropped. Both count as
   carried away.
 - A fan's shares may add up to a billionth over 1, to allow for rounding.
-- A tick that fails as `out_of_balance` has still run, and returns no events. `part_readings` shows which
-  parts are throttled.
 - A design that would need steps of under a microsecond is refused as `too_stiff`.

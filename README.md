@@ -130,14 +130,15 @@ them). Each traced part adds as much again. None of this has been compared with 
   its trip temperature is throttled, and one that reads at or above its release temperature doesn't resume.
   That the peak is exactly the highest of the tick's steps is only tested.
 - A throttled part is given its load or its limit, whichever is less, and any other part its whole load.
-- The tick reports each part that slowed down or resumed, once, and no other.
+- The tick reports each part that slowed down or resumed, once, and no other. So does one that's out
+  of balance.
 
 No proof says that a temperature is right. The proofs are about the Stet source, and not the C interface.
 
 ### Checked on every tick
 The heat supplied equals the heat stored plus the heat carried away, **to within a millionth of the heat
-supplied plus a microjoule.** A tick fails with `out_of_balance` otherwise. On the sample board the error
-is under a trillionth.
+supplied plus a microjoule.** A tick fails with `out_of_balance` otherwise. It has still run, and the
+failure holds its events, which you drop. On the sample board the error is under a trillionth.
 
 ### Only tested
 - That the heat balances, that nothing is colder than the room, and that the warmings add up. These are

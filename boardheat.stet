@@ -235,7 +235,7 @@ export fn Simulation.tick(edit self, loads: [F64]) -> List<Event> fails TickProb
   @joules_supplied += @watts.sum() * @design().tick_seconds
   @ticks += 1
   events = update_throttles(edit @governors, @celsius(@heat.peaks), @seconds())
-  if not @balance().is_within_tolerance() { fail :out_of_balance([]) }
+  if not @balance().is_within_tolerance() { fail :out_of_balance(events) }
 
   // A NaN can't balance, so no part has one, and each peak can be compared.
   prove @balance().stored == @balance().stored
