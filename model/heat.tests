@@ -135,3 +135,13 @@ test "a load that has died away to almost nothing leaves no subnormal floats" {
   // This is where a load ends up if it's multiplied by 0.9 in every tick.
   expect not heat_after(quick_to_cool(), [2.5e-323], 10).has_subnormal()
 }
+
+test "the least load warms the board, and what's left when it fades is counted as carried away" {
+  design = quick_to_cool()
+  (network, still_air) = (Network.new(design), Cooling.new(design, []))
+  var heat = heat_after(design, [3e-100], 1)
+  expect network.stored_joules(heat) > 1e-100
+
+  network.run_tick(edit heat, [each(0.0, 1e-200)], still_air)
+  expect network.stored_joules(heat) == 0.0 and heat.joules_carried_away.is_near(3e-100, 1e-112)
+}
