@@ -44,7 +44,8 @@ int main(void) {
               .coverage = {.data = coverage, .size = 4}},
     .parts = {.data = &chip, .size = 1},
   };
-  boardheat_SimulationOrBadDesign made = boardheat_Simulation_new(&design);
+  boardheat_SimulationOrBadDesign made;
+  if (boardheat_try_Simulation_new(NULL, &design, &made) != boardheat_RETURNED) return 1;
   if (made.kind != boardheat_SimulationOrBadDesign_ok) return 1;
 
   double watts = 5;
@@ -73,7 +74,7 @@ int main(void) {
 - Free each list or Warming that you're given with its `boardheat_drop_…`. The library keeps no history.
 - Items that don't fit together, and bad loads, come back as failures. **A number in a design that's
   outside its range aborts `boardheat_Simulation_new`.** For designs that people type in, call
-  `boardheat_try_Simulation_new`, as sample_board.h does, and it returns a status instead.
+  `boardheat_try_Simulation_new`, as the example does, and it returns a status instead.
 - Simulations share nothing, so each fan setting can run on a thread of its own.
 
 ## The model
