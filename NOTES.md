@@ -9,6 +9,21 @@
 - **What does "which part warms which" measure?** Here it's how many degrees of each part's present
   temperature came from another part's heat, with the fans and throttles as they really ran. It isn't
   what would happen with that part switched off, since the fans would then run differently.
+- **How accurate must a short burst be?** SPEC.md gives no accuracy. Steps are only as short as stability
+  needs, so a light part can read low and miss its trip unless the caller shortens the tick (see
+  README.md). Fitting the steps to the lightest part would mend that, and slow the whole board.
+- **Must the balance hold for 1e10 steps on an insulated board?** A part that holds a megajoule rounds
+  away a load of 0.1 mW at steps of a microsecond, and its ticks would fail as `out_of_balance` after
+  2.5 simulated hours. Carrying each temperature's rounding forward would mend that, and slow every step.
+- **May a path name a zone twice in a row?** Here each mention is a pass, so `[0, 0]` gives the zone 8 CFM
+  from a 4 CFM fan, and cools it to match. It could count once, or be refused.
+- **Should noise have a floor?** The fan law has none, so a 40 dBA fan at a tenth of its speed reads
+  -10 dBA. A real one would have motor noise, and a speed below which it stalls.
+- **Should a number that's out of range be an ordinary refusal?** Here it aborts `Simulation_new`, and the
+  `try_` form names its unit but not its field. Naming the field would mean taking the ranges out of the
+  header's types.
+- **Should a tick's work be limited?** An hour's tick on the stiffest board is 3.6e9 steps, and can't be
+  interrupted. A caller can read `steps_per_tick` first.
 
 ## Rules that must always hold
 1. The heat that I supplied is either stored or was carried away, within the tolerance.

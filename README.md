@@ -93,7 +93,14 @@ int main(void) {
 
 A tick is divided into steps of at most 50 ms, and as short as the board needs to stay stable. Ten
 minutes of the sample board take about 1 s on one core in 2 mm cells, and 10 s in 1 mm cells (74,000 of
-them). Each traced part adds as much again. None of this has been compared with a real board.
+them). Each traced part adds as much again. Each part and each swept zone adds a little too, so that
+2,000 parts on 1 mm cells take about ten times as long as six. Air that loops back among hundreds of
+zones is slow to solve.
+
+**Choose a tick that's short beside what you want to see,** and check it by trying a shorter one. Fans
+cool at one mean speed for a whole tick, so a ramp that fills a single tick can put a part 10 degrees
+out. A light part lags a change in its load: one with a time constant of 20 ms reads 82 C after a burst
+of 50 ms in one tick, and 100 C in ticks of 0.5 ms. None of this has been compared with a real board.
 
 ## What's proved, checked and tested
 
@@ -139,14 +146,16 @@ No proof says that a temperature is right. The proofs are about the Stet source,
 ### Checked on every tick
 The heat supplied equals the heat stored plus the heat carried away, **to within a millionth of the heat
 supplied plus a microjoule.** A tick fails with `out_of_balance` otherwise. It has still run, and the
-failure holds its events, which you drop. On the sample board the error is under a trillionth.
+failure holds its events, which you drop. On the sample board the error is under a trillionth. A board
+that loses almost no heat can drift out of the tolerance by rounding, in some 1e10 steps.
 
 ### Only tested
 - That the heat balances, that nothing is colder than the room, and that the warmings add up. These are
   tried on made-up designs, including short runs with numbers at the ends of their ranges.
 - The temperatures, against textbook cases, a plain model and a finer grid. The plain model also checks
   the peaks, each part's warming, the heat stored and the heat carried away.
-- That air carries heat only downstream, and each zone's flow.
+- That air carries heat only downstream, and each zone's flow and heat balance.
+- A fan's mean speed over a tick. It's proved only to lie between the speeds at the tick's two ends.
 - That a step is short enough to be stable.
 - Noise.
 - The calls from C, including a bad number in each field, and several threads at once.

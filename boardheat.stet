@@ -396,7 +396,7 @@ export fn Simulation.seconds(self) -> F64 {
   F64(@ticks) * @design().tick_seconds
 }
 
-// Returns how many steps a tick is divided into. A tick's cost is this times the number of cells.
+// Returns how many steps a tick is divided into. A tick's cost is in proportion to this.
 export fn Simulation.steps_per_tick(self) -> Int { @network.steps_per_tick }
 
 export fn Simulation.part_readings(self) -> List<PartReading> {
