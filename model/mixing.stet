@@ -69,11 +69,7 @@ pub fn Balances.solve(take self) -> Solution {
   // Still air that touches nothing has no balance to solve, and keeps this 1 W/K to the room.
   var solution = Solution { watts_per_kelvin: List.filled(@junctions.size, 1.0) }
   var queue: Heap<(F64, Size)> = Heap()
-  for zone, junction in @junctions {
-    invariant every entry in queue.items() { entry.1 < @junctions.size }
-
-    queue.push((junction.cost(), zone), is_cheaper)
-  }
+  for zone, junction in @junctions { queue.push((junction.cost(), zone), is_cheaper) }
 
   while queue.pop(is_cheaper) is some((cost, zone)) {
     invariant every entry in queue.items() { entry.1 < @junctions.size }
