@@ -1,0 +1,97 @@
+// Gives short bursts to light parts, whose exact temperatures are known.
+
+import /boardheat { Event, Simulation }
+import /model/board { Board }
+import /model/design { Design, Mount, Part, Sink }
+import /model/samples { cell }
+import /model/throttle { Throttle }
+import /model/units { JoulesPerKelvin, KelvinsPerWatt }
+
+// A die that's insulated from the board, on a heavy sink that loses nothing.
+fn die_on_sink(heat_capacity: JoulesPerKelvin, resistance: KelvinsPerWatt) -> Design {
+  board = Board {
+    columns: 1,
+    rows: 1,
+    cell_mm: 20.0,
+    laminate_mm: 1.5,
+    copper_mm: 0.14,
+    coverage: [0.5],
+  }
+
+  die = Part {
+    footprint: cell(0),
+    heat_capacity,
+    board_resistance: 1e9,
+    mount: Mount { sink: 0, resistance },
+    is_traced: true,
+  }
+
+  Design {
+    room_celsius: 25.0,
+    tick_seconds: 0.05,
+    still_film: 0.0,
+    board,
+    parts: [die],
+    sinks: [Sink { heat_capacity: 350.0, still_conductance: 0.0 }],
+  }
+}
+
+const trips_at_95 = Throttle {
+  trip_celsius: 95.0,
+  release_celsius: 35.0,
+  release_ticks: 1,
+  limit_watts: 0.0,
+}
+
+fn expect_reading(simulation: Simulation, celsius: F64, peak: F64) {
+  die = simulation.part_readings()[0]
+  expect die.celsius.is_near(celsius, 0.1) and die.peak_celsius.is_near(peak, 0.1)
+}
+
+// Runs a tick for each load.
+fn expect_celsius(design: Design, loads: [F64], expected: [F64]) {
+  var simulation = Simulation.new(design)
+  for at, load in loads {
+    _ = simulation.tick([load])
+    expect simulation.part_readings()[0].celsius.is_near(expected[at], 0.1)
+  }
+}
+
+test "a light die is throttled by a burst of one tick, and resumes as soon as it has cooled" {
+  var design = die_on_sink(0.05, 0.4)
+  design.parts[0].throttle = trips_at_95
+  var simulation = Simulation.new(design)
+
+  expect simulation.tick([200.0]) == [Event { seconds: 0.05, part: 0, change: :throttled }]
+  expect_reading(simulation, 98.4, peak: 98.4)
+  expect simulation.warming_by(0) is some(own) and own.parts[0].is_near(73.4, 0.1)
+  expect simulation.balance().supplied == 10.0
+
+  expect simulation.tick([0.0]).is_empty()
+  expect_reading(simulation, 31.0, peak: 98.4)
+
+  expect simulation.tick([0.0]) == [Event { seconds: 3.0 * 0.05, part: 0, change: :resumed }]
+  expect_reading(simulation, 25.5, peak: 31.0)
+}
+
+test "a die whose time constant is about a tick doesn't lag its load" {
+  design = Design { ..die_on_sink(0.5, 0.25), tick_seconds: 0.1 }
+  expect_celsius(design, [200.0, 200.0, 200.0], [52.5, 64.9, 70.5])
+}
+
+test "a light part with no sink doesn't lag its load" {
+  var design = Design {
+    ..die_on_sink(0.01, 1.0),
+    parts: [Part { footprint: cell(0), heat_capacity: 0.01, board_resistance: 4.0 }],
+    sinks: [],
+  }
+
+  design.board = Board { ..design.board, cell_mm: 100.0, coverage: [1.0] }
+  expect_celsius(design, [10.0, 10.0, 0.0], [53.5, 61.7, 35.5])
+}
+
+test "the lightest die follows its load at once, and needs no extra steps" {
+  design = die_on_sink(1e-9, 0.4)
+  expect Simulation.new(design).steps_per_tick() == 1
+  expect_celsius(design, [200.0, 0.0], [105.0, 25.0])
+}
