@@ -9,26 +9,26 @@ import /model/design { Design }
 import /model/fans { Fan }
 import ./random_designs { Dice }
 
-type Link { a: Int, b: Int, conductance: F64 }
+pub type Link { a: Int, b: Int, conductance: F64 }
 
 // Air that enters the node `to` at the temperature of the node `from`.
-type Inflow { from: Int, to: Int, watts_per_kelvin: F64 }
+pub type Inflow { from: Int, to: Int, watts_per_kelvin: F64 }
 
 // The nodes are the parts, the zones, the sinks, the cells and the room, in that order.
-type Model { design: Design, celsius: List<F64>, joules_carried_away: F64 = 0.0 }
+pub data Model { design: Design, celsius: List<F64>, joules_carried_away: F64 = 0.0 }
 
-fn Model.new(design: Design) -> Model {
+pub fn Model.new(design: Design) -> Model {
   var model = Model { design, celsius: [] }
   model.celsius = List.filled(model.room() + 1, F64(design.room_celsius))
   model
 }
 
 fn Model.zone(self, at: Int) -> Int { @design.parts.size + at }
-fn Model.sink(self, at: Int) -> Int { @zone(@design.zones.size) + at }
+pub fn Model.sink(self, at: Int) -> Int { @zone(@design.zones.size) + at }
 fn Model.cell(self, at: Int) -> Int { @sink(@design.sinks.size) + at }
-fn Model.room(self) -> Int { @cell(@design.board.coverage.size) }
+pub fn Model.room(self) -> Int { @cell(@design.board.coverage.size) }
 
-fn Model.cells_in(self, area: Area) -> List<Int> {
+pub fn Model.cells_in(self, area: Area) -> List<Int> {
   List.filled_by(area.columns * area.rows, at => {
     @cell((area.row + at / area.columns) * @design.board.columns + area.column + at % area.columns)
   })
@@ -47,7 +47,7 @@ fn Model.capacities(self) -> List<F64> {
   parts + List.filled(@design.zones.size, 0.0) + sinks + cells
 }
 
-fn Model.inflows(self, speeds: [F64]) -> List<Inflow> {
+pub fn Model.inflows(self, speeds: [F64]) -> List<Inflow> {
   var inflows = List<Inflow>()
   for path in @design.paths {
     cfm = speeds[path.fan] * @design.fans[path.fan].top_cfm * path.share
@@ -81,7 +81,7 @@ fn Model.board_links(self) -> List<Link> {
   links
 }
 
-fn Model.links(self, inflows: [Inflow]) -> List<Link> {
+pub fn Model.links(self, inflows: [Inflow]) -> List<Link> {
   cfm = List.filled_by(@design.zones.size, at => {
     inflows
       .filter(inflow => inflow.to == @zone(at))
@@ -116,7 +116,7 @@ fn Model.links(self, inflows: [Inflow]) -> List<Link> {
   links
 }
 
-fn Model.step(edit self, watts: [F64], links: [Link], inflows: [Inflow], seconds: F64) {
+pub fn Model.step(edit self, watts: [F64], links: [Link], inflows: [Inflow], seconds: F64) {
   capacities = @capacities()
 
   // A part or a zone becomes the weighted mean of its own past, its neighbors and the incoming air.
