@@ -1,16 +1,18 @@
 // Moves heat between the parts, the sinks, the board, the air and the room. Each temperature here
 // is a rise over the room's, in kelvins.
 //
-// A tick is divided into steps. In each, a part settles against its sink and its cells as they were
-// when the step began (backward Euler), so a tiny part is stable at any step. The air does the
-// same. The sinks and the cells then take exactly the heat that those gave them (forward Euler).
+// A tick is divided into steps. In each, a part follows its exact exponential against its sink and
+// its cells as they were when the step began, so a tiny part needs no shorter step. The air settles
+// against them too. The sinks and the cells then take exactly the heat that those gave them
+// (forward Euler).
 
 import ./board { Contact, Grid }
 import ./cooling { Cooling }
 import ./design { BadDesign, Design, Part }
+import ./response { Response, toward }
 import ./units { Watts }
 
-// Longer steps would blur how a small part follows its load.
+// Longer steps would blur how the sinks and the cells follow the loads.
 const longest_step_seconds = 0.05
 const shortest_step_seconds = 1e-6
 
@@ -31,7 +33,9 @@ pub type Network {
   room: Contact,
   pub readonly steps_per_tick: Int,
   step_seconds: F64,
+  responses: List<Response>,
 }
+  claim @responses.size == @design.parts.size
   claim @design.fits() and @grid.is_for(@design.board) and @room.area == @design.board.area()
 
 // Where the heat in a Network is.
@@ -86,14 +90,23 @@ pub fn Network.new(design: Design) -> Network fails BadDesign {
   stable_seconds = step_per_time_constant * shortest_time_constant(design, grid, room)
   if not (stable_seconds >= shortest_step_seconds) { fail :too_stiff }
   steps = (design.tick_seconds / min(stable_seconds, longest_step_seconds)).ceil()
+  step_seconds = design.tick_seconds / steps
 
   Network {
     design,
     grid,
     room,
     steps_per_tick: steps.to_int() else never,
-    step_seconds: design.tick_seconds / steps,
+    step_seconds,
+    responses: design.parts.map(part => {
+      Response.new(step_seconds * total_conductance(part) / part.heat_capacity)
+    }),
   }
+}
+
+// Returns the W/K from a part to its cells and its sink together.
+fn total_conductance(part: Part) -> F64 {
+  1.0 / part.board_resistance + if part.mount is some(mount) { 1.0 / mount.resistance } else { 0.0 }
 }
 
 fn room_contact(design: Design) -> Contact {
@@ -234,23 +247,26 @@ fn Network.settle_parts(self, edit heat: Heat, watts: [Watts], edit exchange: Ex
   claim heat.has_stepped_from(old heat.parts, old heat.peaks)
 
   for at, part in @design.parts {
-    rise = heat.parts[at]
-    board_rise = @grid.total_rise(heat.cells, part.footprint) / F64(part.footprint.cell_count())
-    var gain = watts[at] + (board_rise - rise) / part.board_resistance
-    var conductance = part.heat_capacity / @step_seconds + 1.0 / part.board_resistance
+    resting = @resting_rise(heat, part, watts[at])
+    mean = toward(heat.parts[at], resting, @responses[at].on_average)
+    heat.parts[at] = toward(heat.parts[at], resting, @responses[at].by_the_end)
+    heat.peaks[at] = max(heat.peaks[at], heat.parts[at])
+    exchange.contacts.push(footprint_contact(part, mean))
     if part.mount is some(mount) {
-      gain += (heat.sinks[mount.sink] - rise) / mount.resistance
-      conductance += 1.0 / mount.resistance
-    }
-
-    settled = rise + gain / conductance
-    heat.parts[at] = settled
-    heat.peaks[at] = max(heat.peaks[at], settled)
-    exchange.contacts.push(footprint_contact(part, settled))
-    if part.mount is some(mount) {
-      exchange.sink_watts[mount.sink] += (settled - heat.sinks[mount.sink]) / mount.resistance
+      exchange.sink_watts[mount.sink] += (mean - heat.sinks[mount.sink]) / mount.resistance
     }
   }
+}
+
+// Returns the rise at which a part would pass on just its `watts`.
+fn Network.resting_rise(self, heat: Heat, part: Part, watts: Watts) -> F64 {
+  proved require @holds(heat) and @grid.has(part.footprint)
+  proved require if part.mount is some(mount) { mount.sink < heat.sinks.size }
+
+  board_rise = @grid.total_rise(heat.cells, part.footprint) / F64(part.footprint.cell_count())
+  var offered_watts = watts + board_rise / part.board_resistance
+  if part.mount is some(mount) { offered_watts += heat.sinks[mount.sink] / mount.resistance }
+  offered_watts / total_conductance(part)
 }
 
 fn Network.settle_air(self, edit heat: Heat, cooling: Cooling, edit exchange: Exchange) {

@@ -49,7 +49,7 @@ fn Exact.new(design: Design) -> Exact {
     waits.push(wait)
   }
 
-  Exact { model, waits }
+  Exact { model: Model.new(design), waits }
 }
 
 // Returns the states that a tick passes through. They're closest together at its start, where a

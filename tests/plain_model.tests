@@ -119,12 +119,9 @@ pub fn Model.links(self, inflows: [Inflow]) -> List<Link> {
 pub fn Model.step(edit self, watts: [F64], links: [Link], inflows: [Inflow], seconds: F64) {
   capacities = @capacities()
 
-  // A part or a zone becomes the weighted mean of its own past, its neighbors and the incoming air.
-  var weights = capacities.map(capacity => capacity / seconds) + [0.0]
-  var sums = List.filled_by(
-    weights.size,
-    node => weights[node] * @celsius[node] + (watts.get(node) else 0.0),
-  )
+  // A part or a zone heads for the weighted mean of its neighbors and the incoming air.
+  var weights = List.filled(@celsius.size, 0.0)
+  var sums = List.filled_by(weights.size, node => watts.get(node) else 0.0)
   for link in links {
     for (node, other) in [(link.a, link.b), (link.b, link.a)] {
       weights[node] += link.conductance
@@ -136,7 +133,7 @@ pub fn Model.step(edit self, watts: [F64], links: [Link], inflows: [Inflow], sec
   var change = 1.0
   while change > 1e-12 {
     change = 0.0
-    for node in 0..@sink(0) {
+    for node in @zone(0)..@sink(0) {
       incoming = inflows.filter(inflow => inflow.to == node)
       weight = weights[node] + incoming.sum(inflow => inflow.watts_per_kelvin)
       sum = sums[node] + incoming.sum(inflow => inflow.watts_per_kelvin * @celsius[inflow.from])
@@ -146,9 +143,18 @@ pub fn Model.step(edit self, watts: [F64], links: [Link], inflows: [Inflow], sec
     }
   }
 
+  // A part's distance from there fades exponentially, and its links feel the mean of that.
+  var means = copy @celsius
+  for node in 0..@zone(0) {
+    (goal, time_constant) = (sums[node] / weights[node], capacities[node] / weights[node])
+    change_in_step = (@celsius[node] - goal) * (-seconds / time_constant).expm1()
+    means[node] = goal - change_in_step * time_constant / seconds
+    @celsius[node] += change_in_step
+  }
+
   var joules = List.filled(@celsius.size, 0.0)
   for link in links {
-    moved = link.conductance * (@celsius[link.a] - @celsius[link.b]) * seconds
+    moved = link.conductance * (means[link.a] - means[link.b]) * seconds
     joules[link.a] -= moved
     joules[link.b] += moved
   }
