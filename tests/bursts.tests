@@ -95,3 +95,26 @@ test "the lightest die follows its load at once, and needs no extra steps" {
   expect Simulation.new(design).steps_per_tick() == 1
   expect_celsius(design, [200.0, 0.0], [105.0, 25.0])
 }
+
+test "a light die is throttled by a burst that also warms its small sink" {
+  // The sink takes the 10 J, less the die's own, and the die is 80 C above it.
+  var design = die_on_sink(each(1e-9, 1e-4), 0.4)
+  design.sinks[0].heat_capacity = 0.5
+  design.parts[0].throttle = Throttle { ..trips_at_95, trip_celsius: 110.0 }
+  var simulation = Simulation.new(design)
+
+  expect simulation.tick([200.0]) == [Event { seconds: 0.05, part: 0, change: :throttled }]
+  expect_reading(simulation, 125.0, peak: 125.0)
+}
+
+test "a light part with no sink keeps up with a small cell that its burst warms" {
+  // The cell has 0.0810375 J/K, and the part is 60 C above it.
+  var design = Design {
+    ..die_on_sink(1e-9, 1.0),
+    parts: [Part { footprint: cell(0), heat_capacity: 1e-9, board_resistance: 3.0 }],
+    sinks: [],
+  }
+
+  design.board.cell_mm = 5.0
+  expect_celsius(design, [20.0, 0.0], [97.3, 37.3])
+}
