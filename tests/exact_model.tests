@@ -4,6 +4,7 @@
 import random
 import /boardheat { Simulation }
 import /model/design { Design }
+import /model/throttle { Throttle }
 import ./plain_model { Model }
 import ./random_designs { Dice }
 
@@ -141,4 +142,21 @@ test "a part's warming is within 1 C for each 0.5 C that its heat moves the neig
       expect rise.is_near(now[at], allowed_error(fastest[at]))
     }
   }
+}
+
+test "a burst that takes a part 1% past its trip throttles it, whatever it's on" (seed: u32) {
+  var dice = Dice { rng: random.new(seed), spread: 2.0 }
+  var design = dice.steady_design()
+  part = dice.rng.below(3)
+  loads = List.filled_by(3, at => if at == part { dice.around(3.0) } else { 0.0 })
+  exact = Exact.new(design)
+  design.parts[part].throttle = Throttle {
+    trip_celsius: highest(exact.tick(exact.model.celsius, loads), part) / 1.01,
+    release_celsius: 0.0,
+    release_ticks: 1,
+    limit_watts: 0.0,
+  }
+
+  var simulation = steady_simulation(design)
+  expect simulation.tick(loads).map(event => (event.part, event.change)) == [(part, :throttled)]
 }
