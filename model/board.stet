@@ -79,11 +79,14 @@ pub data Contact {
 pub type Grid {
   columns: CellCount,
   rows: CellCount,
+  capacities: List<F64>,
+  // How far a joule moves each cell, along with whatever it's laden with.
   kelvins_per_joule: List<F64>,
   // The W/K to the next cell in the row, and in the column. Both are zero at the board's edge.
   east: List<F64>,
   south: List<F64>,
 }
+  claim @capacities.size == @columns * @rows
   claim @kelvins_per_joule.size == @east.size == @south.size == @columns * @rows
 
 pub spec fn Grid.cell_count(self) -> Int { @columns * @rows }
@@ -102,10 +105,12 @@ pub fn Grid.new(board: Board) -> Grid {
   claim result.is_for(board)
 
   (columns, count) = (board.columns, board.coverage.size)
+  capacities = board.coverage.map(coverage => board.cell_capacity(coverage))
   Grid {
     columns,
     rows: board.rows,
-    kelvins_per_joule: board.coverage.map(coverage => 1.0 / board.cell_capacity(coverage)),
+    kelvins_per_joule: capacities.map(capacity => 1.0 / capacity),
+    capacities,
     east: List.filled_by(count, at => if (at + 1) % columns == 0 {
       0.0
     } else {
@@ -119,10 +124,23 @@ pub fn Grid.new(board: Board) -> Grid {
   }
 }
 
+// Makes each cell of an area move as if it held `capacity` more. The heat which that takes up is
+// the caller's to count, and isn't in `stored_joules`.
+pub fn Grid.lade(edit self, area: Area, capacity: F64) {
+  proved require @has(area)
+
+  for row in area.row..area.row + area.rows {
+    start = row * @columns + area.column
+    for at in start..start + area.columns {
+      @kelvins_per_joule[at] = 1.0 / (1.0 / @kelvins_per_joule[at] + capacity)
+    }
+  }
+}
+
 pub fn Grid.stored_joules(self, rises: [F64]) -> F64 {
   proved require rises.size == @cell_count()
 
-  math.sum_of_pairs(rises, @kelvins_per_joule, (rise, per_joule) => rise / per_joule)
+  math.sum_of_pairs(rises, @capacities, (rise, capacity) => rise * capacity)
 }
 
 pub simd fn Grid.total_rise(self, rises: [F64], area: Area) -> F64 {

@@ -5,6 +5,9 @@
 // its cells as they were when the step began, so a tiny part needs no shorter step. The air settles
 // against them too. The sinks and the cells then take exactly the heat that those gave them
 // (forward Euler).
+//
+// Last, each part makes up for how far its sink and cells moved meanwhile, which a light part
+// follows at once. They've paid for that heat by moving as if they held that share of the part.
 
 import ./board { Contact, Grid }
 import ./cooling { Cooling }
@@ -34,8 +37,11 @@ pub type Network {
   pub readonly steps_per_tick: Int,
   step_seconds: F64,
   responses: List<Response>,
+  // Each sink's heat capacity, with the shares of its parts that follow it within a step.
+  laden_sink_capacities: List<F64>,
 }
   claim @responses.size == @design.parts.size
+  claim @laden_sink_capacities.size == @design.sinks.size
   claim @design.fits() and @grid.is_for(@design.board) and @room.area == @design.board.area()
 
 // Where the heat in a Network is.
@@ -86,11 +92,25 @@ pub fn Network.new(design: Design) -> Network fails BadDesign {
   claim if is_too_stiff(design) { fails :too_stiff } else { succeeds }
   claim if succeeds { result.steps_per_tick >= 1 }
 
-  (grid, room) = (Grid.new(design.board), room_contact(design))
+  var grid = Grid.new(design.board)
+  room = room_contact(design)
   stable_seconds = step_per_time_constant * shortest_time_constant(design, grid, room)
   if not (stable_seconds >= shortest_step_seconds) { fail :too_stiff }
   steps = (design.tick_seconds / min(stable_seconds, longest_step_seconds)).ceil()
   step_seconds = design.tick_seconds / steps
+  responses = design.parts.map(part => {
+    Response.new(step_seconds * total_conductance(part) / part.heat_capacity)
+  })
+
+  // A part follows its cells and its sink in proportion to its conductance to each.
+  var laden_sink_capacities = design.sinks.map(sink => F64(sink.heat_capacity))
+  for at, part in design.parts {
+    per_conductance = responses[at].on_average * part.heat_capacity / total_conductance(part)
+    grid.lade(part.footprint, per_conductance * footprint_contact(part).conductance)
+    if part.mount is some(mount) {
+      laden_sink_capacities[mount.sink] += per_conductance / mount.resistance
+    }
+  }
 
   Network {
     design,
@@ -98,9 +118,8 @@ pub fn Network.new(design: Design) -> Network fails BadDesign {
     room,
     steps_per_tick: steps.to_int() else never,
     step_seconds,
-    responses: design.parts.map(part => {
-      Response.new(step_seconds * total_conductance(part) / part.heat_capacity)
-    }),
+    responses,
+    laden_sink_capacities,
   }
 }
 
@@ -186,12 +205,16 @@ pub fn Network.run_tick(self, edit heat: Heat, watts: [Watts], cooling: Cooling)
   heat.joules_carried_away += watts.sum(power => if power < faded_watts { power } else { 0.0 })
     * @design.tick_seconds
 
+  var resting_rises =
+    List.filled_by(watts.size, at => @resting_rise(heat, @design.parts[at], warming_watts[at]))
+
   // The steps are added up first, since each would lose digits against a long run's total.
   var carried_watts = 0.0
   for _ in 0..@steps_per_tick {
     invariant @holds(heat) and heat.has_peaks_since(old heat.parts)
 
-    carried_watts += @step(edit heat, warming_watts, cooling)
+    carried_watts += @step(edit heat, resting_rises, cooling)
+    @catch_up_parts(edit heat, warming_watts, edit resting_rises)
   }
 
   heat.joules_carried_away += carried_watts * @step_seconds
@@ -222,39 +245,53 @@ spec fn Network.can_take(self, exchange: Exchange) -> Bool {
 }
 
 // Returns the watts that were carried away.
-fn Network.step(self, edit heat: Heat, watts: [Watts], cooling: Cooling) -> F64 {
-  proved require @holds(heat) and watts.size == @design.parts.size and cooling.fits(@design)
+fn Network.step(self, edit heat: Heat, resting_rises: [F64], cooling: Cooling) -> F64 {
+  proved require @holds(heat) and resting_rises.size == @design.parts.size and cooling.fits(@design)
 
   claim @holds(heat) and heat.has_stepped_from(old heat.parts, old heat.peaks)
 
   var exchange = Exchange { sink_watts: List.filled(@design.sinks.size, 0.0), contacts: [] }
-  @settle_parts(edit heat, watts, edit exchange)
+  @settle_parts(edit heat, resting_rises, edit exchange)
   @settle_air(edit heat, cooling, edit exchange)
   carried_watts = @lose_to_room(heat, edit exchange) + cooling.airflow.watts_carried_out(heat.zones)
 
   @grid.conduct(edit heat.cells, exchange.contacts, @step_seconds)
-  for at, sink in @design.sinks {
-    heat.sinks[at] += exchange.sink_watts[at] * @step_seconds / sink.heat_capacity
+  for at, capacity in @laden_sink_capacities {
+    heat.sinks[at] += exchange.sink_watts[at] * @step_seconds / capacity
   }
 
   carried_watts
 }
 
-fn Network.settle_parts(self, edit heat: Heat, watts: [Watts], edit exchange: Exchange) {
-  proved require @holds(heat) and watts.size == @design.parts.size and @can_take(exchange)
+fn Network.settle_parts(self, edit heat: Heat, resting_rises: [F64], edit exchange: Exchange) {
+  proved require @holds(heat) and resting_rises.size == @design.parts.size and @can_take(exchange)
 
   claim @holds(heat) and @can_take(exchange)
   claim heat.has_stepped_from(old heat.parts, old heat.peaks)
 
   for at, part in @design.parts {
-    resting = @resting_rise(heat, part, watts[at])
-    mean = toward(heat.parts[at], resting, @responses[at].on_average)
-    heat.parts[at] = toward(heat.parts[at], resting, @responses[at].by_the_end)
+    mean = toward(heat.parts[at], resting_rises[at], @responses[at].on_average)
+    heat.parts[at] = toward(heat.parts[at], resting_rises[at], @responses[at].by_the_end)
     heat.peaks[at] = max(heat.peaks[at], heat.parts[at])
     exchange.contacts.push(footprint_contact(part, mean))
     if part.mount is some(mount) {
       exchange.sink_watts[mount.sink] += (mean - heat.sinks[mount.sink]) / mount.resistance
     }
+  }
+}
+
+// Moves each part by what it has followed of its sink's and its cells' movement in the step, and
+// brings its resting rise up to date.
+fn Network.catch_up_parts(self, edit heat: Heat, watts: [Watts], edit resting_rises: [F64]) {
+  proved require @holds(heat) and watts.size == resting_rises.size == @design.parts.size
+
+  claim @holds(heat) and heat.has_stepped_from(old heat.parts, old heat.peaks)
+
+  for at, part in @design.parts {
+    resting = @resting_rise(heat, part, watts[at])
+    heat.parts[at] += @responses[at].on_average * (resting - resting_rises[at])
+    heat.peaks[at] = max(heat.peaks[at], heat.parts[at])
+    resting_rises[at] = resting
   }
 }
 

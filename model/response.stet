@@ -3,7 +3,11 @@
 // are.
 
 // The shares of the way to its resting rise that a part covers in a step.
-pub data Response { by_the_end: F64, on_average: F64 }
+pub data Response {
+  by_the_end: F64,
+  // This is also the share that it has followed, by the end, of a steady drift in its resting rise.
+  on_average: F64,
+}
 
 // `length` is the step's, in the part's time constants.
 pub fn Response.new(length: F64) -> Response {
@@ -19,6 +23,8 @@ pub fn Response.new(length: F64) -> Response {
   Response { by_the_end, on_average }
 }
 
-// Returns the rise that's `share` of the way from one to another. In this form, rounding can't take
-// it below zero, and a tiny share keeps its digits.
-pub fn toward(from: F64, to: F64, share: F64) -> F64 { from + share * (to - from) }
+// Returns the rise that's `share` of the way from one to another. It goes from the nearer end, so
+// that end's digits aren't lost against a far larger one, and rounding can't take it below zero.
+pub fn toward(from: F64, to: F64, share: F64) -> F64 {
+  if share < 0.5 { from + share * (to - from) } else { to + (1.0 - share) * (from - to) }
+}

@@ -40,7 +40,7 @@ fn Exact.new(design: Design) -> Exact {
   for from in 0..size {
     state = List.filled_by(size, at => if at == from { 1.0 } else { 0.0 })
     model.celsius = state[..nodes] + [0.0]
-    model.step(state[nodes..], links, inflows, design.tick_seconds / 16.0 / 2.0.powi(doublings))
+    _ = model.step(state[nodes..], links, inflows, design.tick_seconds / 16.0 / 2.0.powi(doublings))
     wait.outcomes.push(model.celsius[..nodes] + state[nodes..])
   }
 

@@ -116,8 +116,16 @@ pub fn Model.links(self, inflows: [Inflow]) -> List<Link> {
   links
 }
 
-pub fn Model.step(edit self, watts: [F64], links: [Link], inflows: [Inflow], seconds: F64) {
-  capacities = @capacities()
+// Returns each part's peak, which is the higher of where it gets to with and without its neighbors'
+// movement.
+pub fn Model.step(
+  edit self,
+  watts: [F64],
+  links: [Link],
+  inflows: [Inflow],
+  seconds: F64,
+) -> List<F64> {
+  var capacities = @capacities()
 
   // A part or a zone heads for the weighted mean of its neighbors and the incoming air.
   var weights = List.filled(@celsius.size, 0.0)
@@ -144,13 +152,16 @@ pub fn Model.step(edit self, watts: [F64], links: [Link], inflows: [Inflow], sec
   }
 
   // A part's distance from there fades exponentially, and its links feel the mean of that.
-  var means = copy @celsius
+  var means = copy @celsius, followed = List<F64>()
   for node in 0..@zone(0) {
     (goal, time_constant) = (sums[node] / weights[node], capacities[node] / weights[node])
     change_in_step = (@celsius[node] - goal) * (-seconds / time_constant).expm1()
     means[node] = goal - change_in_step * time_constant / seconds
     @celsius[node] += change_in_step
+    followed.push(1.0 + (-seconds / time_constant).expm1() * time_constant / seconds)
   }
+
+  held = copy @celsius[..@zone(0)]
 
   var joules = List.filled(@celsius.size, 0.0)
   for link in links {
@@ -159,10 +170,21 @@ pub fn Model.step(edit self, watts: [F64], links: [Link], inflows: [Inflow], sec
     joules[link.b] += moved
   }
 
+  // A neighbor that moves steadily pulls the part along, and supplies the heat that this takes.
+  pulls = links.filter(link => link.a < @zone(0)).map(link => {
+    (link.a, link.b, followed[link.a] * link.conductance / weights[link.a])
+  })
+
+  for (part, neighbor, share) in pulls { capacities[neighbor] += share * capacities[part] }
+  for (part, neighbor, share) in pulls {
+    @celsius[part] += share * joules[neighbor] / capacities[neighbor]
+  }
+
   for node in @sink(0)..@room() { @celsius[node] += joules[node] / capacities[node] }
 
   // The air takes to the room all that the zones were given.
   @joules_carried_away += joules[@room()] + joules[@zone(0)..@sink(0)].sum()
+  List.filled_by(held.size, part => max(held[part], @celsius[part]))
 }
 
 // A fan goes at a steady rate until it reaches its target, and then stays there.
@@ -180,8 +202,8 @@ fn Model.tick(edit self, watts: [F64], before: [FanReading], simulation: Simulat
   (links, steps) = (@links(inflows), simulation.steps_per_tick())
   var peaks = copy @celsius[..watts.size]
   for _ in 0..steps {
-    @step(watts, links, inflows, @design.tick_seconds / F64(steps))
-    for at in 0..watts.size { peaks[at] = max(peaks[at], @celsius[at]) }
+    highs = @step(watts, links, inflows, @design.tick_seconds / F64(steps))
+    for at in 0..watts.size { peaks[at] = max(peaks[at], highs[at]) }
   }
 
   peaks
