@@ -108,6 +108,12 @@ pub spec fn Design.fits(self) -> Bool {
     and (every path in @paths {
       path.fan < @fans.size and every zone in path.zones { zone < @zones.size }
     })
+    and (every path in @paths { always_moves_on(path) })
+}
+
+// Says that the air enters each zone of its path from somewhere else.
+spec fn always_moves_on(path: AirPath) -> Bool {
+  every at in 1..path.zones.size { path.zones[at - 1] != path.zones[at] }
 }
 
 // The allowance for rounding is written out, so that `share_rounding` can't grow unnoticed.

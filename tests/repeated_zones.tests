@@ -1,5 +1,6 @@
 // Checks that naming a zone again in a path never gives it air that didn't come into it.
 
+import random
 import /boardheat { Simulation }
 import /model/air { AirPath }
 import /model/design { Design, Fins, Mount, Part, Sink, Zone }
@@ -35,4 +36,33 @@ test "a zone gets the fan's air once, and again if the path comes back by way of
 test "a path that names a zone twice in a row is refused, even if it takes no air" {
   expect Simulation.new(cooler([path([0, 0])])) fails _
   expect Simulation.new(cooler([path([0]), path([0, 1, 1], share: 0.0)])) fails _
+}
+
+test "in any design that's accepted, a zone has just the air that enters it from outside" (
+  seed: u32,
+) {
+  var rng = random.new(seed)
+  paths = List.filled_by(2, _ => {
+    path(List.filled_by(rng.below(5), _ => rng.below(3)), share: 0.25 * F64(rng.below(3)))
+  })
+
+  var entering = [0.0; 3], has_repeat = false
+  for its in paths {
+    for at, zone in its.zones {
+      if at > 0 and its.zones[at - 1] == zone {
+        has_repeat = true
+      } else {
+        entering[zone] += 4.0 * its.share
+      }
+    }
+  }
+
+  design = Design { ..cooler(paths), tick_seconds: 4.0, zones: List.filled(3, Zone {}) }
+  var simulation = Simulation.new(design) catch _ {
+    expect has_repeat
+    return
+  }
+
+  _ = simulation.tick([0.0])
+  for zone, reading in simulation.zone_readings() { expect reading.cfm == entering[zone] }
 }
