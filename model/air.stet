@@ -13,7 +13,7 @@ pub data AirPath {
   fan: Size,
   // How much of the fan's air takes this path.
   share: Fraction,
-  // From upstream to downstream.
+  // From upstream to downstream. It may come back to a zone, but only by way of another.
   zones: List<Size>,
 }
 

@@ -64,7 +64,8 @@ pub data Design {
   paths: List<AirPath> = [],
 }
 
-// A case that holds a number gives the position of the item that its name begins with.
+// A case that holds a number gives the position of the item that its name begins with. C numbers
+// the cases in this order, so a new one goes last.
 pub type BadDesign =
   // `coverage` doesn't have one number for each cell.
   | wrong_coverage_size
@@ -83,6 +84,8 @@ pub type BadDesign =
   // A cell or a sink is so light for what it touches that it needs steps of under a microsecond.
   // That's usually a number in the wrong unit.
   | too_stiff
+  // It names the same zone twice in a row, which would count its air there twice.
+  | path_repeats_zone(Size)
 
 // Shares such as 0.34, 0.56 and 0.1 add up to just over 1.
 const share_rounding = 1e-9
@@ -145,6 +148,7 @@ pub spec fn Design.has_fault(self, fault: BadDesign) -> Bool {
       and any zone in @paths[at].zones { zone >= @zones.size }
     // That takes a Network to tell.
     :too_stiff => false
+    :path_repeats_zone(at) => at < @paths.size and not always_moves_on(@paths[at])
   }
 }
 
@@ -182,4 +186,18 @@ pub fn Design.check(self) fails BadDesign {
     if path.fan >= @fans.size { fail :path_has_unknown_fan(at) }
     if path.zones.any(zone => zone >= @zones.size) { fail :path_has_unknown_zone(at) }
   }
+
+  for at, path in @paths {
+    if repeats_zone(path) { fail :path_repeats_zone(at) }
+  }
+}
+
+fn repeats_zone(path: AirPath) -> Bool {
+  claim result == not always_moves_on(path)
+
+  for at in 1..path.zones.size {
+    if path.zones[at] == path.zones[at - 1] { return true }
+  }
+
+  false
 }

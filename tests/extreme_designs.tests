@@ -5,7 +5,7 @@ import /model/air { AirPath }
 import /model/board { Board }
 import /model/design { Design, Fins, Mount, Part, Sink, Sweep, Zone }
 import /model/fans { Fan }
-import ./random_designs { area_on }
+import ./random_designs { area_on, route }
 
 pub data Extremes { rng: Rng }
 
@@ -95,5 +95,5 @@ fn Extremes.zone(edit self, board: Board) -> Zone {
 }
 
 fn Extremes.path(edit self, fan: Size) -> AirPath {
-  AirPath { fan, share: @up_to(0.5), zones: List.filled_by(@rng.below(6), _ => @rng.below(3)) }
+  AirPath { fan, share: @up_to(0.5), zones: route(@rng.below(6), edit @rng) }
 }

@@ -57,6 +57,17 @@ pub fn area_on(board: Board, edit rng: Rng) -> Area {
   }
 }
 
+// Goes among three zones, and may come back to one by way of another.
+pub fn route(length: Size, edit rng: Rng) -> List<Size> {
+  var zones = List<Size>(), zone: Size = rng.below(3)
+  for _ in 0..length {
+    zones.push(zone)
+    zone = (zone + 1 + rng.below(2)) % 3
+  }
+
+  zones
+}
+
 fn Dice.part(edit self, board: Board) -> Part {
   mount = Mount { sink: @rng.below(2), resistance: @around(2.0) }
   release_celsius = 32.0 + 20.0 * @rng.float()
@@ -113,9 +124,5 @@ fn Dice.zone(edit self, board: Board) -> Zone {
 }
 
 fn Dice.path(edit self, fan: Size) -> AirPath {
-  AirPath {
-    fan,
-    share: 0.5 * @rng.float(),
-    zones: List.filled_by(@rng.below(4), _ => @rng.below(3)),
-  }
+  AirPath { fan, share: 0.5 * @rng.float(), zones: route(@rng.below(4), edit @rng) }
 }

@@ -34,8 +34,16 @@ test "a zone gets the fan's air once, and again if the path comes back by way of
 }
 
 test "a path that names a zone twice in a row is refused, even if it takes no air" {
-  expect Simulation.new(cooler([path([0, 0])])) fails _
-  expect Simulation.new(cooler([path([0]), path([0, 1, 1], share: 0.0)])) fails _
+  expect Simulation.new(cooler([path([0, 0])])) fails :path_repeats_zone(0)
+  expect Simulation.new(cooler([path([0]), path([0, 1, 1], share: 0.0)])) fails :path_repeats_zone(
+    1
+  )
+}
+
+test "a design that has another fault too is refused for that one" {
+  expect Simulation.new(cooler([path([0, 0]), path([2], share: 0.0)])) fails :path_has_unknown_zone(
+    1
+  )
 }
 
 test "in any design that's accepted, a zone has just the air that enters it from outside" (
@@ -58,7 +66,7 @@ test "in any design that's accepted, a zone has just the air that enters it from
   }
 
   design = Design { ..cooler(paths), tick_seconds: 4.0, zones: List.filled(3, Zone {}) }
-  var simulation = Simulation.new(design) catch _ {
+  var simulation = Simulation.new(design) catch :path_repeats_zone(_) {
     expect has_repeat
     return
   }

@@ -144,6 +144,36 @@ static void test_refuses_bad_designs(void) {
   EXPECT(strstr(boardheat_stopped(), "JoulesPerKelvin"));
 }
 
+static void test_names_the_path_that_repeats_a_zone(void) {
+  Sample sample;
+  fill(&sample);
+  boardheat_Fan fan = {.top_rpm = 2000, .top_cfm = 4, .spin_up_seconds = 4, .spin_down_seconds = 8};
+  boardheat_Zone zones[2] = {0};
+  int64_t route[] = {0, 1, 1};
+  boardheat_AirPath paths[] = {{.share = 1, .zones = {.data = route, .size = 1}},
+                               {.share = 0, .zones = {.data = route, .size = 3}}};
+  sample.design.fans = (boardheat_FanList){.data = &fan, .size = 1};
+  sample.design.zones = (boardheat_ZoneList){.data = zones, .size = 2};
+  sample.design.paths = (boardheat_AirPathList){.data = paths, .size = 2};
+
+  boardheat_SimulationOrBadDesign made = boardheat_Simulation_new(&sample.design);
+  EXPECT(made.kind == boardheat_SimulationOrBadDesign_failed);
+  EXPECT(made.failed.kind == boardheat_BadDesign_path_repeats_zone && made.failed.path_repeats_zone == 1);
+}
+
+static void test_reasons_keep_their_numbers(void) {
+  int reasons[] = {
+    boardheat_BadDesign_wrong_coverage_size, boardheat_BadDesign_part_off_board,
+    boardheat_BadDesign_part_has_unknown_sink, boardheat_BadDesign_part_releases_above_trip,
+    boardheat_BadDesign_fan_has_unknown_part, boardheat_BadDesign_fan_has_bad_curve,
+    boardheat_BadDesign_fan_oversubscribed, boardheat_BadDesign_sink_has_unknown_zone,
+    boardheat_BadDesign_zone_off_board, boardheat_BadDesign_path_has_unknown_fan,
+    boardheat_BadDesign_path_has_unknown_zone, boardheat_BadDesign_too_stiff,
+    boardheat_BadDesign_path_repeats_zone,
+  };
+  for (int at = 0; at < (int)COUNT(reasons); at++) EXPECT(reasons[at] == at);
+}
+
 typedef struct {
   const Sample *sample;
   double watts;
@@ -251,6 +281,8 @@ int main(void) {
   test_refuses_a_bad_load_and_goes_on();
   test_threads_get_the_answers_that_each_would_alone();
   test_refuses_bad_designs();
+  test_names_the_path_that_repeats_a_zone();
+  test_reasons_keep_their_numbers();
   test_refuses_a_bad_number_in_any_field();
   puts("The C tests passed.");
 }
