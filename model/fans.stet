@@ -185,6 +185,11 @@ pub fn Fan.next_speed(self, speed: Fraction, target: Fraction, seconds: TickSeco
 pub fn Fan.mean_speed(self, from: Fraction, to: Fraction, seconds: TickSeconds) -> Fraction {
   claim min(from, to) <= result <= max(from, to)
 
+  // If it went as far as its rate allows, it ramped for the whole tick, and the mean is halfway.
+  claim if to >= from + seconds / @spin_up_seconds or to <= from - seconds / @spin_down_seconds {
+    (result - (from + to) / 2.0).abs() <= 2e-14
+  }
+
   // It's halfway between the two on average while it changes, and at `to` from then on.
   changing_seconds = if to > from {
     (to - from) * @spin_up_seconds
@@ -192,7 +197,50 @@ pub fn Fan.mean_speed(self, from: Fraction, to: Fraction, seconds: TickSeconds) 
     (from - to) * @spin_down_seconds
   }
 
-  blend(to, from, 0.5 * min(changing_seconds / seconds, 1.0))
+  changing_share = min(changing_seconds / seconds, 1.0)
+  spec most_up = seconds / @spin_up_seconds
+  spec most_down = seconds / @spin_down_seconds
+  prove 1e-10 <= most_up <= 1e7 and 1e-10 <= most_down <= 1e7
+  prove if to >= from + most_up { to > from and (1.0 - changing_share) * (to - from) <= 2e-15 } by {
+    prove most_up <= 1.001
+    prove to - from >= most_up - 5e-16
+    ramp_fills_tick(to - from, @spin_up_seconds, seconds)
+  }
+
+  prove if to <= from - most_down {
+    to < from and (1.0 - changing_share) * (from - to) <= 2e-15
+  } by {
+    prove most_down <= 1.001
+    prove from - to >= most_down - 5e-16
+    ramp_fills_tick(from - to, @spin_down_seconds, seconds)
+  }
+
+  prove 0.0 <= changing_share
+  proof blend_is_halfway(from, to, changing_share)
+  blend(to, from, 0.5 * changing_share)
+}
+
+proof fn blend_is_halfway(from: Fraction, to: Fraction, share: Fraction) {
+  claim if (to > from and (1.0 - share) * (to - from) <= 2e-15)
+      or (to < from and (1.0 - share) * (from - to) <= 2e-15) {
+    (blend(to, from, 0.5 * share) - (from + to) / 2.0).abs() <= 2e-14
+  }
+}
+
+// Rounding can make a ramp seem to end just before its tick does, but by too little to matter.
+proof fn ramp_fills_tick(change: F64, spin_seconds: SpinSeconds, seconds: TickSeconds) {
+  require 0.0 <= change <= 1.0, change >= seconds / spin_seconds - 5e-16
+
+  claim (1.0 - min(change * spin_seconds / seconds, 1.0)) * change <= 2e-15
+
+  (share, most) = (change * spin_seconds / seconds, seconds / spin_seconds)
+  if share < 1.0 {
+    prove 0.0 <= share
+    prove 1e-10 <= most <= 1.001
+    prove (share * most - change).abs() <= 6e-16
+    prove (1.0 - share) * most <= 1.5e-15
+    prove change <= most + 6e-16
+  }
 }
 
 // Returns the fan's noise by the fan laws, in which sound power follows the speed to the fifth

@@ -51,6 +51,12 @@ test "a fan reaches its target in just the ticks that its rate calls for" (seed:
   expect speed == target
 }
 
+test "a fan that starts from rest is at half its last speed on average, until it's up to speed" {
+  fan = fixed_fan(1.0)
+  (seconds, mean) = each((1.0, 0.125), (10.0, 0.8))
+  expect fan.mean_speed(0.0, fan.next_speed(0.0, 1.0, seconds), seconds).is_near(mean, 1e-15)
+}
+
 test "a fan's mean speed over a tick is its mean over a thousand slices of it" (seed: u32) {
   var rng = random.new(seed)
   fan = Fan {
