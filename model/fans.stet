@@ -198,6 +198,8 @@ pub fn Fan.mean_speed(self, from: Fraction, to: Fraction, seconds: TickSeconds) 
   }
 
   changing_share = min(changing_seconds / seconds, 1.0)
+
+  // In a ramp that fills the tick, the share falls short of 1 only by rounding.
   spec most_up = seconds / @spin_up_seconds
   spec most_down = seconds / @spin_down_seconds
   prove 1e-10 <= most_up <= 1e7 and 1e-10 <= most_down <= 1e7

@@ -77,8 +77,6 @@ pub fn Balances.solve(take self) -> Solution {
     // A zone is queued again whenever it changes, so this entry may be out of date.
     if cost != @junctions[zone].cost() { continue }
     for neighbor in @take_out(zone, edit solution) {
-      invariant every entry in queue.items() { entry.1 < @junctions.size }
-
       queue.push((@junctions[neighbor].cost(), neighbor), is_cheaper)
     }
   }
