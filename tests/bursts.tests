@@ -118,3 +118,20 @@ test "a light part with no sink keeps up with a small cell that its burst warms"
   design.board.cell_mm = 5.0
   expect_celsius(design, [20.0, 0.0], [97.3, 37.3])
 }
+
+test "a die that takes over its neighbor's load is blamed for their sink as it warms it" {
+  // The sink stays at 50 C over the room, while die 1's share of that grows by up to 2 C a tick.
+  var design = die_on_sink(1e-4, 0.4)
+  design.parts.push(design.parts[0])
+  design.sinks[0] = Sink { heat_capacity: 5.0, still_conductance: 4.0 }
+  var simulation = Simulation.new(design)
+  for _ in 0..400 { _ = simulation.tick([200.0, 0.0]) }
+
+  for tick in 1..=100 {
+    _ = simulation.tick([0.0, 200.0])
+    share = 50.0 * (1.0 - (-0.05 * F64(tick) / 1.25).exp())
+    expect simulation.warming_by(1) is some(its)
+      and its.parts[0].is_near(share, 0.5)
+      and its.parts[1].is_near(share + 80.0, 0.5)
+  }
+}
