@@ -85,7 +85,9 @@ int main(void) {
   share a sink. A sink loses heat to the room, and through its fins to a zone's air.
 - **Air** comes from the room, follows a path through zones, and leaves. It's well mixed in each zone,
   so a sink there sees the air as it leaves. Paths may merge and cross. Cooling grows as the flow to the
-  power of 0.8. Each fan draws from the room, and there's no model of pressure.
+  power of 0.8. Each fan draws from the room, and there's no model of pressure. A path that comes back
+  to a zone by way of another passes through it twice. One that names a zone twice in a row is refused
+  as `path_repeats_zone`, even if its share is zero.
 - **A fan** aims for the highest of its parts' curves and its own minimum, and gets there at a steady
   rate. Its flow follows its speed, and its noise is `top_dba + 50 log10(speed)`.
 - **In a tick,** the fans move toward what was demanded at its start, heat flows at their mean speeds, and
@@ -97,10 +99,22 @@ them). Each traced part adds as much again. Each part and each swept zone adds a
 2,000 parts on 1 mm cells take about ten times as long as six. Air that loops back among hundreds of
 zones is slow to solve.
 
-**Choose a tick that's short beside what you want to see,** and check it by trying a shorter one. Fans
-cool at one mean speed for a whole tick, so a ramp that fills a single tick can put a part 10 degrees
-out. A light part lags a change in its load: one with a time constant of 20 ms reads 82 C after a burst
-of 50 ms in one tick, and 100 C in ticks of 0.5 ms. None of this has been compared with a real board.
+### Accuracy
+With the fans steady, and while a part's sink and the cells under it move by less than 0.5 C a tick, its
+temperature, its peak and its warming are **within 1 C of this model's exact answer.** That holds at any
+tick length, however light the part is, and a light part needs no extra steps.
+
+- **If its sink or cells move faster,** allow twice the most that they've moved in one tick: 1 C for
+  each 0.5 C. That error fades as they settle, and not as soon as they slow down. It's usually far less,
+  and a part's peak in a burst of its own from cold is under 1% short of its true rise.
+- **A warming goes by its own share of that movement.** When two parts on one sink trade a load, their
+  shares move while the sink stays still. If they trade 200 W at once on a sink that loses 4 W/K, with a
+  tick of 50 ms, their warmings are 0.4 C out if the sink has 5 J/K, and 2 C if it has 1 J/K.
+- **Fans cool at one mean speed for a whole tick,** so a ramp that fills a single tick can put a part 10
+  degrees out.
+
+A shorter tick lessens each of these, so check a result by trying one. None of this has been compared
+with a real board.
 
 ## What's proved, checked and tested
 
@@ -109,7 +123,8 @@ of 50 ms in one tick, and 100 C in ticks of 0.5 ms. None of this has been compar
 - Each number in a design is within the range that model/ranges.stet gives. So none is a NaN or
   infinite, and none that's divided by is zero. A number from C is checked on its way in.
 - Such a design is accepted exactly when its items fit each other and it isn't too stiff. A refusal
-  gives a fault that it really has. Finding the time constant that makes it too stiff is only tested.
+  gives a fault that it really has. No path that's accepted names a zone twice in a row. Finding the
+  time constant that makes it too stiff is only tested.
 - Loads are refused exactly when their count is wrong or one isn't from 0 to a million watts, and then
   nothing changes.
 - No accepted design and no load can take an index or a number out of range, short of 2^56 ticks. Running
@@ -130,6 +145,8 @@ of 50 ms in one tick, and 100 C in ticks of 0.5 ms. None of this has been compar
 - In each tick a fan moves toward the target that the tick began with. It never passes that, and only
   its spin-up or spin-down time holds it back. It keeps to that rate, except to close a last gap of up to
   a billionth of top speed.
+- A fan's mean speed over a tick lies between its speeds at the two ends. If it ramps up or down for the
+  whole tick, that's halfway between them, to within 2e-14.
 
 **Throttles,** in each tick that succeeds
 - A running part is throttled exactly when its peak reaches its trip temperature. It resumes exactly when
@@ -154,8 +171,10 @@ that loses almost no heat can drift out of the tolerance by rounding, in some 1e
   tried on made-up designs, including short runs with numbers at the ends of their ranges.
 - The temperatures, against textbook cases, a plain model and a finer grid. The plain model also checks
   the peaks, each part's warming, the heat stored and the heat carried away.
+- The accuracy above, against the model's exact answer on made-up designs, with parts from 1e-9 J/K up and
+  ticks from 1 ms to 3 s. So is that a burst which takes a part past its trip temperature throttles it.
 - That air carries heat only downstream, and each zone's flow and heat balance.
-- A fan's mean speed over a tick. It's proved only to lie between the speeds at the tick's two ends.
+- A fan's mean speed in a tick in which it reaches its target early, and that heat flows at the mean speeds.
 - That a step is short enough to be stable.
 - Noise.
 - The calls from C, including a bad number in each field, and several threads at once.
