@@ -172,7 +172,8 @@ that loses almost no heat can drift out of the tolerance by rounding, in some 1e
 - The temperatures, against textbook cases, a plain model and a finer grid. The plain model also checks
   the peaks, each part's warming, the heat stored and the heat carried away.
 - The accuracy above, against the model's exact answer on made-up designs, with parts from 1e-9 J/K up and
-  ticks from 1 ms to 3 s. So is that a burst which takes a part past its trip temperature throttles it.
+  ticks from 1 ms to 3 s, and on one die at the shortest and longest ticks.
+- That a burst which takes a part's exact temperature past its trip throttles it.
 - That air carries heat only downstream, and each zone's flow and heat balance.
 - A fan's mean speed in a tick in which it reaches its target early, and that heat flows at the mean speeds.
 - That a step is short enough to be stable.

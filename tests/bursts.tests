@@ -135,3 +135,12 @@ test "a die that takes over its neighbor's load is blamed for their sink as it w
       and its.parts[1].is_near(share + 80.0, 0.5)
   }
 }
+
+test "a die on a sink that stays cold follows its exponential, at any weight and tick" {
+  (heat_capacity, tick_seconds) = (each(1e-9, 1e-6, 0.05, 1e4), each(1e-6, 0.003, 0.07, 3600.0))
+  var design = Design { ..die_on_sink(heat_capacity, 0.4), tick_seconds }
+  design.sinks[0].heat_capacity = 1e9
+  left = (-tick_seconds / (0.4 * heat_capacity)).exp()
+  rise = 80.0 * (1.0 - left)
+  expect_celsius(design, [200.0, 0.0], [25.0 + rise, 25.0 + rise * left])
+}
