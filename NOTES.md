@@ -7,6 +7,7 @@ None.
 1. The heat that I supplied is either stored or was carried away, within a millionth of the heat
    supplied plus a microjoule. Drift after some 1e10 steps on an insulated board is a stated limit.
 2. A shared fan follows the highest demand among its parts, so a cool part never slows a hot part's fan.
+   Whatever its parts demand, it aims at least that high at once, and for the whole of its delay afterwards.
 3. A fan never changes speed faster than its spin-up and spin-down times allow, except that it
    arrives once it's within a billionth of top speed of its target.
 4. A part that reaches its trip temperature is throttled, and resumes only after staying below its
@@ -19,6 +20,11 @@ None.
 9. With the fans steady, and while a part's sink and the cells under it move by less than 0.5 C a tick,
    its temperature, its peak and the warming blamed on it are within 1 C of the model's exact answer,
    at any tick length. README.md gives the limits.
+10. A fan never aims for a speed above zero and below its running floor.
+11. With its hysteresis, delay, running floor and start speed all at zero, a fan aims for just its demand.
+    A caller that leaves them out gets exactly the answers that it did without them, once it's recompiled.
+12. Reading changes nothing, and a refused load doesn't count toward a delay.
+13. A tick takes about as long with the longest delay as with none, even late in a long, slow cooling.
 
 ## Other rules
 - A tick counts toward release only if the part is strictly below its release temperature throughout, so
@@ -29,7 +35,11 @@ None.
 - A tick's work has no limit, and it can't be interrupted. A caller can read `steps_per_tick` first.
 - Fans start at rest, and parts start unthrottled, even in a room that's above their trip temperature.
   Such a part is throttled at the end of the first tick.
-- Throttling doesn't itself speed up a fan. Only the curves do.
+- Throttling doesn't itself speed up a fan.
+- Curves and their hysteresis go by a part's temperature at the end of a tick, and not by its peak.
+- A tick that fails as `out_of_balance` has run, so it counts toward a delay, a kick and the starts.
+- A kick ends when the speed that I read is at least the start speed, with no allowance for rounding. A
+  fan that's a rounding short of it, on its way to a higher target, is still in its kick for that tick.
 - A release temperature may equal the trip temperature, but not exceed it.
 - Footprints may overlap, and so may the areas that zones sweep, as on the two faces of a board. A cell
   under a part still loses heat to the air, which stands for the top of the part.
