@@ -3,9 +3,10 @@
 // A panic would abort the C program, so no design that's accepted and no load may cause one.
 must only panic explicitly
 
+import ./model/control { Controller }
 import ./model/cooling { Cooling }
 import ./model/design { BadDesign, Design }
-import ./model/fans { combined_dba }
+import ./model/fans { Cause, combined_dba }
 import ./model/heat { Heat, Network, is_too_stiff }
 import ./model/throttle { Governor, Throttle }
 import ./model/units { Celsius, Fraction, Watts }
@@ -69,6 +70,12 @@ pub data FanReading {
   rpm: F64,
   // This is none while it's at rest.
   noise_dba: F64?,
+  // The highest of its minimum speed and its curves, at the parts' present temperatures.
+  demand: Fraction,
+  // Why the target is what it is.
+  cause: Cause,
+  // How many ticks it began at rest and ended turning.
+  starts: Size,
 }
 
 pub data ZoneReading {
@@ -92,6 +99,7 @@ pub type Simulation {
   traces: List<Trace>,
   watts: List<Watts>,
   governors: List<Governor>,
+  controllers: List<Controller>,
   fan_speeds: List<Fraction>,
   joules_supplied: F64 = 0.0,
   ticks: Size = 0,
@@ -103,6 +111,9 @@ pub type Simulation {
   claim every at, governor in @governors {
     identical(governor.throttle, @network.design.parts[at].throttle)
   }
+  // Each fan is controlled by the settings that the design gave it.
+  claim @controllers.size == @network.design.fans.size
+  claim every at, controller in @controllers { identical(controller.fan, @network.design.fans[at]) }
   claim @network.holds(@heat) and @fan_speeds.size == @network.design.fans.size
   claim every traced in @traces {
     traced.source < @network.design.parts.size and @network.holds(traced.heat)
@@ -144,12 +155,15 @@ export fn Simulation.new(design: Design) -> Simulation fails BadDesign {
     if part.is_traced { traces.push(Trace { source, heat: network.cold() }) }
   }
 
+  heat = network.cold()
+  celsius = heat.parts.map(rise => to_celsius(design.room_celsius, rise))
   Simulation {
-    heat: network.cold(),
+    heat,
     traces,
     network,
     watts: List.filled(design.parts.size, 0.0),
     governors: design.parts.map(part => Governor.new(part.throttle)),
+    controllers: design.fans.map(fan => Controller.new(fan, celsius)),
     fan_speeds: List.filled(design.fans.size, 0.0),
     first_design: proof_only(design),
   }
@@ -181,10 +195,10 @@ export fn Simulation.tick(edit self, loads: [F64]) -> List<Event> fails TickProb
       and identical(@joules_supplied, old @joules_supplied + @watts.sum() * @design().tick_seconds)
   }
 
-  // Each fan moves toward the highest demand at the temperatures that the tick began with.
+  // Each fan moves toward the target that the tick began with.
   claim if runs {
     every at, fan in @design().fans {
-      target = fan.target(@celsius((old @heat).parts))
+      target = (old @controllers)[at].target().speed
       @fan_speeds[at] == fan.next_speed((old @fan_speeds)[at], target, @design().tick_seconds)
     }
   }
@@ -234,6 +248,7 @@ export fn Simulation.tick(edit self, loads: [F64]) -> List<Event> fails TickProb
   run_traces(edit @traces, @network, @watts, moving_air)
   @joules_supplied += @watts.sum() * @design().tick_seconds
   @ticks += 1
+  update_controllers(edit @controllers, @celsius(@heat.parts), earlier_speeds, @fan_speeds)
   events = update_throttles(edit @governors, @celsius(@heat.peaks), @seconds())
   if not @balance().is_within_tolerance() { fail :out_of_balance(events) }
 
@@ -264,6 +279,20 @@ fn mean_speeds(design: Design, earlier: [Fraction], later: [Fraction]) -> List<F
   List.filled_by(later.size, at => {
     design.fans[at].mean_speed(earlier[at], later[at], design.tick_seconds)
   })
+}
+
+fn update_controllers(
+  edit controllers: [Controller],
+  part_celsius: [F64],
+  earlier: [Fraction],
+  later: [Fraction],
+) {
+  proved require earlier.size == later.size == controllers.size
+  proved require every controller in controllers { controller.fan.fits(part_celsius.size) }
+
+  for at in 0..controllers.size {
+    controllers[at].observe(part_celsius, earlier[at], later[at])
+  }
 }
 
 spec fn is_protected(before: PartReading, after: PartReading, throttle: Throttle) -> Bool {
@@ -382,10 +411,9 @@ fn to_celsius(room: Celsius, rise: F64) -> F64 {
 }
 
 fn Simulation.next_fan_speeds(self) -> List<Fraction> {
-  celsius = @celsius(@heat.parts)
   List.filled_by(@design().fans.size, at => {
-    fan = @design().fans[at]
-    fan.next_speed(@fan_speeds[at], fan.target(celsius), @design().tick_seconds)
+    target = @controllers[at].target().speed
+    @design().fans[at].next_speed(@fan_speeds[at], target, @design().tick_seconds)
   })
 }
 
@@ -420,7 +448,10 @@ export fn Simulation.fan_readings(self) -> List<FanReading> {
   claim result.size == @design().fans.size
   claim every at, fan in @design().fans {
     result[at].speed == @fan_speeds[at]
-      and result[at].target == fan.target(@celsius(@heat.parts))
+      and result[at].target == @controllers[at].target().speed
+      and result[at].cause == @controllers[at].target().cause
+      and result[at].demand == fan.demand(@celsius(@heat.parts)).speed
+      and result[at].starts == @controllers[at].starts
       and identical(result[at].rpm, @fan_speeds[at] * fan.top_rpm)
   }
 
@@ -431,14 +462,17 @@ export fn Simulation.fan_readings(self) -> List<FanReading> {
     }
   }
 
-  celsius = @celsius(@heat.parts)
   List.filled_by(@design().fans.size, at => {
     (fan, speed) = (@design().fans[at], @fan_speeds[at])
+    target = @controllers[at].target()
     FanReading {
-      target: fan.target(celsius),
+      target: target.speed,
       speed,
       rpm: speed * fan.top_rpm,
       noise_dba: fan.noise_dba(speed),
+      demand: @controllers[at].demand.speed,
+      cause: target.cause,
+      starts: @controllers[at].starts,
     }
   })
 }

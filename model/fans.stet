@@ -139,21 +139,45 @@ pub proof fn hotter_never_demands_less(curve: Curve, cool: F64, hot: F64) {
   }
 }
 
-// Returns the speed that the fan aims for, given each part's temperature.
-pub fn Fan.target(self, part_celsius: [F64]) -> Fraction {
-  proved require every curve in @curves {
-    curve.part < part_celsius.size and is_in_order(curve.points)
-  }
+// The last step that raised a fan's target. A case that holds a number gives the part whose curve
+// it was. C numbers the cases in this order.
+pub type Cause = minimum | curve(Size)
+
+// A speed for a fan to aim for, and the reason for it.
+pub data Target { speed: Fraction, cause: Cause }
+
+// In a tie, the earlier cause stands.
+pub fn Target.raised_to(self, speed: Fraction, cause: Cause) -> Target {
+  if speed > @speed { Target { speed, cause } } else { self }
+}
+
+// Says that the fan's curves are in order, and that each is for one of `part_count` parts.
+pub spec fn Fan.fits(self, part_count: Int) -> Bool {
+  every curve in @curves { curve.part < part_count and is_in_order(curve.points) }
+}
+
+// Returns the highest of the fan's minimum speed and its curves, given each part's temperature.
+pub fn Fan.demand(self, part_celsius: [F64]) -> Target {
+  proved require @fits(part_celsius.size)
 
   // No part gets less than it demands, and the fan is no faster than something calls for.
-  claim result >= @min_speed
-  claim every curve in @curves { result >= curve.demand(part_celsius[curve.part]) }
-  claim result == @min_speed
-    or any curve in @curves { result == curve.demand(part_celsius[curve.part]) }
+  claim result.speed >= @min_speed
+  claim every curve in @curves { result.speed >= curve.demand(part_celsius[curve.part]) }
+  claim if result.speed == @min_speed {
+    result.cause is :minimum
+  } else {
+    any at, curve in @curves {
+      result.speed == curve.demand(part_celsius[curve.part])
+        and result.cause == :curve(curve.part)
+        and every earlier in 0..at {
+          @curves[earlier].demand(part_celsius[@curves[earlier].part]) < result.speed
+        }
+    }
+  }
 
-  var highest = @min_speed
+  var highest = Target { speed: @min_speed, cause: :minimum }
   for curve in @curves {
-    highest = max(highest, curve.demand(part_celsius[curve.part]))
+    highest = highest.raised_to(curve.demand(part_celsius[curve.part]), :curve(curve.part))
   }
 
   highest

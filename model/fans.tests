@@ -20,9 +20,15 @@ test "a curve needs a point, and its points have to be in order" {
 
 test "a shared fan follows the part that demands most, which needn't be the hottest" {
   fan = Fan { ..fixed_fan(0.125), curves: [ramp(0, 60.0, 100.0), ramp(2, 30.0, 50.0)] }
-  expect fan.target([70.0, 999.0, 45.0]) == 0.75
-  expect fan.target([80.0, 999.0, 35.0]) == 0.5
-  expect fan.target([20.0, 999.0, 20.0]) == 0.125
+  expect fan.demand([70.0, 999.0, 45.0]) == Target { speed: 0.75, cause: :curve(2) }
+  expect fan.demand([80.0, 999.0, 35.0]) == Target { speed: 0.5, cause: :curve(0) }
+  expect fan.demand([20.0, 999.0, 20.0]) == Target { speed: 0.125, cause: :minimum }
+}
+
+test "in a tie, a demand is put down to the minimum, or else to the earliest curve" {
+  fan = Fan { ..fixed_fan(0.25), curves: [ramp(1, 60.0, 100.0), ramp(0, 60.0, 100.0)] }
+  expect fan.demand([70.0, 70.0]) == Target { speed: 0.25, cause: :minimum }
+  expect fan.demand([80.0, 80.0]) == Target { speed: 0.5, cause: :curve(1) }
 }
 
 test "a fan speeds up and slows down at its own rates, and stops at its target" {

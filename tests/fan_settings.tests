@@ -1,0 +1,103 @@
+// Tries the fans' settings on worked cases, using only what a caller can read.
+
+import /boardheat { FanReading, Simulation }
+import /model/air { AirPath }
+import /model/board { Board }
+import /model/design { Design, Fins, Mount, Part, Sink, Zone }
+import /model/fans { Curve, CurvePoint, Fan }
+import /model/samples { cell, fixed_fan, ramp }
+import /model/units { Celsius, Fraction }
+
+// A load of W watts leaves any of its parts at 25 + W C by the end of the tick.
+fn bench(fans: [Fan], part_count: Size = 1) -> Design {
+  board = Board {
+    columns: 1,
+    rows: 1,
+    cell_mm: 20.0,
+    laminate_mm: 1.5,
+    copper_mm: 0.14,
+    coverage: [0.5],
+  }
+
+  part = Part {
+    footprint: cell(0),
+    heat_capacity: 1e-9,
+    board_resistance: 1e9,
+    mount: Mount { sink: 0, resistance: 1.0 },
+  }
+
+  Design {
+    room_celsius: 25.0,
+    tick_seconds: 1.0,
+    still_film: 0.0,
+    board,
+    parts: List.filled(part_count, part),
+    sinks: [Sink { heat_capacity: 1e9, still_conductance: 0.0 }],
+    fans,
+  }
+}
+
+fn line(part: Size = 0) -> Curve { ramp(part, 40.0, 90.0) }
+
+fn step_to_half(celsius: Celsius) -> Curve {
+  Curve {
+    part: 0,
+    points: [CurvePoint { celsius, speed: 0.0 }, CurvePoint { celsius, speed: 0.5 }],
+  }
+}
+
+fn quick_fan(curves: [Curve]) -> Fan {
+  Fan { ..fixed_fan(0.0), spin_up_seconds: 1.0, spin_down_seconds: 1.0, curves }
+}
+
+// Gives the one part each temperature for a tick, and reads the fan after each.
+fn readings(fan: Fan, temperatures: [F64]) -> List<FanReading> {
+  var simulation = Simulation.new(bench([fan])), taken = List<FanReading>()
+  for celsius in temperatures {
+    _ = simulation.tick([celsius - 25.0])
+    taken.push(simulation.fan_readings()[0])
+  }
+
+  taken
+}
+
+fn rounded(speed: Fraction) -> F64 { speed.round_to(6) }
+
+test "with no settings, a fan's target is its demand, and each start is counted" {
+  fan = readings(quick_fan([line()]), [65.0, 30.0, 30.0, 50.0, 90.0])
+  expect fan.map(its => rounded(its.demand)) == [0.5, 0.0, 0.0, 0.2, 1.0]
+  expect fan.all(its => its.target == its.demand)
+  expect fan.map(its => its.cause) == [:curve(0), :minimum, :minimum, :curve(0), :curve(0)]
+  expect fan.map(its => its.starts) == [0, 1, 1, 1, 2]
+}
+
+// Gives a processor 30 W for twenty minutes. Returns the fan's starts in the second ten, and the
+// processor's temperature after each of those ticks.
+fn under_steady_load(curve: Curve) -> (Int, List<F64>) {
+  fan = Fan { ..fixed_fan(0.0), top_cfm: 50.0, spin_down_seconds: 10.0, curves: [curve] }
+  fins = Fins { zone: 0, conductance: 7.0, rated_cfm: 60.0 }
+  var design = Design {
+    ..bench([fan]),
+    tick_seconds: 0.1,
+    sinks: [Sink { heat_capacity: 350.0, still_conductance: 0.4, fins }],
+    zones: [Zone {}],
+    paths: [AirPath { fan: 0, share: 1.0, zones: [0] }],
+  }
+
+  design.parts[0].heat_capacity = 20.0
+  design.parts[0].mount = Mount { sink: 0, resistance: 0.1 }
+
+  var simulation = Simulation.new(design), temperatures = List<F64>()
+  for _ in 0..6000 { _ = simulation.tick([30.0]) }
+  earlier_starts = simulation.fan_readings()[0].starts
+  for _ in 0..6000 {
+    _ = simulation.tick([30.0])
+    temperatures.push(simulation.part_readings()[0].celsius)
+  }
+
+  (simulation.fan_readings()[0].starts - earlier_starts, temperatures)
+}
+
+test "under a steady load, a fan with a bare step starts 39 times in ten minutes" {
+  expect under_steady_load(step_to_half(50.0)).0 == 39
+}
