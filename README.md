@@ -77,6 +77,68 @@ int main(void) {
   `boardheat_try_Simulation_new`, as the example does, and it returns a status instead.
 - Simulations share nothing, so each fan setting can run on a thread of its own.
 
+## Fan settings
+
+To enter **"start at 55 C, stop below 45 C"**, give the fan a minimum speed of 0, and a curve that steps
+up from 0 at 55 C, with a hysteresis of 10. Build this as the demo is built.
+
+```c
+#include <stdio.h>
+#include "boardheat.h"
+
+int main(void) {
+  boardheat_CurvePoint step[] = {{.celsius = 55, .speed = 0}, {.celsius = 55, .speed = 0.5}};
+  boardheat_Curve curve = {.part = 0, .points = {.data = step, .size = 2}, .hysteresis = 10};
+  boardheat_Fan fan = {
+    .top_rpm = 2000, .top_cfm = 50, .top_dba = 38, .spin_up_seconds = 4, .spin_down_seconds = 10,
+    .min_speed = 0, .curves = {.data = &curve, .size = 1},
+  };
+
+  // The fan blows through one zone, which holds the processor's heat sink.
+  double coverage = 0.5;
+  int64_t first_zone = 0;
+  boardheat_Zone zone = {0};
+  boardheat_AirPath path = {.fan = 0, .share = 1, .zones = {.data = &first_zone, .size = 1}};
+  boardheat_Sink sink = {
+    .heat_capacity = 350, .still_conductance = 0.4,
+    .fins = {.is_some = true, .value = {.zone = 0, .conductance = 7, .rated_cfm = 60}},
+  };
+  boardheat_Part cpu = {
+    .footprint = {.columns = 1, .rows = 1}, .heat_capacity = 20, .board_resistance = 4,
+    .mount = {.is_some = true, .value = {.sink = 0, .resistance = 0.1}},
+  };
+  boardheat_Design design = {
+    .room_celsius = 25, .tick_seconds = 0.1, .still_film = 8,
+    .board = {.columns = 1, .rows = 1, .cell_mm = 20, .laminate_mm = 1.5, .copper_mm = 0.14,
+              .coverage = {.data = &coverage, .size = 1}},
+    .parts = {.data = &cpu, .size = 1}, .sinks = {.data = &sink, .size = 1},
+    .fans = {.data = &fan, .size = 1}, .zones = {.data = &zone, .size = 1},
+    .paths = {.data = &path, .size = 1},
+  };
+  boardheat_SimulationOrBadDesign made;
+  if (boardheat_try_Simulation_new(NULL, &design, &made) != boardheat_RETURNED) return 1;
+  if (made.kind != boardheat_SimulationOrBadDesign_ok) return 1;
+
+  double watts = 30;
+  bool was_on = false;
+  for (int tick = 0; tick < 9000; tick++) {
+    boardheat_EventListOrTickProblem ran = boardheat_Simulation_tick(&made.ok, (boardheat_F64Slice){&watts, 1});
+    if (ran.kind != boardheat_EventListOrTickProblem_ok) return 1;
+    boardheat_FanReadingList fans = boardheat_Simulation_fan_readings(&made.ok);
+    boardheat_PartReadingList parts = boardheat_Simulation_part_readings(&made.ok);
+    bool is_on = fans.data[0].target > 0;
+    if (is_on != was_on) printf("%s at %.1f C\n", is_on ? "starts" : "stops", parts.data[0].celsius);
+    was_on = is_on;
+    boardheat_drop_PartReadingList(&parts);
+    boardheat_drop_FanReadingList(&fans);
+    boardheat_drop_EventList(&ran.ok);
+  }
+  boardheat_drop_Simulation(&made.ok);
+}
+```
+
+It prints `starts at 55.0 C` and `stops at 45.0 C`, twice each.
+
 ## The model
 
 - **The board** is one layer of square cells, each mixing copper and FR-4 by its coverage. Both faces

@@ -7,15 +7,22 @@ import ./units { Fraction }
 pub type Controller {
   pub readonly fan: Fan,
   pub readonly demand: Target,
+  // A temperature for each curve.
+  pub readonly remembered: List<F64>,
+  // The demand, as hysteresis has raised it.
+  pub readonly held: Target,
   // How many ticks the fan began at rest and ended turning.
   pub readonly starts: Size = 0,
 }
+  claim @remembered.size == @fan.curves.size
 
 // The fan is at rest.
 pub fn Controller.new(fan: Fan, part_celsius: [F64]) -> Controller {
   proved require fan.fits(part_celsius.size)
 
-  Controller { fan, demand: fan.demand(part_celsius) }
+  demand = fan.demand(part_celsius)
+  remembered = fan.curves.map(curve => part_celsius[curve.part])
+  Controller { fan, demand, remembered, held: demand }
 }
 
 // Takes in a tick that left the parts at `part_celsius`, and took the fan from one speed to
@@ -24,7 +31,12 @@ pub fn Controller.observe(edit self, part_celsius: [F64], from: Fraction, to: Fr
   proved require @fan.fits(part_celsius.size)
 
   @demand = @fan.demand(part_celsius)
+  for at, curve in @fan.curves {
+    @remembered[at] = curve.next_remembered(@remembered[at], part_celsius[curve.part])
+  }
+
+  @held = @fan.with_hysteresis(@demand, @remembered)
   if from == 0.0 and to > 0.0 { @starts += 1 }
 }
 
-pub fn Controller.target(self) -> Target { @demand }
+pub fn Controller.target(self) -> Target { @held }

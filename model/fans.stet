@@ -1,7 +1,7 @@
 // Decides how fast each fan turns, and how loud it is. A speed is a fraction of the fan's top
 // speed.
 
-import ./units { Celsius, Cfm, Decibels, Fraction, Rpm, SpinSeconds, TickSeconds }
+import ./units { Celsius, Cfm, Decibels, Fraction, Hysteresis, Rpm, SpinSeconds, TickSeconds }
 
 pub data CurvePoint { celsius: Celsius, speed: Fraction }
 
@@ -11,6 +11,8 @@ pub data Curve {
   part: Size,
   // At least one, from the coolest to the hottest.
   points: List<CurvePoint>,
+  // How many degrees the part has to cool before the fan follows it down the curve.
+  hysteresis: Hysteresis = 0.0,
 }
 
 pub data Fan {
@@ -141,7 +143,7 @@ pub proof fn hotter_never_demands_less(curve: Curve, cool: F64, hot: F64) {
 
 // The last step that raised a fan's target. A case that holds a number gives the part whose curve
 // it was. C numbers the cases in this order.
-pub type Cause = minimum | curve(Size)
+pub type Cause = minimum | curve(Size) | hysteresis(Size)
 
 // A speed for a fan to aim for, and the reason for it.
 pub data Target { speed: Fraction, cause: Cause }
@@ -178,6 +180,42 @@ pub fn Fan.demand(self, part_celsius: [F64]) -> Target {
   var highest = Target { speed: @min_speed, cause: :minimum }
   for curve in @curves {
     highest = highest.raised_to(curve.demand(part_celsius[curve.part]), :curve(curve.part))
+  }
+
+  highest
+}
+
+// Moves the temperature that the curve remembers as little as it takes to be no lower than its
+// part's, and no more than the hysteresis above it.
+pub fn Curve.next_remembered(self, remembered: F64, celsius: F64) -> F64 {
+  claim if celsius == celsius { celsius <= result <= celsius + @hysteresis }
+  claim if celsius <= remembered <= celsius + @hysteresis { result == remembered }
+  claim if remembered < celsius { result == celsius }
+  claim if remembered > celsius + @hysteresis { result == celsius + @hysteresis }
+
+  if remembered > celsius { min(remembered, celsius + @hysteresis) } else { celsius }
+}
+
+// Raises a demand to each curve's speed at the temperature that the curve remembers.
+pub fn Fan.with_hysteresis(self, demand: Target, remembered: [F64]) -> Target {
+  proved require remembered.size == @curves.size
+  proved require every curve in @curves { is_in_order(curve.points) }
+
+  claim result.speed >= demand.speed
+  claim every at, curve in @curves { result.speed >= curve.demand(remembered[at]) }
+  claim if result.speed == demand.speed {
+    identical(result, demand)
+  } else {
+    any at, curve in @curves {
+      result.speed == curve.demand(remembered[at])
+        and result.cause == :hysteresis(curve.part)
+        and every earlier in 0..at { @curves[earlier].demand(remembered[earlier]) < result.speed }
+    }
+  }
+
+  var highest = demand
+  for at, curve in @curves {
+    highest = highest.raised_to(curve.demand(remembered[at]), :hysteresis(curve.part))
   }
 
   highest

@@ -31,6 +31,12 @@ test "in a tie, a demand is put down to the minimum, or else to the earliest cur
   expect fan.demand([80.0, 80.0]) == Target { speed: 0.5, cause: :curve(1) }
 }
 
+test "a part that has cooled by exactly the hysteresis still holds its curve's step" {
+  curve = Curve { part: 0, points: [point(55.0, 0.0), point(55.0, 0.5)], hysteresis: 10.0 }
+  expect curve.demand(curve.next_remembered(60.0, 45.0)) == 0.5
+  expect curve.demand(curve.next_remembered(60.0, 44.999)) == 0.0
+}
+
 test "a fan speeds up and slows down at its own rates, and stops at its target" {
   fan = fixed_fan(0.0)
   expect fan.next_speed(0.0, 1.0, 1.0) == 0.25 and fan.next_speed(1.0, 0.0, 1.0) == 0.875

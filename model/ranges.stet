@@ -6,7 +6,7 @@
 import ./air { AirPath }
 import ./board { Area, Board }
 import ./design { Design, Fins, Mount, Part, Sink, Sweep }
-import ./fans { CurvePoint, Fan }
+import ./fans { Curve, CurvePoint, Fan }
 import ./throttle { Throttle }
 
 pub proof fn design_is_in_range(design: Design) {
@@ -38,13 +38,14 @@ pub proof fn sink_is_in_range(sink: Sink, fins: Fins) {
   claim 0.0 <= fins.conductance <= 1e6 and 0.001 <= fins.rated_cfm <= 1e6
 }
 
-pub proof fn fan_is_in_range(fan: Fan, point: CurvePoint) {
+pub proof fn fan_is_in_range(fan: Fan, curve: Curve, point: CurvePoint) {
   claim 1.0 <= fan.top_rpm <= 1e6
     and 0.001 <= fan.top_cfm <= 1e6
     and -100.0 <= fan.top_dba <= 200.0
     and 0.001 <= fan.spin_up_seconds <= 3600.0
     and 0.001 <= fan.spin_down_seconds <= 3600.0
     and 0.0 <= fan.min_speed <= 1.0
+  claim 0.0 <= curve.hysteresis <= 200.0
   claim -273.15 <= point.celsius <= 2000.0 and 0.0 <= point.speed <= 1.0
 }
 

@@ -4,6 +4,7 @@
 pub type Fraction = F64 where 0.0 <= it <= 1.0
 pub type Millimeters = F64 where 0.001 <= it <= 1000.0
 pub type Celsius = F64 where -273.15 <= it <= 2000.0
+pub type Hysteresis = F64 where 0.0 <= it <= 200.0
 pub type TickSeconds = F64 where 1e-6 <= it <= 3600.0
 pub type Watts = F64 where 0.0 <= it <= 1e6
 pub type JoulesPerKelvin = F64 where 1e-9 <= it <= 1e9

@@ -4,8 +4,9 @@ set -eu
 
 stet build --lib c boardheat.stet -o dist/c
 
+# Takes the caller's name, and its folder if that isn't hosts/c.
 compile() {
-  cc -O2 -Wall -Wextra -Werror -iquote dist/c "hosts/c/$1.c" \
+  cc -O2 -Wall -Wextra -Werror -iquote dist/c "${2:-hosts/c}/$1.c" \
     dist/c/boardheat_rt.c dist/c/boardheat_try.c dist/c/libboardheat.a -pthread -lm -o "dist/$1"
 }
 
@@ -20,6 +21,12 @@ dist/demo 70 > dist/loud.txt
 grep -q 'CPU slows down' dist/quiet.txt
 grep -q 'CPU resumes' dist/quiet.txt
 if grep 'CPU slows down' dist/loud.txt; then exit 1; fi
+
+# README.md's example of fan settings prints what README.md says that it does.
+sed -n '/^## Fan settings/,/^## The model/p' README.md | sed -e '1,/^```c$/d' -e '/^```$/,$d' > dist/start_stop.c
+compile start_stop dist
+dist/start_stop > dist/start_stop.txt
+printf 'starts at 55.0 C\nstops at 45.0 C\nstarts at 55.0 C\nstops at 45.0 C\n' | diff - dist/start_stop.txt
 
 compile full_size
 dist/full_size

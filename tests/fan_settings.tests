@@ -71,6 +71,23 @@ test "with no settings, a fan's target is its demand, and each start is counted"
   expect fan.map(its => its.starts) == [0, 1, 1, 1, 2]
 }
 
+test "with hysteresis, a fan follows its part up at once, and down only from that far behind" {
+  curve = Curve { ..line(), hysteresis: 5.0 }
+  fan = readings(quick_fan([curve]), [65.0, 62.0, 55.0, 58.0, 70.0, 30.0])
+  expect fan.map(its => rounded(its.demand)) == [0.5, 0.44, 0.3, 0.36, 0.6, 0.0]
+  expect fan.map(its => rounded(its.target)) == [0.5, 0.5, 0.4, 0.4, 0.6, 0.0]
+  expect fan.map(its => its.cause)
+    == [:curve(0), :hysteresis(0), :hysteresis(0), :hysteresis(0), :curve(0), :minimum]
+  expect fan.map(its => rounded(its.speed)) == [0.0, 0.5, 0.5, 0.4, 0.4, 0.6]
+}
+
+test "a step at 55 C with a hysteresis of 10 starts a fan at 55 C, and stops it below 45 C" {
+  curve = Curve { ..step_to_half(55.0), hysteresis: 10.0 }
+  fan = readings(quick_fan([curve]), [54.0, 56.0, 46.0, 44.0, 54.0, 56.0, 56.0])
+  expect fan.map(its => its.target) == [0.0, 0.5, 0.5, 0.0, 0.0, 0.5, 0.5]
+  expect fan.map(its => its.starts) == [0, 0, 1, 1, 1, 1, 2]
+}
+
 // Gives a processor 30 W for twenty minutes. Returns the fan's starts in the second ten, and the
 // processor's temperature after each of those ticks.
 fn under_steady_load(curve: Curve) -> (Int, List<F64>) {
@@ -100,4 +117,9 @@ fn under_steady_load(curve: Curve) -> (Int, List<F64>) {
 
 test "under a steady load, a fan with a bare step starts 39 times in ten minutes" {
   expect under_steady_load(step_to_half(50.0)).0 == 39
+}
+
+test "with a hysteresis of 5 it starts 4 or 5 times, and its part stays near that band" {
+  (starts, temperatures) = under_steady_load(Curve { ..step_to_half(50.0), hysteresis: 5.0 })
+  expect 4 <= starts <= 5 and temperatures.all(celsius => 44.5 <= celsius <= 50.5)
 }
