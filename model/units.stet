@@ -17,6 +17,7 @@ pub type FilmCoefficient = F64 where 0.0 <= it <= 1e6
 pub type Rpm = F64 where 1.0 <= it <= 1e6
 pub type Decibels = F64 where -100.0 <= it <= 200.0
 pub type SpinSeconds = F64 where 0.001 <= it <= 3600.0
+pub type DelayTicks = Int where 0 <= it <= 1_000_000
 
 // Airflow, in cubic feet per minute.
 pub type Cfm = F64 where 0.001 <= it <= 1e6
