@@ -157,6 +157,19 @@ test "a tick that's out of balance still says which part it throttled" {
     and events == [Event { seconds: 4.0, part: 1, change: :throttled }]
 }
 
+test "a tick that's out of balance still counts toward a fan's delay and its starts" {
+  fan = Fan { ..fixed_fan(0.0), curves: [ramp(1, 40.0, 41.0)], step_down_ticks: 1 }
+  var design = Design { ..throttled_design(), fans: [fan] }
+  design.parts[1].heat_capacity = 1e-9
+  var simulation = Simulation.new(design)
+  simulation.run([0.0, 50.0], 1)
+  simulation.joules_supplied += 1.0
+  for target in [1.0, 0.0] {
+    expect simulation.tick([0.0, 0.0]) fails :out_of_balance(_)
+    expect simulation.fan_readings().all(its => its.target == target and its.starts == 1)
+  }
+}
+
 test "a part that's too hot only in the middle of a tick is still throttled" {
   // A hot, heavy neighbor warms part 1 through their sink, and then they all cool.
   var design = Design { ..throttled_design(), tick_seconds: 60.0 }

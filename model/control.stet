@@ -1,5 +1,6 @@
 // Works out each fan's target, at the start and after each tick.
 
+import ./delay { Delay }
 import ./fans { Fan, Target }
 import ./units { Fraction }
 
@@ -11,6 +12,7 @@ pub type Controller {
   pub readonly remembered: List<F64>,
   // The demand, as hysteresis has raised it.
   pub readonly held: Target,
+  pub readonly delay: Delay,
   // How many ticks the fan began at rest and ended turning.
   pub readonly starts: Size = 0,
 }
@@ -22,7 +24,13 @@ pub fn Controller.new(fan: Fan, part_celsius: [F64]) -> Controller {
 
   demand = fan.demand(part_celsius)
   remembered = fan.curves.map(curve => part_celsius[curve.part])
-  Controller { fan, demand, remembered, held: demand }
+  Controller {
+    fan,
+    demand,
+    remembered,
+    held: demand,
+    delay: Delay.new(fan.step_down_ticks, demand.speed),
+  }
 }
 
 // Takes in a tick that left the parts at `part_celsius`, and took the fan from one speed to
@@ -36,7 +44,8 @@ pub fn Controller.observe(edit self, part_celsius: [F64], from: Fraction, to: Fr
   }
 
   @held = @fan.with_hysteresis(@demand, @remembered)
+  @delay.add(@held.speed)
   if from == 0.0 and to > 0.0 { @starts += 1 }
 }
 
-pub fn Controller.target(self) -> Target { @held }
+pub fn Controller.target(self) -> Target { @held.raised_to(@delay.highest(), :delay) }

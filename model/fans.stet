@@ -1,7 +1,9 @@
 // Decides how fast each fan turns, and how loud it is. A speed is a fraction of the fan's top
 // speed.
 
-import ./units { Celsius, Cfm, Decibels, Fraction, Hysteresis, Rpm, SpinSeconds, TickSeconds }
+import ./units {
+  Celsius, Cfm, Decibels, DelayTicks, Fraction, Hysteresis, Rpm, SpinSeconds, TickSeconds,
+}
 
 pub data CurvePoint { celsius: Celsius, speed: Fraction }
 
@@ -27,6 +29,8 @@ pub data Fan {
   // What the fan aims for when no part demands more. With no curves, this is its fixed speed.
   min_speed: Fraction,
   curves: List<Curve> = [],
+  // For how many more ticks it keeps aiming for a speed that's no longer called for.
+  step_down_ticks: DelayTicks = 0,
 }
 
 // Says that there's a point, and that none is cooler than an earlier one.
@@ -143,7 +147,7 @@ pub proof fn hotter_never_demands_less(curve: Curve, cool: F64, hot: F64) {
 
 // The last step that raised a fan's target. A case that holds a number gives the part whose curve
 // it was. C numbers the cases in this order.
-pub type Cause = minimum | curve(Size) | hysteresis(Size)
+pub type Cause = minimum | curve(Size) | hysteresis(Size) | delay
 
 // A speed for a fan to aim for, and the reason for it.
 pub data Target { speed: Fraction, cause: Cause }

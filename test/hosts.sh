@@ -28,5 +28,8 @@ compile start_stop dist
 dist/start_stop > dist/start_stop.txt
 printf 'starts at 55.0 C\nstops at 45.0 C\nstarts at 55.0 C\nstops at 45.0 C\n' | diff - dist/start_stop.txt
 
+compile long_delay
+dist/long_delay
+
 compile full_size
 dist/full_size

@@ -88,6 +88,30 @@ test "a step at 55 C with a hysteresis of 10 starts a fan at 55 C, and stops it 
   expect fan.map(its => its.starts) == [0, 0, 1, 1, 1, 1, 2]
 }
 
+test "a delay holds the highest recent speed, and refused loads and readings don't count toward it" {
+  var simulation = Simulation.new(bench([Fan { ..quick_fan([line()]), step_down_ticks: 2 }]))
+  var fan = List<FanReading>()
+  is_interrupted = each(false, true)
+  for celsius in [90.0, 65.0, 75.0, 50.0, 50.0, 55.0] {
+    _ = simulation.tick([celsius - 25.0])
+    reading = simulation.fan_readings()[0]
+    fan.push(reading)
+    if is_interrupted {
+      expect simulation.tick([-1.0]) fails :bad_load(0)
+      expect simulation.fan_readings() == [reading]
+    }
+  }
+
+  expect fan.map(its => rounded(its.target)) == [1.0, 1.0, 1.0, 0.7, 0.7, 0.3]
+  expect fan.map(its => its.cause) == [:curve(0), :delay, :delay, :delay, :delay, :curve(0)]
+}
+
+test "a delay holds the target from before the first tick too" {
+  falling = [CurvePoint { celsius: 40.0, speed: 1.0 }, CurvePoint { celsius: 50.0, speed: 0.0 }]
+  fan = Fan { ..quick_fan([Curve { part: 0, points: falling }]), step_down_ticks: 2 }
+  expect readings(fan, [60.0; 3]).map(its => its.target) == [1.0, 1.0, 0.0]
+}
+
 // Gives a processor 30 W for twenty minutes. Returns the fan's starts in the second ten, and the
 // processor's temperature after each of those ticks.
 fn under_steady_load(curve: Curve) -> (Int, List<F64>) {

@@ -266,6 +266,7 @@ static void test_refuses_a_bad_number_in_any_field(void) {
     {&part->footprint.columns, 0}, {&part->footprint.rows, 0}, {&zone.sweep.value.area.rows, 0},
     {&part->mount.value.sink, -1}, {&part->throttle.value.release_ticks, 0},
     {&sample.sink.fins.value.zone, -1}, {&curve.part, -1}, {&path.fan, -1}, {&first_zone, -1},
+    {&fan.step_down_ticks, -1}, {&fan.step_down_ticks, 1000001},
   };
   for (size_t at = 0; at < COUNT(integers); at++) {
     int64_t good = *integers[at].field;
