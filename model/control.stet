@@ -48,4 +48,9 @@ pub fn Controller.observe(edit self, part_celsius: [F64], from: Fraction, to: Fr
   if from == 0.0 and to > 0.0 { @starts += 1 }
 }
 
-pub fn Controller.target(self) -> Target { @held.raised_to(@delay.highest(), :delay) }
+pub fn Controller.target(self) -> Target {
+  claim result.speed == 0.0 or result.speed >= @fan.running_floor
+
+  delayed = @held.raised_to(@delay.highest(), :delay)
+  if delayed.speed == 0.0 { delayed } else { delayed.raised_to(@fan.running_floor, :floor) }
+}

@@ -31,6 +31,8 @@ pub data Fan {
   curves: List<Curve> = [],
   // For how many more ticks it keeps aiming for a speed that's no longer called for.
   step_down_ticks: DelayTicks = 0,
+  // The lowest speed that it aims for, other than rest.
+  running_floor: Fraction = 0.0,
 }
 
 // Says that there's a point, and that none is cooler than an earlier one.
@@ -147,7 +149,7 @@ pub proof fn hotter_never_demands_less(curve: Curve, cool: F64, hot: F64) {
 
 // The last step that raised a fan's target. A case that holds a number gives the part whose curve
 // it was. C numbers the cases in this order.
-pub type Cause = minimum | curve(Size) | hysteresis(Size) | delay
+pub type Cause = minimum | curve(Size) | hysteresis(Size) | delay | floor
 
 // A speed for a fan to aim for, and the reason for it.
 pub data Target { speed: Fraction, cause: Cause }

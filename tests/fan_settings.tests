@@ -112,6 +112,14 @@ test "a delay holds the target from before the first tick too" {
   expect readings(fan, [60.0; 3]).map(its => its.target) == [1.0, 1.0, 0.0]
 }
 
+test "a floor raises any target but zero, and the fan passes under it on its way" {
+  slow = Fan { ..quick_fan([line()]), running_floor: 0.3, spin_up_seconds: 5.0 }
+  fan = readings(slow, [40.001, 45.0, 65.0, 30.0, 30.0])
+  expect fan.map(its => rounded(its.target)) == [0.3, 0.3, 0.5, 0.0, 0.0]
+  expect fan.map(its => its.cause) == [:floor, :floor, :curve(0), :minimum, :minimum]
+  expect fan.map(its => rounded(its.speed)) == [0.0, 0.2, 0.3, 0.5, 0.0]
+}
+
 // Gives a processor 30 W for twenty minutes. Returns the fan's starts in the second ten, and the
 // processor's temperature after each of those ticks.
 fn under_steady_load(curve: Curve) -> (Int, List<F64>) {

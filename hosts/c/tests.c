@@ -248,6 +248,7 @@ static void test_refuses_a_bad_number_in_any_field(void) {
     {&fan.top_rpm, 0}, {&fan.top_cfm, 0}, {&fan.top_dba, 201}, {&fan.spin_up_seconds, 0},
     {&fan.spin_down_seconds, 0}, {&fan.min_speed, 1.01}, {&point.celsius, -274}, {&point.speed, 1.01},
     {&curve.hysteresis, -0.01}, {&curve.hysteresis, 200.01},
+    {&fan.running_floor, -0.01}, {&fan.running_floor, 1.01},
     {&zone.sweep.value.film, -1}, {&zone.sweep.value.rated_cfm, 0}, {&path.share, -0.01},
   };
   for (size_t at = 0; at < COUNT(floats); at++) {
