@@ -33,6 +33,8 @@ pub data Fan {
   step_down_ticks: DelayTicks = 0,
   // The lowest speed that it aims for, other than rest.
   running_floor: Fraction = 0.0,
+  // When it starts from rest, it aims at least this high until it gets there.
+  start_speed: Fraction = 0.0,
 }
 
 // Says that there's a point, and that none is cooler than an earlier one.
@@ -149,7 +151,7 @@ pub proof fn hotter_never_demands_less(curve: Curve, cool: F64, hot: F64) {
 
 // The last step that raised a fan's target. A case that holds a number gives the part whose curve
 // it was. C numbers the cases in this order.
-pub type Cause = minimum | curve(Size) | hysteresis(Size) | delay | floor
+pub type Cause = minimum | curve(Size) | hysteresis(Size) | delay | floor | kick
 
 // A speed for a fan to aim for, and the reason for it.
 pub data Target { speed: Fraction, cause: Cause }

@@ -47,6 +47,7 @@ pub proof fn fan_is_in_range(fan: Fan, curve: Curve, point: CurvePoint) {
     and 0.0 <= fan.min_speed <= 1.0
     and 0 <= fan.step_down_ticks <= 1_000_000
     and 0.0 <= fan.running_floor <= 1.0
+    and 0.0 <= fan.start_speed <= 1.0
   claim 0.0 <= curve.hysteresis <= 200.0
   claim -273.15 <= point.celsius <= 2000.0 and 0.0 <= point.speed <= 1.0
 }

@@ -4,9 +4,9 @@ import /boardheat { FanReading, Simulation }
 import /model/air { AirPath }
 import /model/board { Board }
 import /model/design { Design, Fins, Mount, Part, Sink, Zone }
-import /model/fans { Curve, CurvePoint, Fan }
+import /model/fans { Cause, Curve, CurvePoint, Fan }
 import /model/samples { cell, fixed_fan, ramp }
-import /model/units { Celsius, Fraction }
+import /model/units { Celsius, Fraction, SpinSeconds }
 
 // A load of W watts leaves any of its parts at 25 + W C by the end of the tick.
 fn bench(fans: [Fan], part_count: Size = 1) -> Design {
@@ -118,6 +118,94 @@ test "a floor raises any target but zero, and the fan passes under it on its way
   expect fan.map(its => rounded(its.target)) == [0.3, 0.3, 0.5, 0.0, 0.0]
   expect fan.map(its => its.cause) == [:floor, :floor, :curve(0), :minimum, :minimum]
   expect fan.map(its => rounded(its.speed)) == [0.0, 0.2, 0.3, 0.5, 0.0]
+}
+
+fn kicked_fan(spin_down_seconds: SpinSeconds) -> Fan {
+  Fan {
+    ..quick_fan([line()]),
+    running_floor: 0.2,
+    start_speed: 0.6,
+    spin_up_seconds: 4.0,
+    spin_down_seconds,
+  }
+}
+
+test "a fan is kicked up to its start speed, and then settles at its floor" {
+  fan = readings(kicked_fan(4.0), List.filled(6, 45.0) + [30.0, 30.0])
+  expect fan.map(its => its.target) == [0.6, 0.6, 0.6, 0.2, 0.2, 0.2, 0.0, 0.0]
+  expect fan.map(its => its.cause)
+    == [:kick, :kick, :kick, :floor, :floor, :floor, :minimum, :minimum]
+  expect fan.map(its => rounded(its.speed)) == [0.0, 0.25, 0.5, 0.6, 0.35, 0.2, 0.2, 0.0]
+  expect fan[7].starts == 1
+}
+
+test "a kick that's given up doesn't begin again while the fan is still turning" {
+  fan = readings(kicked_fan(10.0), [45.0, 30.0, 45.0, 45.0])
+  expect fan.map(its => its.target) == [0.6, 0.0, 0.2, 0.2]
+  expect fan.map(its => rounded(its.speed)) == [0.0, 0.25, 0.15, 0.2]
+  expect fan[3].starts == 1
+}
+
+test "a kick goes on beneath a higher target, and through a delay" {
+  expect readings(kicked_fan(4.0), [90.0, 90.0, 45.0, 45.0]).map(its => its.cause)
+    == [:curve(0), :curve(0), :kick, :floor]
+  delayed = Fan { ..kicked_fan(4.0), step_down_ticks: 1 }
+  expect readings(delayed, [45.0, 30.0, 30.0]).map(its => its.cause) == [:kick, :kick, :minimum]
+}
+
+test "two parts share a fan that has all four settings" {
+  fan = Fan {
+    ..quick_fan([Curve { ..line(0), hysteresis: 10.0 }, line(1)]),
+    step_down_ticks: 1,
+    running_floor: 0.3,
+    start_speed: 0.5,
+  }
+
+  // Each row has the two temperatures, the demand, the target and its cause.
+  rows: List<(F64, F64, F64, F64, Cause)> = [
+    (80.0, 50.0, 0.8, 0.8, :curve(0)),
+    (50.0, 65.0, 0.5, 0.8, :delay),
+    (50.0, 66.0, 0.52, 0.52, :curve(1)),
+    (50.0, 50.0, 0.2, 0.52, :delay),
+    (52.0, 50.0, 0.24, 0.4, :hysteresis(0)),
+    (25.0, 45.0, 0.1, 0.4, :delay),
+    (25.0, 25.0, 0.0, 0.3, :floor),
+    (25.0, 25.0, 0.0, 0.0, :minimum),
+  ]
+
+  var simulation = Simulation.new(bench([fan], part_count: 2))
+  for (first, second, demand, target, cause) in rows {
+    _ = simulation.tick([first - 25.0, second - 25.0])
+    its = simulation.fan_readings()[0]
+    expect rounded(its.demand) == demand and rounded(its.target) == target and its.cause == cause
+  }
+}
+
+test "a falling curve, a fan with no curve, and two curves that tie" {
+  falling = [CurvePoint { celsius: 40.0, speed: 1.0 }, CurvePoint { celsius: 90.0, speed: 0.0 }]
+  level = [CurvePoint { celsius: 40.0, speed: 0.5 }]
+  fans = [
+    quick_fan([Curve { part: 0, points: falling, hysteresis: 20.0 }]),
+    Fan {
+      ..quick_fan([]),
+      min_speed: 0.1,
+      running_floor: 0.3,
+      start_speed: 0.5,
+      step_down_ticks: 3,
+    },
+    quick_fan([Curve { part: 1, points: level }, Curve { part: 0, points: level }]),
+  ]
+
+  var simulation = Simulation.new(bench(fans, part_count: 2))
+  at_start = simulation.fan_readings()
+  expect at_start.map(its => its.target) == [1.0, 0.5, 0.5] and at_start[1].demand == 0.1
+  expect at_start.map(its => its.cause) == [:curve(0), :kick, :curve(1)]
+  for (celsius, target) in [(80.0, 0.2), (65.0, 0.5)] {
+    _ = simulation.tick([celsius - 25.0, 0.0])
+    now = simulation.fan_readings()
+    expect now.map(its => rounded(its.target)) == [target, 0.3, 0.5] and now[1].demand == 0.1
+    expect now.map(its => its.cause) == [:curve(0), :floor, :curve(1)]
+  }
 }
 
 // Gives a processor 30 W for twenty minutes. Returns the fan's starts in the second ten, and the

@@ -174,6 +174,34 @@ static void test_reasons_keep_their_numbers(void) {
   for (int at = 0; at < (int)COUNT(reasons); at++) EXPECT(reasons[at] == at);
 }
 
+static void test_reads_why_each_fan_has_its_target(void) {
+  Sample sample;
+  fill(&sample);
+  boardheat_CurvePoint point = {.celsius = 50, .speed = 0.25};
+  boardheat_Curve curve = {.part = 1, .points = {.data = &point, .size = 1}};
+  boardheat_Fan fans[2] = {{.top_rpm = 2000, .top_cfm = 4, .spin_up_seconds = 1, .spin_down_seconds = 1,
+                            .curves = {.data = &curve, .size = 1}}};
+
+  // The first leaves the settings out, and the second has each at the top of its range.
+  boardheat_Curve widest = curve;
+  widest.hysteresis = 200;
+  fans[1] = fans[0];
+  fans[1].curves.data = &widest;
+  fans[1].step_down_ticks = 1000000;
+  fans[1].running_floor = fans[1].start_speed = 1;
+  sample.design.fans = (boardheat_FanList){.data = fans, .size = 2};
+  boardheat_Simulation simulation = start(&sample);
+  run(&simulation, 1, 2);
+
+  boardheat_FanReadingList readings = boardheat_Simulation_fan_readings(&simulation);
+  boardheat_FanReading plain = readings.data[0], set = readings.data[1];
+  EXPECT(plain.demand == 0.25 && plain.target == 0.25 && plain.starts == 1);
+  EXPECT(plain.cause.kind == boardheat_Cause_curve && plain.cause.curve == 1);
+  EXPECT(set.demand == 0.25 && set.target == 1 && set.starts == 1 && set.cause.kind == boardheat_Cause_floor);
+  boardheat_drop_FanReadingList(&readings);
+  boardheat_drop_Simulation(&simulation);
+}
+
 typedef struct {
   const Sample *sample;
   double watts;
@@ -248,7 +276,7 @@ static void test_refuses_a_bad_number_in_any_field(void) {
     {&fan.top_rpm, 0}, {&fan.top_cfm, 0}, {&fan.top_dba, 201}, {&fan.spin_up_seconds, 0},
     {&fan.spin_down_seconds, 0}, {&fan.min_speed, 1.01}, {&point.celsius, -274}, {&point.speed, 1.01},
     {&curve.hysteresis, -0.01}, {&curve.hysteresis, 200.01},
-    {&fan.running_floor, -0.01}, {&fan.running_floor, 1.01},
+    {&fan.running_floor, -0.01}, {&fan.running_floor, 1.01}, {&fan.start_speed, -0.01}, {&fan.start_speed, 1.01},
     {&zone.sweep.value.film, -1}, {&zone.sweep.value.rated_cfm, 0}, {&path.share, -0.01},
   };
   for (size_t at = 0; at < COUNT(floats); at++) {
@@ -286,6 +314,7 @@ int main(void) {
   test_refuses_bad_designs();
   test_names_the_path_that_repeats_a_zone();
   test_reasons_keep_their_numbers();
+  test_reads_why_each_fan_has_its_target();
   test_refuses_a_bad_number_in_any_field();
   puts("The C tests passed.");
 }
