@@ -158,7 +158,7 @@ pub data Target { speed: Fraction, cause: Cause }
 
 // In a tie, the earlier cause stands.
 pub fn Target.raised_to(self, speed: Fraction, cause: Cause) -> Target {
-  if speed > @speed { Target { speed, cause } } else { self }
+  Target { speed: max(@speed, speed), cause: if speed > @speed { cause } else { @cause } }
 }
 
 // Says that the fan's curves are in order, and that each is for one of `part_count` parts.
@@ -200,19 +200,24 @@ pub fn Curve.next_remembered(self, remembered: F64, celsius: F64) -> F64 {
   claim if celsius <= remembered <= celsius + @hysteresis { result == remembered }
   claim if remembered < celsius { result == celsius }
   claim if remembered > celsius + @hysteresis { result == celsius + @hysteresis }
+  claim if @hysteresis == 0.0 { identical(result, celsius) }
 
-  if remembered > celsius { min(remembered, celsius + @hysteresis) } else { celsius }
+  lowered = min(remembered, celsius + @hysteresis)
+  if lowered > celsius { lowered } else { celsius }
 }
 
 // Raises a demand to each curve's speed at the temperature that the curve remembers.
 pub fn Fan.with_hysteresis(self, demand: Target, remembered: [F64]) -> Target {
   proved require remembered.size == @curves.size
   proved require every curve in @curves { is_in_order(curve.points) }
+  proved require every at, curve in @curves {
+    if curve.hysteresis == 0.0 { demand.speed >= curve.demand(remembered[at]) }
+  }
 
   claim result.speed >= demand.speed
   claim every at, curve in @curves { result.speed >= curve.demand(remembered[at]) }
   claim if result.speed == demand.speed {
-    identical(result, demand)
+    result.cause == demand.cause
   } else {
     any at, curve in @curves {
       result.speed == curve.demand(remembered[at])
@@ -223,6 +228,8 @@ pub fn Fan.with_hysteresis(self, demand: Target, remembered: [F64]) -> Target {
 
   var highest = demand
   for at, curve in @curves {
+    // Such a curve remembers just its part's temperature, so the demand has counted it already.
+    if curve.hysteresis == 0.0 { continue }
     highest = highest.raised_to(curve.demand(remembered[at]), :hysteresis(curve.part))
   }
 

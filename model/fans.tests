@@ -101,3 +101,8 @@ test "two equal fans are 3 dB louder than one, and a quiet one adds almost nothi
   expect combined_dba([20.0, 40.0]) is some(mixed) and mixed.is_near(40.043, 0.001)
   expect combined_dba([]) is none
 }
+
+test "a minimum speed of -0 under a curve at 0 demands 0, which prints with no sign" {
+  fan = Fan { ..fixed_fan(-0.0), curves: [ramp(0, 60.0, 100.0)] }
+  expect fan.demand([20.0]).speed.bits() == 0
+}
