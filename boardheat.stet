@@ -115,6 +115,12 @@ pub type Simulation {
   claim @controllers.size == @network.design.fans.size
   claim every at, controller in @controllers { identical(controller.fan, @network.design.fans[at]) }
   claim @network.holds(@heat) and @fan_speeds.size == @network.design.fans.size
+  // Each fan's demand is for the parts' present temperatures.
+  claim every controller in @controllers {
+    celsius = all_to_celsius(@network.design.room_celsius, @heat.parts)
+    controller.fan.fits(celsius.size)
+      and identical(controller.demand, controller.fan.demand(celsius))
+  }
   claim every traced in @traces {
     traced.source < @network.design.parts.size and @network.holds(traced.heat)
   }
@@ -148,6 +154,10 @@ export fn Simulation.new(design: Design) -> Simulation fails BadDesign {
     every governor in result.governors { not governor.is_throttled and governor.peaks.size == 0 }
   }
 
+  claim if succeeds {
+    every controller in result.controllers { controller.is_new(result.celsius(result.heat.parts)) }
+  }
+
   design.check()
   network = Network.new(design)
   var traces = List<Trace>()
@@ -156,7 +166,7 @@ export fn Simulation.new(design: Design) -> Simulation fails BadDesign {
   }
 
   heat = network.cold()
-  celsius = heat.parts.map(rise => to_celsius(design.room_celsius, rise))
+  celsius = all_to_celsius(design.room_celsius, heat.parts)
   Simulation {
     heat,
     traces,
@@ -203,6 +213,18 @@ export fn Simulation.tick(edit self, loads: [F64]) -> List<Event> fails TickProb
     }
   }
 
+  // Its next target then goes by the temperatures and the speed that the tick ended with.
+  claim if runs {
+    every at, before in old @controllers {
+      @controllers[at].follows(
+        before,
+        @celsius(@heat.parts),
+        (old @fan_speeds)[at],
+        @fan_speeds[at],
+      )
+    }
+  }
+
   // Each part draws what its throttle allowed, and the throttle then goes by that part's peak.
   claim if runs {
     every part, before in old @governors {
@@ -245,10 +267,11 @@ export fn Simulation.tick(edit self, loads: [F64]) -> List<Event> fails TickProb
   earlier_speeds = replace(edit @fan_speeds, @next_fan_speeds())
   moving_air = Cooling.new(@design(), mean_speeds(@design(), earlier_speeds, @fan_speeds))
   @network.run_tick(edit @heat, @watts, moving_air)
+  part_celsius = all_to_celsius(@network.design.room_celsius, @heat.parts)
+  update_controllers(edit @controllers, part_celsius, earlier_speeds, @fan_speeds)
   run_traces(edit @traces, @network, @watts, moving_air)
   @joules_supplied += @watts.sum() * @design().tick_seconds
   @ticks += 1
-  update_controllers(edit @controllers, @celsius(@heat.parts), earlier_speeds, @fan_speeds)
   events = update_throttles(edit @governors, @celsius(@heat.peaks), @seconds())
   if not @balance().is_within_tolerance() { fail :out_of_balance(events) }
 
@@ -289,6 +312,10 @@ fn update_controllers(
 ) {
   proved require earlier.size == later.size == controllers.size
   proved require every controller in controllers { controller.fan.fits(part_celsius.size) }
+
+  claim every at, before in old controllers {
+    controllers[at].follows(before, part_celsius, earlier[at], later[at])
+  }
 
   for at in 0..controllers.size {
     controllers[at].observe(part_celsius, earlier[at], later[at])
@@ -395,7 +422,11 @@ fn Simulation.celsius(self, rises: [F64]) -> List<F64> {
     identical(result[at], to_celsius(@network.design.room_celsius, rise))
   }
 
-  rises.map(rise => to_celsius(@design().room_celsius, rise))
+  all_to_celsius(@design().room_celsius, rises)
+}
+
+fn all_to_celsius(room: Celsius, rises: [F64]) -> List<F64> {
+  rises.map(rise => to_celsius(room, rise))
 }
 
 proof fn higher_is_hotter(room: Celsius, low: F64, high: F64) {
@@ -454,6 +485,8 @@ export fn Simulation.fan_readings(self) -> List<FanReading> {
       and result[at].starts == @controllers[at].starts
       and identical(result[at].rpm, @fan_speeds[at] * fan.top_rpm)
   }
+
+  claim every at, controller in @controllers { controller.may_aim_for(result[at].target) }
 
   // By what a caller reads, no part on a shared fan gets less than it demands.
   claim every at, fan in @design().fans {

@@ -1,4 +1,4 @@
-// Works out each fan's target, at the start and after each tick.
+// Works out each fan's target, at the start and after each tick, by the six steps in README.md.
 
 import ./delay { Delay }
 import ./fans { Fan, Target }
@@ -16,12 +16,83 @@ pub type Controller {
   pub readonly is_kicking: Bool,
   // How many ticks the fan began at rest and ended turning.
   pub readonly starts: Size = 0,
+  // The demand at the start and after every tick so far, which only the claims read.
+  pub readonly demands: ProofOnly<List<Fraction>>,
 }
-  claim @remembered.size == @fan.curves.size
+  claim @remembered.size == @fan.curves.size and @delay.ticks == @fan.step_down_ticks
+  // The delay has been given at least each demand, and last of all the speed that's held now.
+  claim @demands.size == @delay.speeds.size > 0
+  claim every time, demand in @demands { demand <= @delay.speeds[time] }
+  claim @demands[@demands.size - 1] == @demand.speed
+    and @delay.speeds[@demands.size - 1] == @held.speed
+  // A setting of zero does nothing.
+  claim if has_no_hysteresis(@fan) { @held.speed == @demand.speed }
+  claim if @is_kicking { @fan.start_speed > 0.0 }
+
+spec fn has_no_hysteresis(fan: Fan) -> Bool {
+  every curve in fan.curves { curve.hysteresis == 0.0 }
+}
+
+spec fn has_no_settings(fan: Fan) -> Bool {
+  has_no_hysteresis(fan)
+    and fan.step_down_ticks == 0
+    and fan.running_floor == fan.start_speed == 0.0
+}
+
+// Says that this is the state of a fan at rest, with the parts at `part_celsius`.
+pub spec fn Controller.is_new(self, part_celsius: [F64]) -> Bool {
+  @fan.fits(part_celsius.size)
+    and identical(@demand, @fan.demand(part_celsius))
+    and identical(@demands, [@demand.speed])
+    and (every at, curve in @fan.curves { identical(@remembered[at], part_celsius[curve.part]) })
+    and identical(@held, @demand)
+    and @is_kicking == (@demand.speed > 0.0 and @fan.start_speed > 0.0)
+    and @starts == 0
+}
+
+// Says that this is the state that comes after `before`, and a tick that left the parts at
+// `part_celsius` and took the fan from one speed to another.
+pub spec fn Controller.follows(
+  self,
+  before: Controller,
+  part_celsius: [F64],
+  from: Fraction,
+  to: Fraction,
+) -> Bool {
+  kick_ends = to >= @fan.start_speed or @delay.highest() == 0.0
+  identical(@fan, before.fan)
+    and @fan.fits(part_celsius.size)
+    and identical(@demand, @fan.demand(part_celsius))
+    and identical(@demands, before.demands + [@demand.speed])
+    and (every at, curve in @fan.curves {
+      identical(
+        @remembered[at],
+        curve.next_remembered(before.remembered[at], part_celsius[curve.part]),
+      )
+    })
+    and identical(@held, @fan.with_hysteresis(@demand, @remembered))
+    and identical(@delay.speeds, before.delay.speeds + [@held.speed])
+    and @is_kicking == (not kick_ends and (before.is_kicking or to == 0.0))
+    and @starts == before.starts + if from == 0.0 and to != 0.0 { 1 } else { 0 }
+}
+
+// Says that aiming for `speed` does none of the harm that the settings might.
+pub spec fn Controller.may_aim_for(self, speed: Fraction) -> Bool {
+  // No part gets less than it demands, or than it demanded within the delay.
+  (every time, demand in @demands {
+    if time >= @demands.size - 1 - @fan.step_down_ticks { speed >= demand }
+  })
+    // The fan isn't asked to turn so slowly that it would stall.
+    and not 0.0 < speed < @fan.running_floor
+    // A caller who sets nothing gets just the demand.
+    and if has_no_settings(@fan) { speed == @demand.speed }
+}
 
 // The fan is at rest.
 pub fn Controller.new(fan: Fan, part_celsius: [F64]) -> Controller {
   proved require fan.fits(part_celsius.size)
+
+  claim identical(result.fan, fan) and result.is_new(part_celsius)
 
   demand = fan.demand(part_celsius)
   remembered = fan.curves.map(curve => part_celsius[curve.part])
@@ -32,6 +103,7 @@ pub fn Controller.new(fan: Fan, part_celsius: [F64]) -> Controller {
     held: demand,
     delay: Delay.new(fan.step_down_ticks, demand.speed),
     is_kicking: needs_kick(fan, was_kicking: false, wanted: demand.speed, speed: 0.0),
+    demands: proof_only([demand.speed]),
   }
 }
 
@@ -40,7 +112,10 @@ pub fn Controller.new(fan: Fan, part_celsius: [F64]) -> Controller {
 pub fn Controller.observe(edit self, part_celsius: [F64], from: Fraction, to: Fraction) {
   proved require @fan.fits(part_celsius.size)
 
+  claim @follows(old self, part_celsius, from, to)
+
   @demand = @fan.demand(part_celsius)
+  @demands = proof_only(@demands + [@demand.speed])
   for at, curve in @fan.curves {
     @remembered[at] = curve.next_remembered(@remembered[at], part_celsius[curve.part])
   }
@@ -52,7 +127,11 @@ pub fn Controller.observe(edit self, part_celsius: [F64], from: Fraction, to: Fr
 }
 
 pub fn Controller.target(self) -> Target {
-  claim result.speed == 0.0 or result.speed >= @fan.running_floor
+  spec wanted = @delay.highest()
+  spec lowest = max(@fan.running_floor, if @is_kicking { @fan.start_speed } else { 0.0 })
+
+  claim result.speed == if wanted == 0.0 { 0.0 } else { max(wanted, lowest) }
+  claim @may_aim_for(result.speed)
 
   delayed = @held.raised_to(@delay.highest(), :delay)
   if delayed.speed == 0.0 { return delayed }
