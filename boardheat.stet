@@ -162,6 +162,8 @@ export fn Simulation.new(design: Design) -> Simulation fails BadDesign {
   network = Network.new(design)
   var traces = List<Trace>()
   for source, part in design.parts {
+    invariant every traced in traces { traced.source < source and network.holds(traced.heat) }
+
     if part.is_traced { traces.push(Trace { source, heat: network.cold() }) }
   }
 
