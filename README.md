@@ -66,7 +66,7 @@ int main(void) {
 |-|-|
 | `new`, `tick` | A simulation, and the parts that slowed down or resumed in a tick |
 | `part_readings`, `sink_celsius`, `zone_readings`, `board_celsius` | Temperatures, with each part's power and each zone's airflow |
-| `fan_readings`, `noise_dba` | Each fan's target, speed and noise, and their noise together |
+| `fan_readings`, `noise_dba` | Each fan's demand, target and its cause, speed, starts and noise, and their noise together |
 | `warming_by` | The degrees that one part has added to each part, sink, zone and cell. Set its `is_traced` first |
 | `balance` | The joules supplied, stored and carried away |
 | `seconds`, `steps_per_tick` | The simulated time, and how finely a tick is divided |
@@ -78,6 +78,31 @@ int main(void) {
 - Simulations share nothing, so each fan setting can run on a thread of its own.
 
 ## Fan settings
+
+Each of these is off at zero, which is what you get by leaving it out.
+
+| Field | Of a | Range |
+|-|-|-|
+| `hysteresis` | curve | 0 to 200 C |
+| `step_down_ticks`, the delay | fan | 0 to a million ticks |
+| `running_floor`, `start_speed` | fan | 0 to 1, as fractions of top speed |
+
+A fan's target is worked out at the start and after each tick, in six steps that can only raise it.
+
+1. **`minimum`.** It begins at the fan's minimum speed.
+2. **`curve`.** It's raised to each curve's speed at its part's temperature. That's the fan's `demand`.
+3. **`hysteresis`.** Each curve remembers a temperature, which moves as little as it takes to be no lower
+   than its part's, and no more than the hysteresis above it. The target is raised to each curve's speed there.
+4. **`delay`.** With a delay of N, it's raised to the highest of step 3's N previous results.
+5. **`floor`.** If it's above zero, it's raised to the running floor. The fan still passes through lower
+   speeds on its way up or down.
+6. **`kick`.** A fan at rest whose target is above zero aims for at least its start speed, until it gets
+   there or step 5 gives zero. One that's still turning begins no kick.
+
+A reading's `cause.kind` is the last step that strictly raised the target, such as `boardheat_Cause_delay`.
+For steps 2 and 3, `cause.curve` or `cause.hysteresis` is the part whose curve did it, taking the earliest
+curve in a tie. `starts` counts the ticks that the fan began at rest and ended turning. A long delay takes
+hardly more time than none, and up to about 16 bytes for each of its ticks.
 
 To enter **"start at 55 C, stop below 45 C"**, give the fan a minimum speed of 0, and a curve that steps
 up from 0 at 55 C, with a hysteresis of 10. Build this as the demo is built.
@@ -150,9 +175,9 @@ It prints `starts at 55.0 C` and `stops at 45.0 C`, twice each.
   power of 0.8. Each fan draws from the room, and there's no model of pressure. A path that comes back
   to a zone by way of another passes through it twice. One that names a zone twice in a row is refused
   as `path_repeats_zone`, even if its share is zero.
-- **A fan** aims for the highest of its parts' curves and its own minimum, and gets there at a steady
-  rate. Its flow follows its speed, and its noise is `top_dba + 50 log10(speed)`.
-- **In a tick,** the fans move toward what was demanded at its start, heat flows at their mean speeds, and
+- **A fan** aims for the highest of its parts' curves and its own minimum, as its settings raise that, and
+  gets there at a steady rate. Its flow follows its speed, and its noise is `top_dba + 50 log10(speed)`.
+- **In a tick,** the fans move toward the targets from its start, heat flows at their mean speeds, and
   then each throttle looks at the hottest that its part was during the tick.
 
 A tick is divided into steps of at most 50 ms, and as short as the board needs to stay stable. Ten
@@ -202,8 +227,13 @@ with a real board.
 - A curve demands its first speed below its first point, and its last speed from its last point on.
   In between it's within 1e-14 of the straight line. If its speeds never fall, a hotter part never
   demands less.
-- A fan's target is the highest of its minimum speed and its curves' demands, at the temperatures in
+- A fan's demand is the highest of its minimum speed and its curves' demands, at the temperatures in
   `part_readings`.
+- Its target is the speed that the six steps give, and its starts are counted as above, in each tick that
+  runs. The cause and the part that you read are only tested.
+- Its target is at least its demand, and at least each earlier demand within its delay.
+- Its target is never above zero and below its running floor.
+- With all four settings at zero, its target is its demand.
 - In each tick a fan moves toward the target that the tick began with. It never passes that, and only
   its spin-up or spin-down time holds it back. It keeps to that rate, except to close a last gap of up to
   a billionth of top speed.
@@ -238,6 +268,8 @@ that loses almost no heat can drift out of the tolerance by rounding, in some 1e
 - That a burst which takes a part's exact temperature past its trip throttles it.
 - That air carries heat only downstream, and each zone's flow and heat balance.
 - A fan's mean speed in a tick in which it reaches its target early, and that heat flows at the mean speeds.
+- The cause of each target and its part, against worked cases and a plain model of the six steps.
+- That a tick takes about as long with the longest delay as with none, late in a cooling and in a burst after it.
 - That a step is short enough to be stable.
 - Noise.
 - The calls from C, including a bad number in each field, and several threads at once.
