@@ -163,6 +163,9 @@ export fn Simulation.new(design: Design) -> Simulation fails BadDesign {
   var traces = List<Trace>()
   for source, part in design.parts {
     invariant every traced in traces { traced.source < source and network.holds(traced.heat) }
+    invariant every at in 0..source {
+      design.parts[at].is_traced == any traced in traces { traced.source == at }
+    }
 
     if part.is_traced { traces.push(Trace { source, heat: network.cold() }) }
   }
