@@ -1,13 +1,17 @@
 # Notes
 
 ## Open questions
-None.
+- Should a manual speed be able to go under what the fan's parts demand, or under its running floor? The
+  ticket says that a fan on manual aims for that speed, but it doesn't lift rule 2 or rule 10, and none of
+  its cases goes under either. So both rules stand: such a speed is accepted, and the target is raised
+  just as far as they need. That means that a hot part's fan can't be slowed or stopped by hand.
 
 ## Rules that must always hold
 1. The heat that I supplied is either stored or was carried away, within a millionth of the heat
    supplied plus a microjoule. Drift after some 1e10 steps on an insulated board is a stated limit.
 2. A shared fan follows the highest demand among its parts, so a cool part never slows a hot part's fan.
    Whatever its parts demand, it aims at least that high at once, and for the whole of its delay afterwards.
+   That holds on manual too.
 3. A fan never changes speed faster than its spin-up and spin-down times allow, except that it
    arrives once it's within a billionth of top speed of its target.
 4. A part that reaches its trip temperature is throttled, and resumes only after staying below its
@@ -20,11 +24,16 @@ None.
 9. With the fans steady, and while a part's sink and the cells under it move by less than 0.5 C a tick,
    its temperature, its peak and the warming blamed on it are within 1 C of the model's exact answer,
    at any tick length. README.md gives the limits.
-10. A fan never aims for a speed above zero and below its running floor.
-11. With its hysteresis, delay, running floor and start speed all at zero, a fan aims for just its demand.
-    A caller that leaves them out gets exactly the answers that it did without them, once it's recompiled.
+10. A fan never aims for a speed above zero and below its running floor, even on manual.
+11. With its hysteresis, delay, running floor and start speed all at zero, an automatic fan aims for just its
+    demand. A caller that leaves them out gets exactly the answers that it did without them, once it's
+    recompiled. The same goes for a caller that never sets a fan by hand.
 12. Reading changes nothing, and a refused load doesn't count toward a delay.
 13. A tick takes about as long with the longest delay as with none, even late in a long, slow cooling.
+14. A fan on manual aims for its manual speed, unless rule 2, rule 10 or a kick needs more. Its hysteresis
+    and delay go on following its parts, and never hold on to a manual speed.
+15. Setting a fan's speed, or returning it to automatic, changes no reading but that fan's target and cause
+    until the next tick, and doesn't count toward a delay. A refused call changes nothing, and never aborts.
 
 ## Other rules
 - A tick counts toward release only if the part is strictly below its release temperature throughout, so
@@ -40,6 +49,10 @@ None.
 - A tick that fails as `out_of_balance` has run, so it counts toward a delay, a kick and the starts.
 - A kick ends when the speed that I read is at least the start speed, with no allowance for rounding. A
   fan that's a rounding short of it, on its way to a higher target, is still in its kick for that tick.
+- A manual speed may be under the fan's minimum speed, or under what its hysteresis holds, since no part
+  demands either.
+- A call begins or ends a kick at once, by the same rule as a tick. So a fan that's set to 0 partway
+  through a kick, while no part demands anything, gets no other until it has come to rest.
 - A release temperature may equal the trip temperature, but not exceed it.
 - Footprints may overlap, and so may the areas that zones sweep, as on the two faces of a board. A cell
   under a part still loses heat to the air, which stands for the top of the part.
