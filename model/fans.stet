@@ -185,12 +185,24 @@ pub fn Fan.demand(self, part_celsius: [F64]) -> Target {
     }
   }
 
-  var highest = Target { speed: @min_speed, cause: :minimum }
+  @with_minimum(@parts_demand(part_celsius))
+}
+
+// Returns the highest of the fan's curves alone. If that's zero, its cause means nothing.
+pub fn Fan.parts_demand(self, part_celsius: [F64]) -> Target {
+  proved require @fits(part_celsius.size)
+
+  // `max` puts -0 under 0, so starting there never changes the sign of a zero.
+  var highest = Target { speed: -0.0, cause: :minimum }
   for curve in @curves {
     highest = highest.raised_to(curve.demand(part_celsius[curve.part]), :curve(curve.part))
   }
 
   highest
+}
+
+pub fn Fan.with_minimum(self, parts_demand: Target) -> Target {
+  Target { speed: @min_speed, cause: :minimum }.raised_to(parts_demand.speed, parts_demand.cause)
 }
 
 // Moves the temperature that the curve remembers as little as it takes to be no lower than its

@@ -25,6 +25,13 @@ test "a shared fan follows the part that demands most, which needn't be the hott
   expect fan.demand([20.0, 999.0, 20.0]) == Target { speed: 0.125, cause: :minimum }
 }
 
+test "what a fan's parts demand leaves out its minimum speed" {
+  fan = Fan { ..fixed_fan(0.875), curves: [ramp(0, 60.0, 100.0), ramp(1, 30.0, 50.0)] }
+  expect fan.parts_demand([70.0, 45.0]) == Target { speed: 0.75, cause: :curve(1) }
+  expect fan.parts_demand([20.0, 20.0]).speed == 0.0
+  expect fixed_fan(0.875).parts_demand([]).speed == 0.0
+}
+
 test "in a tie, a demand is put down to the minimum, or else to the earliest curve" {
   fan = Fan { ..fixed_fan(0.25), curves: [ramp(1, 60.0, 100.0), ramp(0, 60.0, 100.0)] }
   expect fan.demand([70.0, 70.0]) == Target { speed: 0.25, cause: :minimum }
@@ -105,4 +112,9 @@ test "two equal fans are 3 dB louder than one, and a quiet one adds almost nothi
 test "a minimum speed of -0 under a curve at 0 demands 0, which prints with no sign" {
   fan = Fan { ..fixed_fan(-0.0), curves: [ramp(0, 60.0, 100.0)] }
   expect fan.demand([20.0]).speed.bits() == 0
+}
+
+test "a fan with no curves demands just its minimum speed, to the sign of a zero" {
+  speed: Fraction = each(-0.0, 0.0, 0.5)
+  expect fixed_fan(speed).demand([]).speed.bits() == speed.bits()
 }
