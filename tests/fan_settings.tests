@@ -2,53 +2,11 @@
 
 import /boardheat { FanReading, Simulation }
 import /model/air { AirPath }
-import /model/board { Board }
 import /model/design { Design, Fins, Mount, Part, Sink, Zone }
 import /model/fans { Cause, Curve, CurvePoint, Fan }
-import /model/samples { cell, fixed_fan, ramp }
-import /model/units { Celsius, Fraction, SpinSeconds }
-
-// A load of W watts leaves any of its parts at 25 + W C by the end of the tick.
-fn bench(fans: [Fan], part_count: Size = 1) -> Design {
-  board = Board {
-    columns: 1,
-    rows: 1,
-    cell_mm: 20.0,
-    laminate_mm: 1.5,
-    copper_mm: 0.14,
-    coverage: [0.5],
-  }
-
-  part = Part {
-    footprint: cell(0),
-    heat_capacity: 1e-9,
-    board_resistance: 1e9,
-    mount: Mount { sink: 0, resistance: 1.0 },
-  }
-
-  Design {
-    room_celsius: 25.0,
-    tick_seconds: 1.0,
-    still_film: 0.0,
-    board,
-    parts: List.filled(part_count, part),
-    sinks: [Sink { heat_capacity: 1e9, still_conductance: 0.0 }],
-    fans,
-  }
-}
-
-fn line(part: Size = 0) -> Curve { ramp(part, 40.0, 90.0) }
-
-fn step_to_half(celsius: Celsius) -> Curve {
-  Curve {
-    part: 0,
-    points: [CurvePoint { celsius, speed: 0.0 }, CurvePoint { celsius, speed: 0.5 }],
-  }
-}
-
-fn quick_fan(curves: [Curve]) -> Fan {
-  Fan { ..fixed_fan(0.0), spin_up_seconds: 1.0, spin_down_seconds: 1.0, curves }
-}
+import /model/samples { fixed_fan }
+import /model/units { SpinSeconds }
+import ./fan_bench { bench, line, quick_fan, rounded, step_to_half }
 
 // Gives the one part each temperature for a tick, and reads the fan after each.
 fn readings(fan: Fan, temperatures: [F64]) -> List<FanReading> {
@@ -60,8 +18,6 @@ fn readings(fan: Fan, temperatures: [F64]) -> List<FanReading> {
 
   taken
 }
-
-fn rounded(speed: Fraction) -> F64 { speed.round_to(6) }
 
 test "with no settings, a fan's target is its demand, and each start is counted" {
   fan = readings(quick_fan([line()]), [65.0, 30.0, 30.0, 50.0, 90.0])
