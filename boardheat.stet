@@ -48,6 +48,13 @@ pub type TickProblem =
   // holds the tick's events, which C has to drop.
   | out_of_balance(List<Event>)
 
+// Why a fan couldn't be set or returned to automatic. Nothing has changed.
+pub type FanProblem =
+  // No fan has that position.
+  | unknown_fan
+  // The speed isn't from 0 to 1.
+  | bad_speed
+
 pub data PartReading {
   celsius: F64,
   // The highest that it was during the last tick, which is what its throttle goes by.
@@ -451,6 +458,20 @@ fn Simulation.next_fan_speeds(self) -> List<Fraction> {
     target = @controllers[at].target().speed
     @design().fans[at].next_speed(@fan_speeds[at], target, @design().tick_seconds)
   })
+}
+
+// Puts the fan at position `fan` on a manual speed, as a fraction of its top speed. It aims higher
+// only for a kick, its running floor, or what its parts demand now or demanded within its delay.
+export fn Simulation.set_fan_manual(edit self, fan: Int, speed: F64) fails FanProblem {
+  if not 0 <= fan < @controllers.size { fail :unknown_fan }
+  manual_speed = Fraction.of(speed) else fail :bad_speed
+  @controllers[fan].set_manual_speed(manual_speed, @fan_speeds[fan])
+}
+
+// Puts the fan at position `fan` back on automatic, which is how every fan begins.
+export fn Simulation.set_fan_automatic(edit self, fan: Int) fails FanProblem {
+  if not 0 <= fan < @controllers.size { fail :unknown_fan }
+  @controllers[fan].set_manual_speed(none, @fan_speeds[fan])
 }
 
 // Returns the simulated time since the start.

@@ -1,4 +1,4 @@
-// Works out each fan's target, at the start and after each tick, by the six steps in README.md.
+// Works out each fan's target, by the six steps in README.md or from its manual speed.
 
 import ./delay { Delay }
 import ./fans { Fan, Target }
@@ -13,6 +13,12 @@ pub type Controller {
   // The demand, as hysteresis has raised it.
   pub readonly held: Target,
   pub readonly delay: Delay,
+  // This is none while the fan is automatic.
+  pub readonly manual_speed: Fraction? = none,
+  // What its curves alone demand, now and within its delay. A fan on manual still has to cover
+  // these, but not the minimum speed and the hysteresis that `delay` has in it.
+  pub readonly parts_demand: Target,
+  pub readonly parts_delay: Delay,
   pub readonly is_kicking: Bool,
   // How many ticks the fan began at rest and ended turning.
   pub readonly starts: Size = 0,
@@ -94,7 +100,8 @@ pub fn Controller.new(fan: Fan, part_celsius: [F64]) -> Controller {
 
   claim identical(result.fan, fan) and result.is_new(part_celsius)
 
-  demand = fan.demand(part_celsius)
+  parts_demand = fan.parts_demand(part_celsius)
+  demand = fan.with_minimum(parts_demand)
   remembered = fan.curves.map(curve => part_celsius[curve.part])
   Controller {
     fan,
@@ -102,6 +109,8 @@ pub fn Controller.new(fan: Fan, part_celsius: [F64]) -> Controller {
     remembered,
     held: demand,
     delay: Delay.new(fan.step_down_ticks, demand.speed),
+    parts_demand,
+    parts_delay: Delay.new(fan.step_down_ticks, parts_demand.speed),
     is_kicking: needs_kick(fan, was_kicking: false, wanted: demand.speed, speed: 0.0),
     demands: proof_only([demand.speed]),
   }
@@ -114,7 +123,9 @@ pub fn Controller.observe(edit self, part_celsius: [F64], from: Fraction, to: Fr
 
   claim @follows(old self, part_celsius, from, to)
 
-  @demand = @fan.demand(part_celsius)
+  @parts_demand = @fan.parts_demand(part_celsius)
+  @parts_delay.add(@parts_demand.speed)
+  @demand = @fan.with_minimum(@parts_demand)
   @demands = proof_only(@demands + [@demand.speed])
   for at, curve in @fan.curves {
     @remembered[at] = curve.next_remembered(@remembered[at], part_celsius[curve.part])
@@ -122,8 +133,14 @@ pub fn Controller.observe(edit self, part_celsius: [F64], from: Fraction, to: Fr
 
   @held = @fan.with_hysteresis(@demand, @remembered)
   @delay.add(@held.speed)
-  @is_kicking = needs_kick(@fan, @is_kicking, wanted: @delay.highest(), speed: to)
+  @is_kicking = needs_kick(@fan, @is_kicking, wanted: @wanted().speed, speed: to)
   if from == 0.0 and to > 0.0 { @starts += 1 }
+}
+
+// Puts the fan on a manual speed, or with none returns it to automatic. It's turning at `speed`.
+pub fn Controller.set_manual_speed(edit self, manual_speed: Fraction?, speed: Fraction) {
+  @manual_speed = manual_speed
+  @is_kicking = needs_kick(@fan, @is_kicking, wanted: @wanted().speed, speed: speed)
 }
 
 pub fn Controller.target(self) -> Target {
@@ -133,10 +150,18 @@ pub fn Controller.target(self) -> Target {
   claim result.speed == if wanted == 0.0 { 0.0 } else { max(wanted, lowest) }
   claim @may_aim_for(result.speed)
 
-  delayed = @held.raised_to(@delay.highest(), :delay)
-  if delayed.speed == 0.0 { return delayed }
-  floored = delayed.raised_to(@fan.running_floor, :floor)
+  asked = @wanted()
+  if asked.speed == 0.0 { return asked }
+  floored = asked.raised_to(@fan.running_floor, :floor)
   if @is_kicking { floored.raised_to(@fan.start_speed, :kick) } else { floored }
+}
+
+// Returns the target before the running floor and a kick have raised it.
+fn Controller.wanted(self) -> Target {
+  speed = @manual_speed else return @held.raised_to(@delay.highest(), :delay)
+  Target { speed, cause: :manual }
+    .raised_to(@parts_demand.speed, @parts_demand.cause)
+    .raised_to(@parts_delay.highest(), :delay)
 }
 
 // A kick begins only at rest, and lasts until the fan is at its start speed or is no longer wanted.

@@ -151,7 +151,7 @@ pub proof fn hotter_never_demands_less(curve: Curve, cool: F64, hot: F64) {
 
 // The last step that raised a fan's target. A case that holds a number gives the part whose curve
 // it was. C numbers the cases in this order.
-pub type Cause = minimum | curve(Size) | hysteresis(Size) | delay | floor | kick
+pub type Cause = minimum | curve(Size) | hysteresis(Size) | delay | floor | kick | manual
 
 // A speed for a fan to aim for, and the reason for it.
 pub data Target { speed: Fraction, cause: Cause }
