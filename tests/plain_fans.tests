@@ -1,20 +1,33 @@
-// Compares the fans with a plain model of README.md's six steps, which keeps every result. It
-// shares only `Curve.demand` with the library, since a cause can turn on the last digit of a tie.
+// Compares the fans with a plain model of README.md's six steps and manual speeds, which keeps
+// every result. It shares only `Curve.demand` with the library, since a cause can turn on the last
+// digit of a tie.
 
 import random { Rng }
-import /boardheat { Simulation }
+import /boardheat { FanReading, Simulation }
 import /model/design { Design }
 import /model/fans { Cause, Fan }
 import ./random_designs { Dice }
 
-type PlainFan { fan: Fan, remembered: List<F64>, results: List<F64> = [], is_kicking: Bool = false }
+type PlainFan {
+  fan: Fan,
+  remembered: List<F64>,
+  results: List<F64> = [],
+  // What each curve asked for, at the start and after every tick.
+  curve_requests: List<List<(F64, Cause)>> = [],
+  // What the first four steps ask for now.
+  automatic_requests: List<(F64, Cause)> = [],
+  manual_speed: F64? = none,
+  is_kicking: Bool = false,
+}
 
-// Returns what each step asks for, in order.
-fn PlainFan.requests(edit self, celsius: [F64], speed: F64) -> List<(F64, Cause)> {
+// Takes in the parts' temperatures, at the start or after a tick.
+fn PlainFan.observe(edit self, celsius: [F64]) {
   var asked: List<(F64, Cause)> = [(@fan.min_speed, :minimum)]
   for curve in @fan.curves {
     asked.push((curve.demand(celsius[curve.part]), :curve(curve.part)))
   }
+
+  @curve_requests.push(asked[1..])
 
   for at, curve in @fan.curves {
     now = celsius[curve.part]
@@ -25,6 +38,23 @@ fn PlainFan.requests(edit self, celsius: [F64], speed: F64) -> List<(F64, Cause)
   third_step = highest(asked)
   for earlier in @results.last_items(@fan.step_down_ticks) { asked.push((earlier, :delay)) }
   @results.push(third_step)
+  @automatic_requests = asked
+}
+
+fn PlainFan.manual_requests(self, manual_speed: F64) -> List<(F64, Cause)> {
+  now = @curve_requests.size - 1
+  var asked: List<(F64, Cause)> = [(manual_speed, :manual)]
+  asked.extend(@curve_requests[now])
+  for earlier in @curve_requests[..now].last_items(@fan.step_down_ticks) {
+    for request in earlier { asked.push((request.0, :delay)) }
+  }
+
+  asked
+}
+
+// Returns what each step asks for, in order.
+fn PlainFan.requests(edit self, speed: F64) -> List<(F64, Cause)> {
+  var asked = @manual_speed.map(manual => @manual_requests(manual)) else @automatic_requests
 
   if highest(asked) > 0.0 { asked.push((@fan.running_floor, :floor)) }
 
@@ -66,6 +96,34 @@ fn Dice.spell_loads(edit self, tick: Int) -> List<F64> {
   if tick % 30 < 10 { @loads() } else { List.filled(3, 0.0) }
 }
 
+// With no speed, a call returns the fan to automatic.
+data Call { fan: Size, speed: F64? }
+
+// Most ticks have no calls before them, and some have several.
+fn Dice.calls(edit self) -> List<Call> {
+  List.filled_by(if @rng.chance(0.25) { 1 + @rng.below(3) } else { 0 }, _ => Call {
+    fan: @rng.below(2),
+    speed: if @rng.chance(0.6) { any_speed(edit @rng) } else { none },
+  })
+}
+
+fn Call.make(self, edit simulation: Simulation) {
+  if @speed is some(speed) {
+    simulation.set_fan_manual(@fan, speed)
+  } else {
+    simulation.set_fan_automatic(@fan)
+  }
+}
+
+fn expect_same_target(its: FanReading, edit model: PlainFan) {
+  asked = model.requests(its.speed)
+
+  // The last step that strictly raised it is the first that asked for that much.
+  expect asked.first_where(request => request.0 == highest(asked)) is some((target, cause))
+    and its.target == target
+    and its.cause == cause
+}
+
 fn part_celsius(simulation: Simulation) -> List<F64> {
   simulation.part_readings().map(part => part.celsius)
 }
@@ -79,18 +137,27 @@ test "each fan's target, cause, speed and starts are those of the plain model" (
     remembered: fan.curves.map(_ => F64(design.room_celsius)),
   })
 
+  has_calls = each(false, true)
   for tick in 0..90 {
-    (celsius, before) = (part_celsius(simulation), simulation.fan_readings())
+    for at, its in simulation.fan_readings() {
+      models[at].observe(part_celsius(simulation))
+      expect_same_target(its, edit models[at])
+    }
+
+    if has_calls {
+      for call in dice.calls() {
+        call.make(edit simulation)
+        models[call.fan].manual_speed = call.speed
+        expect_same_target(simulation.fan_readings()[call.fan], edit models[call.fan])
+      }
+    }
+
+    before = simulation.fan_readings()
     _ = simulation.tick(dice.spell_loads(tick))
     for at, fan in design.fans {
       (its, speed) = (before[at], simulation.fan_readings()[at].speed)
-      asked = models[at].requests(celsius, its.speed)
+      asked = models[at].automatic_requests
       expect its.demand == highest(asked[..=fan.curves.size]) and its.starts == starts[at]
-
-      // The last step that strictly raised it is the first that asked for that much.
-      expect asked.first_where(request => request.0 == highest(asked)) is some((target, cause))
-        and its.target == target
-        and its.cause == cause
 
       slowest = its.speed - design.tick_seconds / fan.spin_down_seconds
       fastest = its.speed + design.tick_seconds / fan.spin_up_seconds
@@ -111,6 +178,51 @@ test "no fan aims under a recent demand, or between rest and its floor" (seed: u
       demands[at].push(its.demand)
       expect demands[at].last_items(fan.step_down_ticks + 1).all(demand => its.target >= demand)
       expect not 0.0 < its.target < fan.running_floor
+    }
+
+    _ = simulation.tick(dice.spell_loads(tick))
+  }
+}
+
+test "no call puts a fan under a part's recent demand, or between rest and its floor" (seed: u32) {
+  var dice = Dice { rng: random.new(seed), spread: 2.0 }
+  design = dice.design_with_settings()
+  var simulation = Simulation.new(design), history = List<List<F64>>()
+
+  for tick in 0..90 {
+    history.push(part_celsius(simulation))
+    for call in dice.calls() { call.make(edit simulation) }
+    for at, its in simulation.fan_readings() {
+      fan = design.fans[at]
+      for celsius in history.last_items(fan.step_down_ticks + 1) {
+        expect fan.curves.all(curve => its.target >= curve.demand(celsius[curve.part]))
+      }
+
+      expect not 0.0 < its.target < fan.running_floor
+    }
+
+    _ = simulation.tick(dice.spell_loads(tick))
+  }
+}
+
+test "a call changes no reading but its fan's target and cause" (seed: u32) {
+  var dice = Dice { rng: random.new(seed), spread: 2.0 }
+  var simulation = Simulation.new(dice.design_with_settings())
+
+  for tick in 0..30 {
+    for call in dice.calls() {
+      before = copy simulation
+      call.make(edit simulation)
+      its = simulation.fan_readings()[call.fan]
+      var expected = before.fan_readings()
+      expected[call.fan] = FanReading { ..expected[call.fan], target: its.target, cause: its.cause }
+      expect simulation.fan_readings() == expected and simulation.noise_dba() == before.noise_dba()
+      expect simulation.seconds() == before.seconds() and simulation.balance() == before.balance()
+      expect simulation.part_readings() == before.part_readings()
+      expect simulation.zone_readings() == before.zone_readings()
+      expect simulation.sink_celsius() == before.sink_celsius()
+      expect simulation.board_celsius() == before.board_celsius()
+      expect [0, 1, 2].all(part => simulation.warming_by(part) == before.warming_by(part))
     }
 
     _ = simulation.tick(dice.spell_loads(tick))
