@@ -15,10 +15,10 @@ pub type Controller {
   pub readonly delay: Delay,
   // This is none while the fan is automatic.
   pub readonly manual_speed: Fraction? = none,
-  // What its curves alone demand, now and within its delay. A fan on manual still has to cover
-  // these, but not the minimum speed and the hysteresis that `delay` has in it.
+  // What its curves alone demand, which it has to cover for its whole delay even on manual.
   pub readonly parts_demand: Target,
-  pub readonly parts_delay: Delay,
+  // Keeps those demands, if a minimum speed or hysteresis could hide them in `delay`.
+  parts_delay: Delay?,
   pub readonly is_kicking: Bool,
   // How many ticks the fan began at rest and ended turning.
   pub readonly starts: Size = 0,
@@ -110,7 +110,11 @@ pub fn Controller.new(fan: Fan, part_celsius: [F64]) -> Controller {
     held: demand,
     delay: Delay.new(fan.step_down_ticks, demand.speed),
     parts_demand,
-    parts_delay: Delay.new(fan.step_down_ticks, parts_demand.speed),
+    parts_delay: if needs_parts_delay(fan) {
+      Delay.new(fan.step_down_ticks, parts_demand.speed)
+    } else {
+      none
+    },
     is_kicking: needs_kick(fan, was_kicking: false, wanted: demand.speed, speed: 0.0),
     demands: proof_only([demand.speed]),
   }
@@ -124,7 +128,7 @@ pub fn Controller.observe(edit self, part_celsius: [F64], from: Fraction, to: Fr
   claim @follows(old self, part_celsius, from, to)
 
   @parts_demand = @fan.parts_demand(part_celsius)
-  @parts_delay.add(@parts_demand.speed)
+  if edit @parts_delay is some(recent) { recent.add(@parts_demand.speed) }
   @demand = @fan.with_minimum(@parts_demand)
   @demands = proof_only(@demands + [@demand.speed])
   for at, curve in @fan.curves {
@@ -161,7 +165,18 @@ fn Controller.wanted(self) -> Target {
   speed = @manual_speed else return @held.raised_to(@delay.highest(), :delay)
   Target { speed, cause: :manual }
     .raised_to(@parts_demand.speed, @parts_demand.cause)
-    .raised_to(@parts_delay.highest(), :delay)
+    .raised_to(@recent_parts_demand(), :delay)
+}
+
+// Returns the most that the fan's curves have demanded, now or within its delay.
+fn Controller.recent_parts_demand(self) -> Fraction {
+  if @parts_delay is some(recent) { return recent.highest() }
+  if @fan.step_down_ticks == 0 { @parts_demand.speed } else { @delay.highest() }
+}
+
+fn needs_parts_delay(fan: Fan) -> Bool {
+  fan.step_down_ticks > 0
+    and (fan.min_speed > 0.0 or fan.curves.any(curve => curve.hysteresis > 0.0))
 }
 
 // A kick begins only at rest, and lasts until the fan is at its start speed or is no longer wanted.

@@ -29,7 +29,7 @@ static boardheat_FanReading tick(boardheat_Simulation *simulation, double watts)
 // A load of W watts leaves the part at 25 + W C, which demands a speed of W / 100.
 static double cooling_watts(int at) { return 80 - 5e-5 * at; }
 
-static Seconds run(int delay) {
+static Seconds run(int delay, double min_speed) {
   double coverage = 0.5;
   boardheat_Part part = {.footprint = {.columns = 1, .rows = 1}, .heat_capacity = 1e-9, .board_resistance = 1e9,
                          .mount = {.is_some = true, .value = {.resistance = 1}}};
@@ -37,7 +37,7 @@ static Seconds run(int delay) {
   boardheat_CurvePoint points[] = {{.celsius = 25, .speed = 0}, {.celsius = 125, .speed = 1}};
   boardheat_Curve curve = {.points = {.data = points, .size = 2}};
   boardheat_Fan fan = {.top_rpm = 2000, .top_cfm = 4, .spin_up_seconds = 1, .spin_down_seconds = 1,
-                       .curves = {.data = &curve, .size = 1}, .step_down_ticks = delay};
+                       .min_speed = min_speed, .curves = {.data = &curve, .size = 1}, .step_down_ticks = delay};
   boardheat_Design design = {
     .room_celsius = 25, .tick_seconds = 0.01,
     .board = {.columns = 1, .rows = 1, .cell_mm = 20, .laminate_mm = 1.5, .copper_mm = 0.14,
@@ -66,13 +66,21 @@ static Seconds least(Seconds a, Seconds b) {
   return (Seconds){fmin(a.late_tick, b.late_tick), fmin(a.burst_tick, b.burst_tick)};
 }
 
-int main(void) {
+static bool takes_about_as_long(double min_speed) {
   // The best of three leaves out what else the machine was doing.
-  Seconds none = run(0), longest = run(LONGEST);
-  for (int again = 0; again < 2; again++) none = least(none, run(0)), longest = least(longest, run(LONGEST));
+  Seconds none = run(0, min_speed), longest = run(LONGEST, min_speed);
+  for (int again = 0; again < 2; again++) {
+    none = least(none, run(0, min_speed));
+    longest = least(longest, run(LONGEST, min_speed));
+  }
   printf("A late tick takes %.2f us with no delay, and %.2f us with the longest. A burst takes %.2f and %.2f us.\n",
          1e6 * none.late_tick, 1e6 * longest.late_tick, 1e6 * none.burst_tick, 1e6 * longest.burst_tick);
 
   // One tick is too short to time closely. Dropping the speeds one by one would take a thousand times as long.
-  return !(longest.late_tick < 2 * none.late_tick && longest.burst_tick < 100 * none.burst_tick);
+  return longest.late_tick < 2 * none.late_tick && longest.burst_tick < 100 * none.burst_tick;
+}
+
+int main(void) {
+  // A fan with a minimum speed keeps its part's demands as well, in case it's put on manual.
+  return !(takes_about_as_long(0) && takes_about_as_long(0.1));
 }
