@@ -65,6 +65,7 @@ int main(void) {
 | `boardheat_Simulation_…` | Gives |
 |-|-|
 | `new`, `tick` | A simulation, and the parts that slowed down or resumed in a tick |
+| `set_fan_manual`, `set_fan_automatic` | Nothing, or why the fan couldn't be put on a manual speed or returned from one |
 | `part_readings`, `sink_celsius`, `zone_readings`, `board_celsius` | Temperatures, with each part's power and each zone's airflow |
 | `fan_readings`, `noise_dba` | Each fan's demand, target and its cause, speed, starts and noise, and their noise together |
 | `warming_by` | The degrees that one part has added to each part, sink, zone and cell. Set its `is_traced` first |
@@ -87,7 +88,7 @@ Each of these is off at zero, which is what you get by leaving it out.
 | `step_down_ticks`, the delay | fan | 0 to a million ticks |
 | `running_floor`, `start_speed` | fan | 0 to 1, as fractions of top speed |
 
-A fan's target is worked out at the start and after each tick, in six steps that can only raise it.
+An automatic fan's target is worked out at the start and after each tick, in six steps that can only raise it.
 
 1. **`minimum`.** It begins at the fan's minimum speed.
 2. **`curve`.** It's raised to each curve's speed at its part's temperature. That's the fan's `demand`.
@@ -102,7 +103,8 @@ A fan's target is worked out at the start and after each tick, in six steps that
 A reading's `cause.kind` is the last step that strictly raised the target, such as `boardheat_Cause_delay`.
 For steps 2 and 3, `cause.curve` or `cause.hysteresis` is the part whose curve did it, taking the earliest
 curve in a tie. `starts` counts the ticks that the fan began at rest and ended turning. A long delay takes
-hardly more time than none, and up to about 16 bytes for each of its ticks.
+hardly more time than none, and up to about 16 bytes for each of its ticks, or 32 if the fan also has a
+minimum speed or hysteresis.
 
 To enter **"start at 55 C, stop below 45 C"**, give the fan a minimum speed of 0, and a curve that steps
 up from 0 at 55 C, with a hysteresis of 10. Build this as the demo is built.
@@ -164,6 +166,67 @@ int main(void) {
 
 It prints `starts at 55.0 C` and `stops at 45.0 C`, twice each.
 
+## Setting a fan by hand
+
+Before the first tick or between any two, `set_fan_manual` puts a fan on a manual speed, from 0 to 1 of its
+top speed. It stays on that until you set another, or return it with `set_fan_automatic`. Its reading shows
+the new target at once, with the cause `manual`, and the next tick moves toward it.
+
+- **A manual speed can't hold a fan under what its parts demand.** Its target is still raised to each
+  curve's speed at its part's temperature (`curve`), to the highest of those in the N previous ticks of its
+  delay (`delay`), and then by steps 5 and 6 (`floor` and `kick`). The cause tells you when that has happened.
+- It can be under the fan's minimum speed, or under what hysteresis holds. So 0 stops a fan whose curves
+  ask for nothing, and a target can be under a `demand` that's just the minimum speed.
+- Hysteresis and the delay go on following the parts, so a fan that's returned aims at once for what the
+  six steps give. The delay never holds on to a manual speed.
+- Neither call takes simulated time, or counts toward a delay. Returning an automatic fan does nothing.
+- A fan that doesn't exist is refused as `unknown_fan`, and otherwise a speed that isn't from 0 to 1 as
+  `bad_speed`. A refused call changes nothing, and never aborts.
+
+To enter **the power-on burst**, set the fan to 1 before the first tick, and return it when the burst is
+over. This one lasts five seconds. Build it as the demo is built.
+
+```c
+#include <stdio.h>
+#include "boardheat.h"
+
+int main(void) {
+  double coverage = 0.5;
+  boardheat_Part chip = {.footprint = {.columns = 1, .rows = 1}, .heat_capacity = 2, .board_resistance = 4};
+  boardheat_Fan fan = {
+    .top_rpm = 2000, .top_cfm = 50, .top_dba = 38, .spin_up_seconds = 4, .spin_down_seconds = 4,
+    .min_speed = 0.2,
+  };
+  boardheat_Design design = {
+    .room_celsius = 25, .tick_seconds = 1, .still_film = 8,
+    .board = {.columns = 1, .rows = 1, .cell_mm = 20, .laminate_mm = 1.5, .copper_mm = 0.14,
+              .coverage = {.data = &coverage, .size = 1}},
+    .parts = {.data = &chip, .size = 1}, .fans = {.data = &fan, .size = 1},
+  };
+  boardheat_SimulationOrBadDesign made;
+  if (boardheat_try_Simulation_new(NULL, &design, &made) != boardheat_RETURNED) return 1;
+  if (made.kind != boardheat_SimulationOrBadDesign_ok) return 1;
+
+  if (boardheat_Simulation_set_fan_manual(&made.ok, 0, 1).kind != boardheat_NothingOrFanProblem_ok) return 1;
+
+  double watts = 1;
+  for (int tick = 0; tick < 9; tick++) {
+    if (tick == 5) {
+      if (boardheat_Simulation_set_fan_automatic(&made.ok, 0).kind != boardheat_NothingOrFanProblem_ok) return 1;
+    }
+    boardheat_EventListOrTickProblem ran = boardheat_Simulation_tick(&made.ok, (boardheat_F64Slice){&watts, 1});
+    if (ran.kind != boardheat_EventListOrTickProblem_ok) return 1;
+    boardheat_FanReadingList fans = boardheat_Simulation_fan_readings(&made.ok);
+    printf("%.0f rpm\n", fans.data[0].rpm);
+    boardheat_drop_FanReadingList(&fans);
+    boardheat_drop_EventList(&ran.ok);
+  }
+  boardheat_drop_Simulation(&made.ok);
+}
+```
+
+It prints 500, 1000, 1500, 2000 and 2000 rpm, and then 1500, 1000, 500 and 400.
+
 ## The model
 
 - **The board** is one layer of square cells, each mixing copper and FR-4 by its coverage. Both faces
@@ -175,8 +238,9 @@ It prints `starts at 55.0 C` and `stops at 45.0 C`, twice each.
   power of 0.8. Each fan draws from the room, and there's no model of pressure. A path that comes back
   to a zone by way of another passes through it twice. One that names a zone twice in a row is refused
   as `path_repeats_zone`, even if its share is zero.
-- **A fan** aims for the highest of its parts' curves and its own minimum, as its settings raise that, and
-  gets there at a steady rate. Its flow follows its speed, and its noise is `top_dba + 50 log10(speed)`.
+- **A fan** aims for the highest of its parts' curves and its own minimum, as its settings raise that,
+  unless it's set by hand. It gets there at a steady rate. Its flow follows its speed, and its noise is
+  `top_dba + 50 log10(speed)`.
 - **In a tick,** the fans move toward the targets from its start, heat flows at their mean speeds, and
   then each throttle looks at the hottest that its part was during the tick.
 

@@ -10,6 +10,12 @@ compile() {
     dist/c/boardheat_rt.c dist/c/boardheat_try.c dist/c/libboardheat.a -pthread -lm -o "dist/$1"
 }
 
+# Takes a heading in README.md, and a name for the first example under it.
+compile_example() {
+  sed -n "/^## $1/,\$p" README.md | sed -e '1,/^```c$/d' -e '/^```$/,$d' > "dist/$2.c"
+  compile "$2" dist
+}
+
 compile tests
 dist/tests
 
@@ -22,11 +28,14 @@ grep -q 'CPU slows down' dist/quiet.txt
 grep -q 'CPU resumes' dist/quiet.txt
 if grep 'CPU slows down' dist/loud.txt; then exit 1; fi
 
-# README.md's example of fan settings prints what README.md says that it does.
-sed -n '/^## Fan settings/,/^## The model/p' README.md | sed -e '1,/^```c$/d' -e '/^```$/,$d' > dist/start_stop.c
-compile start_stop dist
+# README.md's examples on fans print what README.md says that they do.
+compile_example 'Fan settings' start_stop
 dist/start_stop > dist/start_stop.txt
 printf 'starts at 55.0 C\nstops at 45.0 C\nstarts at 55.0 C\nstops at 45.0 C\n' | diff - dist/start_stop.txt
+
+compile_example 'Setting a fan by hand' power_on
+dist/power_on > dist/power_on.txt
+printf '%s rpm\n' 500 1000 1500 2000 2000 1500 1000 500 400 | diff - dist/power_on.txt
 
 compile long_delay
 dist/long_delay

@@ -202,6 +202,54 @@ static void test_reads_why_each_fan_has_its_target(void) {
   boardheat_drop_Simulation(&simulation);
 }
 
+static void test_causes_keep_their_numbers(void) {
+  int causes[] = {
+    boardheat_Cause_minimum, boardheat_Cause_curve, boardheat_Cause_hysteresis, boardheat_Cause_delay,
+    boardheat_Cause_floor, boardheat_Cause_kick, boardheat_Cause_manual,
+  };
+  for (int at = 0; at < (int)COUNT(causes); at++) EXPECT(causes[at] == at);
+}
+
+static bool is_refused(boardheat_NothingOrFanProblem result, boardheat_FanProblem problem) {
+  return result.kind == boardheat_NothingOrFanProblem_failed && result.failed == problem;
+}
+
+static bool aims_for(boardheat_Simulation *simulation, double target, int cause) {
+  boardheat_FanReadingList readings = boardheat_Simulation_fan_readings(simulation);
+  bool does = readings.data[0].target == target && readings.data[0].cause.kind == cause;
+  boardheat_drop_FanReadingList(&readings);
+  return does;
+}
+
+// These are the plain calls, so a number that stopped one would abort the test.
+static void test_sets_a_fan_by_hand_and_refuses_bad_calls(void) {
+  Sample sample;
+  fill(&sample);
+  boardheat_Fan fan = {.top_rpm = 2000, .top_cfm = 4, .spin_up_seconds = 1, .spin_down_seconds = 1};
+  sample.design.fans = (boardheat_FanList){.data = &fan, .size = 1};
+  boardheat_Simulation simulation = start(&sample);
+  EXPECT(boardheat_Simulation_set_fan_manual(&simulation, 0, 0.8).kind == boardheat_NothingOrFanProblem_ok);
+
+  double speeds[] = {-0.1, 1.01, 80, INFINITY, -INFINITY, NAN};
+  for (size_t at = 0; at < COUNT(speeds); at++) {
+    EXPECT(is_refused(boardheat_Simulation_set_fan_manual(&simulation, 0, speeds[at]), boardheat_FanProblem_bad_speed));
+  }
+
+  int64_t positions[] = {1, -1, INT64_MAX, INT64_MIN};
+  for (size_t at = 0; at < COUNT(positions); at++) {
+    boardheat_FanProblem unknown = boardheat_FanProblem_unknown_fan;
+    EXPECT(is_refused(boardheat_Simulation_set_fan_manual(&simulation, positions[at], 0.5), unknown));
+    EXPECT(is_refused(boardheat_Simulation_set_fan_manual(&simulation, positions[at], 80), unknown));
+    EXPECT(is_refused(boardheat_Simulation_set_fan_automatic(&simulation, positions[at]), unknown));
+  }
+
+  run(&simulation, 1, 1);
+  EXPECT(aims_for(&simulation, 0.8, boardheat_Cause_manual));
+  EXPECT(boardheat_Simulation_set_fan_automatic(&simulation, 0).kind == boardheat_NothingOrFanProblem_ok);
+  EXPECT(aims_for(&simulation, 0, boardheat_Cause_minimum));
+  boardheat_drop_Simulation(&simulation);
+}
+
 typedef struct {
   const Sample *sample;
   double watts;
@@ -315,6 +363,8 @@ int main(void) {
   test_names_the_path_that_repeats_a_zone();
   test_reasons_keep_their_numbers();
   test_reads_why_each_fan_has_its_target();
+  test_causes_keep_their_numbers();
+  test_sets_a_fan_by_hand_and_refuses_bad_calls();
   test_refuses_a_bad_number_in_any_field();
   puts("The C tests passed.");
 }
