@@ -293,11 +293,19 @@ with a real board.
   demands less.
 - A fan's demand is the highest of its minimum speed and its curves' demands, at the temperatures in
   `part_readings`.
-- Its target is the speed that the six steps give, and its starts are counted as above, in each tick that
-  runs. The cause and the part that you read are only tested.
-- Its target is at least its demand, and at least each earlier demand within its delay.
-- Its target is never above zero and below its running floor.
-- With all four settings at zero, its target is its demand.
+- Its target is the speed that the six steps give, or on manual its manual speed, raised as above. Its
+  starts are counted as above, in each tick that runs. The cause and the part that you read are only tested.
+- On automatic or manual, its target is at least what each of its parts demands, or demanded within its
+  delay, and is never above zero and below its running floor.
+- On automatic, its target is at least its demand, and at least each earlier demand within its delay. With
+  all four settings at zero, it's just the demand.
+- On manual, its target is at least its manual speed. It's just that speed, unless a kick, its floor or its
+  parts need more.
+- A fan begins on automatic, and no tick changes that or its manual speed. Its hysteresis and delay go by
+  its parts and its settings alone.
+- Setting or returning a fan is refused exactly when the fan doesn't exist or the speed isn't from 0 to 1,
+  with the fan reported first. Then nothing changes, and nor does it if an automatic fan is returned.
+  Any other call changes only that fan's manual speed and its kick.
 - In each tick a fan moves toward the target that the tick began with. It never passes that, and only
   its spin-up or spin-down time holds it back. It keeps to that rate, except to close a last gap of up to
   a billionth of top speed.
@@ -332,7 +340,9 @@ that loses almost no heat can drift out of the tolerance by rounding, in some 1e
 - That a burst which takes a part's exact temperature past its trip throttles it.
 - That air carries heat only downstream, and each zone's flow and heat balance.
 - A fan's mean speed in a tick in which it reaches its target early, and that heat flows at the mean speeds.
-- The cause of each target and its part, against worked cases and a plain model of the six steps.
+- The cause of each target and its part, against worked cases and a plain model of the six steps and of
+  manual speeds.
+- That a manual speed cools exactly as the same minimum speed does.
 - That a tick takes about as long with the longest delay as with none, late in a cooling and in a burst after it.
 - That a step is short enough to be stable.
 - Noise.

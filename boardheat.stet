@@ -127,7 +127,9 @@ pub type Simulation {
     celsius = all_to_celsius(@network.design.room_celsius, @heat.parts)
     controller.fan.fits(celsius.size)
       and identical(controller.demand, controller.fan.demand(celsius))
+      and identical(controller.parts_demand, controller.fan.parts_demand(celsius))
   }
+  claim every at, controller in @controllers { controller.is_up_to_date(@fan_speeds[at]) }
   claim every traced in @traces {
     traced.source < @network.design.parts.size and @network.holds(traced.heat)
   }
@@ -277,7 +279,8 @@ export fn Simulation.tick(edit self, loads: [F64]) -> List<Event> fails TickProb
 
   @watts = allowed_watts(@governors, loads)
   earlier_speeds = replace(edit @fan_speeds, @next_fan_speeds())
-  moving_air = Cooling.new(@design(), mean_speeds(@design(), earlier_speeds, @fan_speeds))
+  speeds = mean_speeds(@network.design, earlier_speeds, @fan_speeds)
+  moving_air = Cooling.new(@network.design, speeds)
   @network.run_tick(edit @heat, @watts, moving_air)
   part_celsius = all_to_celsius(@network.design.room_celsius, @heat.parts)
   update_controllers(edit @controllers, part_celsius, earlier_speeds, @fan_speeds)
@@ -463,6 +466,17 @@ fn Simulation.next_fan_speeds(self) -> List<Fraction> {
 // Puts the fan at position `fan` on a manual speed, as a fraction of its top speed. It aims higher
 // only for a kick, its running floor, or what its parts demand now or demanded within its delay.
 export fn Simulation.set_fan_manual(edit self, fan: Int, speed: F64) fails FanProblem {
+  claim if not 0 <= fan < @design().fans.size {
+    fails :unknown_fan
+  } else if 0.0 <= speed <= 1.0 {
+    succeeds
+  } else {
+    fails :bad_speed
+  }
+
+  claim if fails { identical(self, old self) }
+  claim if succeeds { @follows_call(old self, fan, Fraction.of(speed)) }
+
   if not 0 <= fan < @controllers.size { fail :unknown_fan }
   manual_speed = Fraction.of(speed) else fail :bad_speed
   @controllers[fan].set_manual_speed(manual_speed, @fan_speeds[fan])
@@ -470,8 +484,30 @@ export fn Simulation.set_fan_manual(edit self, fan: Int, speed: F64) fails FanPr
 
 // Puts the fan at position `fan` back on automatic, which is how every fan begins.
 export fn Simulation.set_fan_automatic(edit self, fan: Int) fails FanProblem {
+  claim if 0 <= fan < @design().fans.size { succeeds } else { fails :unknown_fan }
+  claim if fails or (old @controllers)[fan].manual_speed is none { identical(self, old self) }
+  claim if succeeds { @follows_call(old self, fan, none) }
+
   if not 0 <= fan < @controllers.size { fail :unknown_fan }
   @controllers[fan].set_manual_speed(none, @fan_speeds[fan])
+}
+
+// Says that one fan has been given `manual_speed`, and that nothing else has changed since
+// `before`.
+spec fn Simulation.follows_call(
+  self,
+  before: Simulation,
+  fan: Int,
+  manual_speed: Fraction?,
+) -> Bool {
+  identical(self, Simulation { ..before, controllers: @controllers })
+    and (every at, earlier in before.controllers {
+      if at == fan {
+        @controllers[at].follows_call(earlier, manual_speed, @fan_speeds[at])
+      } else {
+        identical(@controllers[at], earlier)
+      }
+    })
 }
 
 // Returns the simulated time since the start.

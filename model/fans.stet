@@ -192,6 +192,15 @@ pub fn Fan.demand(self, part_celsius: [F64]) -> Target {
 pub fn Fan.parts_demand(self, part_celsius: [F64]) -> Target {
   proved require @fits(part_celsius.size)
 
+  claim every curve in @curves { result.speed >= curve.demand(part_celsius[curve.part]) }
+  claim result.speed == 0.0 or any at, curve in @curves {
+    result.speed == curve.demand(part_celsius[curve.part])
+      and result.cause == :curve(curve.part)
+      and every earlier in 0..at {
+        @curves[earlier].demand(part_celsius[@curves[earlier].part]) < result.speed
+      }
+  }
+
   // `max` puts -0 under 0, so starting there never changes the sign of a zero.
   var highest = Target { speed: -0.0, cause: :minimum }
   for curve in @curves {
