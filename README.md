@@ -270,22 +270,25 @@ with a real board.
 ## What's proved, checked and tested
 
 ### Proved
+No proof says that a temperature is right. The proofs are about the Stet source, so the C interface is only
+tested, and that includes its check of each number in a design.
+
 **Designs and loads**
 - Each number in a design is within the range that model/ranges.stet gives. So none is a NaN or
-  infinite, and none that's divided by is zero. A number from C is checked on its way in.
+  infinite, and none that's divided by is zero.
 - Such a design is accepted exactly when its items fit each other and it isn't too stiff. A refusal
   gives a fault that it really has. No path that's accepted names a zone twice in a row. Finding the
   time constant that makes it too stiff is only tested.
 - Loads are refused exactly when their count is wrong or one isn't from 0 to a million watts, and then
   nothing changes.
-- No accepted design and no load can take an index or a number out of range, short of 2^56 ticks. Running
-  out of memory still stops the call, and there's no limit on how long a tick takes.
-- The design never changes. Just the parts that it traces have a warming.
+- Once a design is accepted, no load or fan call can abort the program, short of 2^56 ticks or running out
+  of memory. There's no limit on how long a tick takes.
+- The design never changes. A part has a warming exactly when it's traced.
 
 **Heat**
 - The heat supplied starts at zero. Each tick adds the watts that the parts drew, times its length.
 - A tick with good loads succeeds exactly when the heat balances, by the check below. That it does
-  balance is only tested.
+  balance is only tested, and so are the figures for the heat stored and carried away.
 
 **Fans**
 - A curve demands its first speed below its first point, and its last speed from its last point on.
@@ -293,24 +296,25 @@ with a real board.
   demands less.
 - A fan's demand is the highest of its minimum speed and its curves' demands, at the temperatures in
   `part_readings`.
-- Its target is the speed that the six steps give, or on manual its manual speed, raised as above. Its
-  starts are counted as above, in each tick that runs. The cause and the part that you read are only tested.
-- On automatic or manual, its target is at least what each of its parts demands, or demanded within its
-  delay, and is never above zero and below its running floor.
-- On automatic, its target is at least its demand, and at least each earlier demand within its delay. With
-  all four settings at zero, it's just the demand.
-- On manual, its target is at least its manual speed. It's just that speed, unless a kick, its floor or its
-  parts need more.
-- A fan begins on automatic, and no tick changes that or its manual speed. Its hysteresis and delay go by
-  its parts and its settings alone.
-- Setting or returning a fan is refused exactly when the fan doesn't exist or the speed isn't from 0 to 1,
-  with the fan reported first. Then nothing changes, and nor does it if an automatic fan is returned.
-  Any other call changes only that fan's manual speed and its kick.
+- Its target is at least what each of its parts demands now, and at least what each demanded within its
+  delay. It's never above zero and below its running floor. Both hold on manual too.
+- On automatic, its target is the speed that the six steps give. That's at least its demand, and each earlier
+  demand within its delay. With all four settings at zero, it's just the demand.
+- On manual, its target is its manual speed, raised only as far as its parts, its floor or a kick need. That
+  can be under its minimum speed, or under what hysteresis holds.
+- `starts` counts the ticks that it began at rest and ended turning. The cause of its target, and the part
+  that the cause names, are only tested.
+- A fan begins on automatic, and only your calls change that or its manual speed. Its hysteresis and delay
+  go by its parts and its settings alone.
+- Setting or returning a fan is refused exactly when the fan doesn't exist or the speed isn't from 0 to 1.
+  If both are wrong, the fan is reported. A refused call changes nothing.
+- A call that succeeds changes only that fan's manual speed, and may begin or end its kick. Returning a fan
+  that's already automatic changes nothing.
 - In each tick a fan moves toward the target that the tick began with. It never passes that, and only
   its spin-up or spin-down time holds it back. It keeps to that rate, except to close a last gap of up to
   a billionth of top speed.
 - A fan's mean speed over a tick lies between its speeds at the two ends. If it ramps up or down for the
-  whole tick, that's halfway between them, to within 2e-14.
+  whole tick, that's halfway between them, to within 2e-14. That the board is cooled at that speed is only tested.
 
 **Throttles,** in each tick that succeeds
 - A running part is throttled exactly when its peak reaches its trip temperature. It resumes exactly when
@@ -318,11 +322,10 @@ with a real board.
 - A part's peak is at least its temperature at the tick's start and end. So a part that reads at or above
   its trip temperature is throttled, and one that reads at or above its release temperature doesn't resume.
   That the peak is exactly the highest of the tick's steps is only tested.
-- A throttled part is given its load or its limit, whichever is less, and any other part its whole load.
-- The tick reports each part that slowed down or resumed, once, and no other. So does one that's out
-  of balance.
-
-No proof says that a temperature is right. The proofs are about the Stet source, and not the C interface.
+- A part that was throttled when the tick began is given its load or its limit, whichever is less. Any other
+  is given its whole load for the whole tick, even if it passes its trip temperature partway through.
+- The tick reports each part that slowed down or resumed, once, and no other. So does a tick that fails as
+  `out_of_balance`.
 
 ### Checked on every tick
 The heat supplied equals the heat stored plus the heat carried away, **to within a millionth of the heat
