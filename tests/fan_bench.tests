@@ -1,7 +1,8 @@
-// A board whose parts can be put at any temperature, for the worked cases on fans.
+// The designs that the worked cases on fans and air share.
 
+import /model/air { AirPath }
 import /model/board { Board }
-import /model/design { Design, Mount, Part, Sink }
+import /model/design { Design, Fins, Mount, Part, Sink, Zone }
 import /model/fans { Curve, CurvePoint, Fan }
 import /model/samples { cell, fixed_fan, ramp }
 import /model/units { Celsius, Fraction }
@@ -49,3 +50,26 @@ pub fn quick_fan(curves: [Curve]) -> Fan {
 }
 
 pub fn rounded(speed: Fraction) -> F64 { speed.round_to(6) }
+
+// README.md's "start at 55 C, stop below 45 C", with no curve on the fan, and with the part traced.
+pub fn cooled_processor(min_speed: Fraction) -> Design {
+  fan = Fan { ..fixed_fan(min_speed), top_cfm: 50.0, top_dba: 38.0, spin_down_seconds: 10.0 }
+  fins = Fins { zone: 0, conductance: 7.0, rated_cfm: 60.0 }
+  processor = Part {
+    footprint: cell(0),
+    heat_capacity: 20.0,
+    board_resistance: 4.0,
+    mount: Mount { sink: 0, resistance: 0.1 },
+    is_traced: true,
+  }
+
+  Design {
+    ..bench([fan]),
+    tick_seconds: 0.1,
+    still_film: 8.0,
+    parts: [processor],
+    sinks: [Sink { heat_capacity: 350.0, still_conductance: 0.4, fins }],
+    zones: [Zone {}],
+    paths: [AirPath { fan: 0, share: 1.0, zones: [0] }],
+  }
+}

@@ -1,12 +1,8 @@
 // Tries manual fan speeds on worked cases, using only what a caller can read.
 
 import /boardheat { FanReading, Simulation }
-import /model/air { AirPath }
-import /model/design { Design, Fins, Mount, Part, Sink, Zone }
 import /model/fans { Cause, Curve, Fan }
-import /model/samples { cell, fixed_fan }
-import /model/units { Fraction }
-import ./fan_bench { bench, line, quick_fan, rounded }
+import ./fan_bench { bench, cooled_processor, line, quick_fan, rounded }
 
 fn slow_fan() -> Fan {
   Fan { ..quick_fan([line()]), spin_up_seconds: 4.0, spin_down_seconds: 4.0 }
@@ -127,29 +123,6 @@ test "a bad speed or an unknown fan is refused, the fan first, and changes nothi
 
   _ = simulation.tick([0.0])
   expect speeds(simulation.fan_readings()) == [0.0, 0.8]
-}
-
-// README.md's "start at 55 C, stop below 45 C", with no curve on the fan, and with the part traced.
-fn cooled_processor(min_speed: Fraction) -> Design {
-  fan = Fan { ..fixed_fan(min_speed), top_cfm: 50.0, top_dba: 38.0, spin_down_seconds: 10.0 }
-  fins = Fins { zone: 0, conductance: 7.0, rated_cfm: 60.0 }
-  processor = Part {
-    footprint: cell(0),
-    heat_capacity: 20.0,
-    board_resistance: 4.0,
-    mount: Mount { sink: 0, resistance: 0.1 },
-    is_traced: true,
-  }
-
-  Design {
-    ..bench([fan]),
-    tick_seconds: 0.1,
-    still_film: 8.0,
-    parts: [processor],
-    sinks: [Sink { heat_capacity: 350.0, still_conductance: 0.4, fins }],
-    zones: [Zone {}],
-    paths: [AirPath { fan: 0, share: 1.0, zones: [0] }],
-  }
 }
 
 test "a manual speed cools exactly as the same minimum speed does" {
