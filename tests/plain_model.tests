@@ -206,7 +206,25 @@ fn Model.tick(edit self, watts: [F64], before: [FanReading], simulation: Simulat
     for at in 0..watts.size { peaks[at] = max(peaks[at], highs[at]) }
   }
 
+  for node in @zone(0)..@sink(0) {
+    if inflows.all(inflow => inflow.to != node or inflow.watts_per_kelvin == 0.0) {
+      @celsius[node] = @still_celsius(node)
+    }
+  }
+
   peaks
+}
+
+// Still air reads the mean of what it would be linked to at 1 CFM.
+fn Model.still_celsius(self, node: Int) -> F64 {
+  var weight = 0.0, sum = 0.0
+  for link in @links([Inflow { from: @room(), to: node, watts_per_kelvin: 0.56633693184 }]) {
+    if link.a != node and link.b != node { continue }
+    weight += link.conductance
+    sum += link.conductance * @celsius[if link.a == node { link.b } else { link.a }]
+  }
+
+  if weight == 0.0 { @design.room_celsius } else { sum / weight }
 }
 
 fn Model.stored_joules(self) -> F64 {
