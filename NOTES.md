@@ -16,8 +16,8 @@
    arrives once it's within a billionth of top speed of its target.
 4. A part that reaches its trip temperature is throttled, and resumes only after staying below its
    release temperature for the full count of ticks. I'm told each time that either happens.
-5. Nothing gets colder than the room, and air carries heat only downstream.
-6. The warming that's blamed on each part adds up to the temperatures that I see.
+5. Nothing gets colder than the room, and air carries heat only downstream. Still air carries none.
+6. The warming that's blamed on each part adds up to the temperatures that I see, in still air too.
 7. A design or a load that makes no sense is refused, and a refused load changes nothing. A number in
    a design that's out of range aborts the plain call, and the `try_` form is how to have it refused.
 8. A part that a burst takes clearly past its trip temperature is throttled, however light it is.
@@ -40,6 +40,8 @@
   the tick in which it crosses on the way down doesn't count.
 - A warming is a share of the present temperature, with the fans and throttles as they really ran. It
   isn't what would happen with that part switched off.
+- A zone's flow goes by the fans' present speeds. So after the tick in which its fan comes to rest, it reads
+  0 CFM with the temperature of the air that moved, and it reads as still air from the next tick on.
 - Noise has no floor, so a 40 dBA fan at a tenth of its speed reads -10 dBA.
 - A tick's work has no limit, and it can't be interrupted. A caller can read `steps_per_tick` first.
 - Fans start at rest, and parts start unthrottled, even in a room that's above their trip temperature.

@@ -238,6 +238,9 @@ It prints 500, 1000, 1500, 2000 and 2000 rpm, and then 1500, 1000, 500 and 400.
   power of 0.8. Each fan draws from the room, and there's no model of pressure. A path that comes back
   to a zone by way of another passes through it twice. One that names a zone twice in a row is refused
   as `path_repeats_zone`, even if its share is zero.
+- **Still air** carries no heat. A zone through which none moved in the last tick reads the mean of its
+  sinks and the cells that it sweeps, each weighted by the conductance that it would have to that air at
+  1 CFM. With no weight at all, it reads the room's temperature. Its warmings are the same mean of theirs.
 - **A fan** aims for the highest of its parts' curves and its own minimum, as its settings raise that,
   unless it's set by hand. It gets there at a steady rate. Its flow follows its speed, and its noise is
   `top_dba + 50 log10(speed)`.
@@ -342,6 +345,7 @@ that loses almost no heat can drift out of the tolerance by rounding, in some 1e
   ticks from 1 ms to 3 s, and on one die at the shortest and longest ticks.
 - That a burst which takes a part's exact temperature past its trip throttles it.
 - That air carries heat only downstream, and each zone's flow and heat balance.
+- What still air reads, and its warmings, against worked cases and the plain model.
 - A fan's mean speed in a tick in which it reaches its target early, and that heat flows at the mean speeds.
 - The cause of each target and its part, against worked cases and a plain model of the six steps and of
   manual speeds.

@@ -87,7 +87,8 @@ pub data FanReading {
 
 pub data ZoneReading {
   cfm: F64,
-  // The air in the zone, and as it leaves. Where none has moved, this is the room's temperature.
+  // The air in the zone, and as it leaves. If none moved in the last tick, this is the mean of its
+  // sinks and swept cells, weighted by their conductances at 1 CFM, or with none the room's.
   celsius: F64,
 }
 
@@ -108,6 +109,8 @@ pub type Simulation {
   governors: List<Governor>,
   controllers: List<Controller>,
   fan_speeds: List<Fraction>,
+  // The CFM through each zone in the last tick, at the fans' mean speeds.
+  last_zone_cfm: List<F64>,
   joules_supplied: F64 = 0.0,
   ticks: Size = 0,
   // The design that it was started with, which only the claims read.
@@ -122,6 +125,7 @@ pub type Simulation {
   claim @controllers.size == @network.design.fans.size
   claim every at, controller in @controllers { identical(controller.fan, @network.design.fans[at]) }
   claim @network.holds(@heat) and @fan_speeds.size == @network.design.fans.size
+  claim @last_zone_cfm.size == @network.design.zones.size
   // Each fan's demand is for the parts' present temperatures.
   claim every controller in @controllers {
     celsius = all_to_celsius(@network.design.room_celsius, @heat.parts)
@@ -189,6 +193,7 @@ export fn Simulation.new(design: Design) -> Simulation fails BadDesign {
     governors: design.parts.map(part => Governor.new(part.throttle)),
     controllers: design.fans.map(fan => Controller.new(fan, celsius)),
     fan_speeds: List.filled(design.fans.size, 0.0),
+    last_zone_cfm: List.filled(design.zones.size, 0.0),
     first_design: proof_only(design),
   }
 }
@@ -285,6 +290,7 @@ export fn Simulation.tick(edit self, loads: [F64]) -> List<Event> fails TickProb
   part_celsius = all_to_celsius(@network.design.room_celsius, @heat.parts)
   update_controllers(edit @controllers, part_celsius, earlier_speeds, @fan_speeds)
   run_traces(edit @traces, @network, @watts, moving_air)
+  @last_zone_cfm = moving_air.zone_cfm
   @joules_supplied += @watts.sum() * @design().tick_seconds
   @ticks += 1
   events = update_throttles(edit @governors, @celsius(@heat.peaks), @seconds())
@@ -578,8 +584,12 @@ export fn Simulation.noise_dba(self) -> F64? {
 }
 
 export fn Simulation.zone_readings(self) -> List<ZoneReading> {
-  (flows, celsius) = (cooling.zone_flows(@design(), @fan_speeds), @celsius(@heat.zones))
-  List.filled_by(flows.size, at => ZoneReading { cfm: flows[at], celsius: celsius[at] })
+  flows = cooling.zone_flows(@design(), @fan_speeds)
+  rises = @network.zone_rises(@heat, @last_zone_cfm)
+  List.filled_by(flows.size, at => ZoneReading {
+    cfm: flows[at],
+    celsius: to_celsius(@design().room_celsius, rises[at]),
+  })
 }
 
 export fn Simulation.sink_celsius(self) -> List<F64> { @celsius(@heat.sinks) }
@@ -593,7 +603,8 @@ export fn Simulation.warming_by(self, source: Int) -> Warming? {
     == (0 <= source < @design().parts.size and @design().parts[source].is_traced)
 
   its = (try @traces.first_where(traced => traced.source == source)).heat
-  Warming { parts: its.parts, sinks: its.sinks, zones: its.zones, cells: its.cells }
+  zones = @network.zone_rises(its, @last_zone_cfm)
+  Warming { parts: its.parts, sinks: its.sinks, zones, cells: its.cells }
 }
 
 export fn Simulation.balance(self) -> Balance {
