@@ -40,5 +40,8 @@ printf '%s rpm\n' 500 1000 1500 2000 2000 1500 1000 500 400 | diff - dist/power_
 compile long_delay
 dist/long_delay
 
+compile long_idle
+dist/long_idle
+
 compile full_size
 dist/full_size
