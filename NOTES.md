@@ -29,7 +29,8 @@
     demand. A caller that leaves them out gets exactly the answers that it did without them, once it's
     recompiled. The same goes for a caller that never sets a fan by hand.
 12. Reading changes nothing, and a refused load doesn't count toward a delay.
-13. A tick takes about as long with the longest delay as with none, even late in a long, slow cooling.
+13. A tick takes about as long with the longest delay as with none, even late in a long, slow cooling. It
+    takes about as long late in any idle spell as early in it, whichever parts are idle or traced.
 14. A fan on manual aims for its manual speed, unless rule 2, rule 10 or a kick needs more. Its hysteresis
     and delay go on following its parts, and never hold on to a manual speed.
 15. Setting a fan's speed, or returning it to automatic, changes no reading but that fan's target and cause
@@ -61,7 +62,7 @@
 - A fan's paths may take less than all of its air. The rest cools nothing. A path with under 1e-100 CFM
   has none.
 - A load of under 1e-100 W warms nothing, and the last 1e-100 J of an idle board is dropped. Both count as
-  carried away.
+  carried away. Any one rise or warming that fades to under 1e-200 C becomes zero.
 - A fan's shares may add up to a billionth over 1, to allow for rounding.
 - A design that would need steps of under a microsecond is refused as `too_stiff`. A part's
   heat capacity has no bearing on that, or on the number of steps.

@@ -251,7 +251,8 @@ A tick is divided into steps of at most 50 ms, and as short as the board needs t
 minutes of the sample board take about 1 s on one core in 2 mm cells, and 10 s in 1 mm cells (74,000 of
 them). Each traced part adds as much again. Each part and each swept zone adds a little too, so that
 2,000 parts on 1 mm cells take about ten times as long as six. Air that loops back among hundreds of
-zones is slow to solve.
+zones is slow to solve. A tick takes about as long late in an idle spell as early in it, whichever parts
+are idle or traced.
 
 ### Accuracy
 With the fans steady, and while a part's sink and the cells under it move by less than 0.5 C a tick, its
@@ -351,6 +352,8 @@ that loses almost no heat can drift out of the tolerance by rounding, in some 1e
   manual speeds.
 - That a manual speed cools exactly as the same minimum speed does.
 - That a tick takes about as long with the longest delay as with none, late in a cooling and in a burst after it.
+- That a tick takes about as long late in an idle spell as early in it. That's timed for up to a day on one
+  board, and made-up designs are checked for the subnormal floats that would slow it.
 - That a step is short enough to be stable.
 - Noise.
 - The calls from C, including a bad number in each field, and several threads at once.

@@ -2,6 +2,7 @@
 // rise over the room's, in kelvins.
 
 import math
+import ./fading { unless_faded }
 import ./units { Fraction, Millimeters }
 
 pub type CellCount = Int where 1 <= it <= 1_000_000
@@ -252,5 +253,7 @@ inline fn flow_from(contact: Contact, row: [F64], edit gains: [F64]) {
 inline fn absorb(edit row: [F64], gains: [F64], kelvins_per_joule: [F64], seconds: F64) {
   require gains.size == row.size, kelvins_per_joule.size == row.size
 
-  for at in 0..row.size { row[at] += gains[at] * seconds * kelvins_per_joule[at] }
+  for at in 0..row.size {
+    row[at] = unless_faded(row[at] + gains[at] * seconds * kelvins_per_joule[at])
+  }
 }

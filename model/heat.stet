@@ -12,6 +12,7 @@
 import ./board { Contact, Grid }
 import ./cooling { Cooling, cell_conductance, fin_conductance }
 import ./design { BadDesign, Design, Part }
+import ./fading { unless_faded }
 import ./response { Response, toward }
 import ./units { Watts }
 
@@ -22,11 +23,10 @@ const shortest_step_seconds = 1e-6
 // With a step of a whole time constant, a checkerboard of hot and cold cells would never fade.
 const step_per_time_constant = 0.9
 
-// With no load, heat fades forever, into subnormal floats on which a step is 25 times slower. So
-// when less than this is left, it's counted as carried away.
+// With no load, heat would fade forever. When less than this is left, it's counted as carried away.
 const faded_joules = 1e-100
 
-// A caller's load can fade in the same way, so one that's under this goes straight to the room.
+// A caller's load can fade too, so one that's under this goes straight to the room.
 const faded_watts = 1e-100
 
 // A design as heat capacities and conductances.
@@ -313,7 +313,8 @@ fn Network.step(self, edit heat: Heat, resting_rises: [F64], cooling: Cooling) -
 
   @grid.conduct(edit heat.cells, exchange.contacts, @step_seconds)
   for at, capacity in @laden_sink_capacities {
-    heat.sinks[at] += exchange.sink_watts[at] * @step_seconds / capacity
+    change = exchange.sink_watts[at] * @step_seconds / capacity
+    heat.sinks[at] = unless_faded(heat.sinks[at] + change)
   }
 
   carried_watts
@@ -345,7 +346,8 @@ fn Network.catch_up_parts(self, edit heat: Heat, watts: [Watts], edit resting_ri
 
   for at, part in @design.parts {
     resting = @resting_rise(heat, part, watts[at])
-    heat.parts[at] += @responses[at].on_average * (resting - resting_rises[at])
+    change = @responses[at].on_average * (resting - resting_rises[at])
+    heat.parts[at] = unless_faded(heat.parts[at] + change)
     heat.peaks[at] = max(heat.peaks[at], heat.parts[at])
     resting_rises[at] = resting
   }

@@ -5,6 +5,8 @@
 // Zones are taken out one at a time, and the air that passed through each then goes straight from
 // its sources to its destinations. Nothing is subtracted, so no digits cancel.
 
+import ./fading { has_faded }
+
 // What a zone's air is joined to, in W/K.
 type Junction {
   // Fresh air and surfaces, whose temperatures aren't being solved for.
@@ -117,11 +119,15 @@ fn Balances.take_out(edit self, zone: Size, edit solution: Solution) -> List<Siz
 pub fn Solution.rises(self, take watts: List<F64>) -> List<F64> {
   proved require watts.size == @zone_count()
 
-  for its in @watt_shares { watts[its.to] += its.share * watts[its.from] }
+  for its in @watt_shares {
+    if not has_faded(watts[its.from]) { watts[its.to] += its.share * watts[its.from] }
+  }
 
   var rises = watts
   for zone, watts_per_kelvin in @watts_per_kelvin { rises[zone] /= watts_per_kelvin }
-  for its in reverse @rise_shares { rises[its.to] += its.share * rises[its.from] }
+  for its in reverse @rise_shares {
+    if not has_faded(rises[its.from]) { rises[its.to] += its.share * rises[its.from] }
+  }
 
   rises
 }
