@@ -184,8 +184,15 @@ pub fn Grid.time_constant(self, contacts: [Contact]) -> F64 {
 }
 
 // Lets heat flow between the cells, and to and from the contacts, for one step of at most
-// `time_constant`. It finishes a row at a time, so that the board goes through the cache only once.
-pub simd fn Grid.conduct(self, edit rises: [F64], contacts: [Contact], seconds: F64) {
+// `time_constant`. Each cell also has `to_room` W/K to the room. It finishes a row at a time, so
+// that the board goes through the cache only once.
+pub simd fn Grid.conduct(
+  self,
+  edit rises: [F64],
+  contacts: [Contact],
+  seconds: F64,
+  to_room: F64 = 0.0,
+) {
   proved require rises.size == @cell_count() and every contact in contacts { @has(contact.area) }
 
   var gains = List.filled(@columns, 0.0), from_north = List.filled(@columns, 0.0)
@@ -208,7 +215,7 @@ pub simd fn Grid.conduct(self, edit rises: [F64], contacts: [Contact], seconds: 
       flow_from(contact, rises[start + first..start + last], edit gains[first..last])
     }
 
-    absorb(edit rises[start..end], gains, @kelvins_per_joule[start..end], seconds)
+    absorb(edit rises[start..end], gains, @kelvins_per_joule[start..end], seconds, to_room)
   }
 }
 
@@ -250,10 +257,17 @@ inline fn flow_from(contact: Contact, row: [F64], edit gains: [F64]) {
   for at in 0..row.size { gains[at] += contact.conductance * (contact.rise - row[at]) }
 }
 
-inline fn absorb(edit row: [F64], gains: [F64], kelvins_per_joule: [F64], seconds: F64) {
+inline fn absorb(
+  edit row: [F64],
+  gains: [F64],
+  kelvins_per_joule: [F64],
+  seconds: F64,
+  to_room: F64,
+) {
   require gains.size == row.size, kelvins_per_joule.size == row.size
 
   for at in 0..row.size {
-    row[at] = unless_faded(row[at] + gains[at] * seconds * kelvins_per_joule[at])
+    watts = gains[at] - to_room * row[at]
+    row[at] = unless_faded(row[at] + watts * seconds * kelvins_per_joule[at])
   }
 }

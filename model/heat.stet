@@ -37,10 +37,12 @@ pub type Network {
   pub readonly steps_per_tick: Int,
   step_seconds: F64,
   responses: List<Response>,
+  // Each part's `total_conductance`.
+  part_conductances: List<F64>,
   // Each sink's heat capacity, with the shares of its parts that follow it within a step.
   laden_sink_capacities: List<F64>,
 }
-  claim @responses.size == @design.parts.size
+  claim @responses.size == @part_conductances.size == @design.parts.size
   claim @laden_sink_capacities.size == @design.sinks.size
   claim @design.fits() and @grid.is_for(@design.board) and @room.area == @design.board.area()
 
@@ -120,6 +122,7 @@ pub fn Network.new(design: Design) -> Network fails BadDesign {
     steps_per_tick: steps.to_int() else never,
     step_seconds,
     responses,
+    part_conductances: design.parts.map(total_conductance),
     laden_sink_capacities,
   }
 }
@@ -261,8 +264,7 @@ pub fn Network.run_tick(self, edit heat: Heat, watts: [Watts], cooling: Cooling)
   heat.joules_carried_away += watts.sum(power => if power < faded_watts { power } else { 0.0 })
     * @design.tick_seconds
 
-  var resting_rises =
-    List.filled_by(watts.size, at => @resting_rise(heat, @design.parts[at], warming_watts[at]))
+  var resting_rises = List.filled_by(watts.size, at => @resting_rise(heat, at, warming_watts[at]))
 
   // The steps are added up first, since each would lose digits against a long run's total.
   var carried_watts = 0.0
@@ -307,11 +309,12 @@ fn Network.step(self, edit heat: Heat, resting_rises: [F64], cooling: Cooling) -
   claim @holds(heat) and heat.has_stepped_from(old heat.parts, old heat.peaks)
 
   var exchange = Exchange { sink_watts: List.filled(@design.sinks.size, 0.0), contacts: [] }
+  exchange.contacts.reserve(@design.parts.size + cooling.swept_areas.size)
   @settle_parts(edit heat, resting_rises, edit exchange)
   @settle_air(edit heat, cooling, edit exchange)
   carried_watts = @lose_to_room(heat, edit exchange) + cooling.airflow.watts_carried_out(heat.zones)
 
-  @grid.conduct(edit heat.cells, exchange.contacts, @step_seconds)
+  @grid.conduct(edit heat.cells, exchange.contacts, @step_seconds, to_room: @room.conductance)
   for at, capacity in @laden_sink_capacities {
     change = exchange.sink_watts[at] * @step_seconds / capacity
     heat.sinks[at] = unless_faded(heat.sinks[at] + change)
@@ -344,8 +347,8 @@ fn Network.catch_up_parts(self, edit heat: Heat, watts: [Watts], edit resting_ri
 
   claim @holds(heat) and heat.has_stepped_from(old heat.parts, old heat.peaks)
 
-  for at, part in @design.parts {
-    resting = @resting_rise(heat, part, watts[at])
+  for at in 0..@design.parts.size {
+    resting = @resting_rise(heat, at, watts[at])
     change = @responses[at].on_average * (resting - resting_rises[at])
     heat.parts[at] = unless_faded(heat.parts[at] + change)
     heat.peaks[at] = max(heat.peaks[at], heat.parts[at])
@@ -353,15 +356,15 @@ fn Network.catch_up_parts(self, edit heat: Heat, watts: [Watts], edit resting_ri
   }
 }
 
-// Returns the rise at which a part would pass on just its `watts`.
-fn Network.resting_rise(self, heat: Heat, part: Part, watts: Watts) -> F64 {
-  proved require @holds(heat) and @grid.has(part.footprint)
-  proved require if part.mount is some(mount) { mount.sink < heat.sinks.size }
+// Returns the rise at which the part at position `at` would pass on just its `watts`.
+fn Network.resting_rise(self, heat: Heat, at: Size, watts: Watts) -> F64 {
+  proved require @holds(heat) and at < @design.parts.size
 
+  part = @design.parts[at]
   board_rise = @grid.total_rise(heat.cells, part.footprint) / F64(part.footprint.cell_count())
   var offered_watts = watts + board_rise / part.board_resistance
   if part.mount is some(mount) { offered_watts += heat.sinks[mount.sink] / mount.resistance }
-  offered_watts / total_conductance(part)
+  offered_watts / @part_conductances[at]
 }
 
 fn Network.settle_air(self, edit heat: Heat, cooling: Cooling, edit exchange: Exchange) {
@@ -399,7 +402,6 @@ fn Network.lose_to_room(self, heat: Heat, edit exchange: Exchange) -> F64 {
 
   claim @can_take(exchange)
 
-  exchange.contacts.push(@room)
   var total = @room.conductance * @grid.total_rise(heat.cells, @room.area)
   for at, sink in @design.sinks {
     watts = sink.still_conductance * heat.sinks[at]
