@@ -2,7 +2,7 @@
 
 import /boardheat { FanReading, Simulation }
 import /model/fans { Cause, Curve, Fan }
-import ./fan_bench { bench, cooled_processor, line, quick_fan, rounded }
+import ./fan_bench { bench, cooled_processor, line, quick_fan, rounded, step_to_half }
 
 fn slow_fan() -> Fan {
   Fan { ..quick_fan([line()]), spin_up_seconds: 4.0, spin_down_seconds: 4.0 }
@@ -138,6 +138,43 @@ test "a manual speed cools exactly as the same minimum speed does" {
     expect manual.fan_readings()[0].speed == fixed.fan_readings()[0].speed
     expect manual.noise_dba() == fixed.noise_dba() and manual.balance() == fixed.balance()
   }
+}
+
+test "a fan that starts at 55 C and stops below 45 C does just the same when it's set to 0" {
+  var design = cooled_processor(0.0)
+  design.fans[0].curves = [Curve { ..step_to_half(55.0), hysteresis: 10.0 }]
+  var manual = Simulation.new(design), automatic = Simulation.new(design)
+  manual.set_fan_manual(0, 0.0)
+  for _ in 0..9000 {
+    expect manual.tick([30.0]) == automatic.tick([30.0])
+    (its, expected) = (manual.fan_readings()[0], automatic.fan_readings()[0])
+    expect its.target == expected.target and its.speed == expected.speed
+    expect manual.part_readings() == automatic.part_readings()
+    expect manual.sink_celsius() == automatic.sink_celsius()
+    expect manual.board_celsius() == automatic.board_celsius()
+    expect manual.zone_readings() == automatic.zone_readings()
+  }
+
+  expect manual.fan_readings()[0].starts == 2
+}
+
+test "hysteresis and the delay raise a manual speed, which takes the minimum speed's place" {
+  curve = Curve { ..line(), hysteresis: 5.0 }
+  fan = Fan { ..quick_fan([curve]), min_speed: 0.5, step_down_ticks: 2 }
+  var simulation = Simulation.new(bench([fan]))
+  simulation.set_fan_manual(0, 0.1)
+  expect aims(run(edit simulation, [80.0, 70.0, 70.0, 70.0, 30.0, 30.0, 30.0])) == [
+    (0.8, :curve(0)),
+    (0.8, :delay),
+    (0.8, :delay),
+    (0.7, :hysteresis(0)),
+    (0.7, :delay),
+    (0.7, :delay),
+    (0.1, :manual),
+  ]
+
+  simulation.set_fan_automatic(0)
+  expect aim(simulation) == (0.5, :minimum)
 }
 
 test "a manual speed never leaves a part with less than it demands, now or within the delay" {
