@@ -11,23 +11,18 @@ import ./random_designs { Dice }
 type PlainFan {
   fan: Fan,
   remembered: List<F64>,
-  results: List<F64> = [],
-  // What each curve asked for, at the start and after every tick.
+  // What steps 2 and 3 asked for, at the start and after every tick.
   curve_requests: List<List<(F64, Cause)>> = [],
-  // What the first four steps ask for now.
-  automatic_requests: List<(F64, Cause)> = [],
   manual_speed: F64? = none,
   is_kicking: Bool = false,
 }
 
 // Takes in the parts' temperatures, at the start or after a tick.
 fn PlainFan.observe(edit self, celsius: [F64]) {
-  var asked: List<(F64, Cause)> = [(@fan.min_speed, :minimum)]
+  var asked = List<(F64, Cause)>()
   for curve in @fan.curves {
     asked.push((curve.demand(celsius[curve.part]), :curve(curve.part)))
   }
-
-  @curve_requests.push(asked[1..])
 
   for at, curve in @fan.curves {
     now = celsius[curve.part]
@@ -35,26 +30,24 @@ fn PlainFan.observe(edit self, celsius: [F64]) {
     asked.push((curve.demand(@remembered[at]), :hysteresis(curve.part)))
   }
 
-  third_step = highest(asked)
-  for earlier in @results.last_items(@fan.step_down_ticks) { asked.push((earlier, :delay)) }
-  @results.push(third_step)
-  @automatic_requests = asked
+  @curve_requests.push(asked)
 }
 
-fn PlainFan.manual_requests(self, manual_speed: F64) -> List<(F64, Cause)> {
-  now = @curve_requests.size - 1
-  var asked: List<(F64, Cause)> = [(manual_speed, :manual)]
-  asked.extend(@curve_requests[now])
-  for earlier in @curve_requests[..now].last_items(@fan.step_down_ticks) {
-    for request in earlier { asked.push((request.0, :delay)) }
-  }
-
-  asked
+fn PlainFan.demand(self) -> F64 {
+  curves = @curve_requests[@curve_requests.size - 1][..@fan.curves.size]
+  highest([(F64(@fan.min_speed), Cause.minimum)] + curves)
 }
 
 // Returns what each step asks for, in order.
 fn PlainFan.requests(edit self, speed: F64) -> List<(F64, Cause)> {
-  var asked = @manual_speed.map(manual => @manual_requests(manual)) else @automatic_requests
+  var asked: List<(F64, Cause)> = [(@fan.min_speed, :minimum)]
+  if @manual_speed is some(manual) { asked = [(manual, :manual)] }
+
+  now = @curve_requests.size - 1
+  asked.extend(@curve_requests[now])
+  for earlier in @curve_requests[..now].last_items(@fan.step_down_ticks) {
+    for request in earlier { asked.push((request.0, :delay)) }
+  }
 
   if highest(asked) > 0.0 { asked.push((@fan.running_floor, :floor)) }
 
@@ -156,14 +149,35 @@ test "each fan's target, cause, speed and starts are those of the plain model" (
     _ = simulation.tick(dice.spell_loads(tick))
     for at, fan in design.fans {
       (its, speed) = (before[at], simulation.fan_readings()[at].speed)
-      asked = models[at].automatic_requests
-      expect its.demand == highest(asked[..=fan.curves.size]) and its.starts == starts[at]
+      expect its.demand == models[at].demand() and its.starts == starts[at]
 
       slowest = its.speed - design.tick_seconds / fan.spin_down_seconds
       fastest = its.speed + design.tick_seconds / fan.spin_up_seconds
       expect speed.is_near(its.target.clamp(slowest, fastest), 1e-9)
       if its.speed == 0.0 and speed > 0.0 { starts[at] += 1 }
     }
+  }
+}
+
+test "a fan on manual runs just as it would with that minimum speed" (seed: u32) {
+  var dice = Dice { rng: random.new(seed), spread: 2.0 }
+  var design = dice.design_with_settings()
+  var manual = Simulation.new(design)
+  for at, edit fan in design.fans {
+    fan.min_speed = any_speed(edit dice.rng)
+    manual.set_fan_manual(at, fan.min_speed)
+  }
+
+  var automatic = Simulation.new(design)
+  for tick in 0..90 {
+    for at, its in automatic.fan_readings() {
+      reading = manual.fan_readings()[at]
+      cause = if its.cause is :minimum { Cause.manual } else { its.cause }
+      expect reading == FanReading { ..its, cause, demand: reading.demand }
+    }
+
+    loads = dice.spell_loads(tick)
+    expect manual.tick(loads) == automatic.tick(loads)
   }
 }
 
