@@ -1,10 +1,7 @@
 # Notes
 
 ## Open questions
-- Should a manual speed be able to go under what the fan's parts demand, or under its running floor? The
-  ticket says that a fan on manual aims for that speed, but it doesn't lift rule 2 or rule 10, and none of
-  its cases goes under either. So both rules stand: such a speed is accepted, and the target is raised
-  just as far as they need. That means that a hot part's fan can't be slowed or stopped by hand.
+None.
 
 ## Rules that must always hold
 1. The heat that I supplied is either stored or was carried away, within a millionth of the heat
@@ -31,8 +28,9 @@
 12. Reading changes nothing, and a refused load doesn't count toward a delay.
 13. A tick takes about as long with the longest delay as with none, even late in a long, slow cooling. It
     takes about as long late in any idle spell as early in it, whichever parts are idle or traced.
-14. A fan on manual aims for its manual speed, unless rule 2, rule 10 or a kick needs more. Its hysteresis
-    and delay go on following its parts, and never hold on to a manual speed.
+14. A manual speed takes the place of the fan's minimum speed, and the other five steps follow as on automatic.
+    So it never aims lower than its curves, their hysteresis and its delay call for. The delay never holds on
+    to a manual speed.
 15. Setting a fan's speed, or returning it to automatic, changes no reading but that fan's target and cause
     until the next tick, and doesn't count toward a delay. A refused call changes nothing, and never aborts.
 
@@ -52,8 +50,6 @@
 - A tick that fails as `out_of_balance` has run, so it counts toward a delay, a kick and the starts.
 - A kick ends when the speed that I read is at least the start speed, with no allowance for rounding. A
   fan that's a rounding short of it, on its way to a higher target, is still in its kick for that tick.
-- A manual speed may be under the fan's minimum speed, or under what its hysteresis holds, since no part
-  demands either.
 - A call begins or ends a kick at once, by the same rule as a tick. So a fan that's set to 0 partway
   through a kick, while no part demands anything, gets no other until it has come to rest.
 - A release temperature may equal the trip temperature, but not exceed it.

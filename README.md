@@ -88,13 +88,14 @@ Each of these is off at zero, which is what you get by leaving it out.
 | `step_down_ticks`, the delay | fan | 0 to a million ticks |
 | `running_floor`, `start_speed` | fan | 0 to 1, as fractions of top speed |
 
-An automatic fan's target is worked out at the start and after each tick, in six steps that can only raise it.
+A fan's target is worked out at the start and after each tick, in six steps that can only raise it.
 
-1. **`minimum`.** It begins at the fan's minimum speed.
-2. **`curve`.** It's raised to each curve's speed at its part's temperature. That's the fan's `demand`.
+1. **`minimum`.** It begins at the fan's minimum speed, or at its `manual` speed if you've set one.
+2. **`curve`.** It's raised to each curve's speed at its part's temperature. The highest of those and the
+   minimum speed is the fan's `demand`.
 3. **`hysteresis`.** Each curve remembers a temperature, which moves as little as it takes to be no lower
    than its part's, and no more than the hysteresis above it. The target is raised to each curve's speed there.
-4. **`delay`.** With a delay of N, it's raised to the highest of step 3's N previous results.
+4. **`delay`.** With a delay of N, it's raised to the highest that steps 2 and 3 asked for the N previous times.
 5. **`floor`.** If it's above zero, it's raised to the running floor. The fan still passes through lower
    speeds on its way up or down.
 6. **`kick`.** A fan at rest whose target is above zero aims for at least its start speed, until it gets
@@ -103,8 +104,7 @@ An automatic fan's target is worked out at the start and after each tick, in six
 A reading's `cause.kind` is the last step that strictly raised the target, such as `boardheat_Cause_delay`.
 For steps 2 and 3, `cause.curve` or `cause.hysteresis` is the part whose curve did it, taking the earliest
 curve in a tie. `starts` counts the ticks that the fan began at rest and ended turning. A long delay takes
-hardly more time than none, and up to about 16 bytes for each of its ticks, or 32 if the fan also has a
-minimum speed or hysteresis.
+hardly more time than none, and up to about 16 bytes for each of its ticks.
 
 To enter **"start at 55 C, stop below 45 C"**, give the fan a minimum speed of 0, and a curve that steps
 up from 0 at 55 C, with a hysteresis of 10. Build this as the demo is built.
@@ -170,15 +170,14 @@ It prints `starts at 55.0 C` and `stops at 45.0 C`, twice each.
 
 Before the first tick or between any two, `set_fan_manual` puts a fan on a manual speed, from 0 to 1 of its
 top speed. It stays on that until you set another, or return it with `set_fan_automatic`. Its reading shows
-the new target at once, with the cause `manual`, and the next tick moves toward it.
+the new target at once, and the next tick moves toward it.
 
-- **A manual speed can't hold a fan under what its parts demand.** Its target is still raised to each
-  curve's speed at its part's temperature (`curve`), to the highest of those in the N previous ticks of its
-  delay (`delay`), and then by steps 5 and 6 (`floor` and `kick`). The cause tells you when that has happened.
-- It can be under the fan's minimum speed, or under what hysteresis holds. So 0 stops a fan whose curves
-  ask for nothing, and a target can be under a `demand` that's just the minimum speed.
-- Hysteresis and the delay go on following the parts, so a fan that's returned aims at once for what the
-  six steps give. The delay never holds on to a manual speed.
+- **A manual speed takes the minimum speed's place in step 1,** with the cause `manual`. Steps 2 to 6 follow
+  as on automatic, so it can't hold a fan under what its curves, their hysteresis, its delay or its floor call
+  for. The cause tells you when one of them has raised it.
+- It can be under the fan's minimum speed. So 0 stops a fan for which steps 2 to 4 ask nothing, and a target
+  can be under a `demand` that's just the minimum speed.
+- The delay never holds on to a manual speed, so a fan that's returned aims at once for what the six steps give.
 - Neither call takes simulated time, or counts toward a delay. Returning an automatic fan does nothing.
 - A fan that doesn't exist is refused as `unknown_fan`, and otherwise a speed that isn't from 0 to 1 as
   `bad_speed`. A refused call changes nothing, and never aborts.
@@ -241,8 +240,8 @@ It prints 500, 1000, 1500, 2000 and 2000 rpm, and then 1500, 1000, 500 and 400.
 - **Still air** carries no heat. A zone through which none moved in the last tick reads the mean of its
   sinks and the cells that it sweeps, each weighted by the conductance that it would have to that air at
   1 CFM. With no weight at all, it reads the room's temperature. Its warmings are the same mean of theirs.
-- **A fan** aims for the highest of its parts' curves and its own minimum, as its settings raise that,
-  unless it's set by hand. It gets there at a steady rate. Its flow follows its speed, and its noise is
+- **A fan** aims for the highest of its parts' curves and its own minimum or manual speed, as its settings
+  raise that. It gets there at a steady rate. Its flow follows its speed, and its noise is
   `top_dba + 50 log10(speed)`.
 - **In a tick,** the fans move toward the targets from its start, heat flows at their mean speeds, and
   then each throttle looks at the hottest that its part was during the tick.
@@ -300,12 +299,11 @@ tested, and that includes its check of each number in a design.
   demands less.
 - A fan's demand is the highest of its minimum speed and its curves' demands, at the temperatures in
   `part_readings`.
-- Its target is at least what each of its parts demands now, and at least what each demanded within its
+- Its target is at least what each of its curves and their hysteresis call for now, and called for within its
   delay. It's never above zero and below its running floor. Both hold on manual too.
-- On automatic, its target is the speed that the six steps give. That's at least its demand, and each earlier
-  demand within its delay. With all four settings at zero, it's just the demand.
-- On manual, its target is its manual speed, raised only as far as its parts, its floor or a kick need. That
-  can be under its minimum speed, or under what hysteresis holds.
+- Its target is the speed that the six steps give, from its minimum speed or its manual speed. On automatic,
+  that's at least its demand, and each earlier demand within its delay. With all four settings at zero, it's
+  then just the demand.
 - `starts` counts the ticks that it began at rest and ended turning. The cause of its target, and the part
   that the cause names, are only tested.
 - A fan begins on automatic, and only your calls change that or its manual speed. Its hysteresis and delay
@@ -350,7 +348,7 @@ that loses almost no heat can drift out of the tolerance by rounding, in some 1e
 - A fan's mean speed in a tick in which it reaches its target early, and that heat flows at the mean speeds.
 - The cause of each target and its part, against worked cases and a plain model of the six steps and of
   manual speeds.
-- That a manual speed cools exactly as the same minimum speed does.
+- That a fan on manual runs and cools exactly as it would with that minimum speed.
 - That a tick takes about as long with the longest delay as with none, late in a cooling and in a burst after it.
 - That a tick takes about as long late in an idle spell as early in it. That's timed for up to a day on one
   board, and made-up designs are checked for the subnormal floats that would slow it.

@@ -130,7 +130,7 @@ pub type Simulation {
   claim every controller in @controllers {
     celsius = all_to_celsius(@network.design.room_celsius, @heat.parts)
     controller.fan.fits(celsius.size)
-      and identical(controller.demand, controller.fan.demand(celsius))
+      and identical(controller.demand(), controller.fan.demand(celsius))
       and identical(controller.parts_demand, controller.fan.parts_demand(celsius))
   }
   claim every at, controller in @controllers { controller.is_up_to_date(@fan_speeds[at]) }
@@ -469,8 +469,8 @@ fn Simulation.next_fan_speeds(self) -> List<Fraction> {
   })
 }
 
-// Puts the fan at position `fan` on a manual speed, as a fraction of its top speed. It aims higher
-// only for a kick, its running floor, or what its parts demand now or demanded within its delay.
+// Puts the fan at position `fan` on a manual speed, as a fraction of its top speed. That takes the
+// place of its minimum speed, so its curves, hysteresis, delay, floor and kick can still raise it.
 export fn Simulation.set_fan_manual(edit self, fan: Int, speed: F64) fails FanProblem {
   claim if not 0 <= fan < @design().fans.size {
     fails :unknown_fan
@@ -571,7 +571,7 @@ export fn Simulation.fan_readings(self) -> List<FanReading> {
       speed,
       rpm: speed * fan.top_rpm,
       noise_dba: fan.noise_dba(speed),
-      demand: @controllers[at].demand.speed,
+      demand: @controllers[at].demand().speed,
       cause: target.cause,
       starts: @controllers[at].starts,
     }

@@ -196,7 +196,7 @@ test "a manual speed under the running floor is raised to it, unless it's zero" 
   }
 }
 
-test "a manual speed may be under the minimum speed, and under what hysteresis holds" {
+test "a manual speed may be under the minimum speed, but not under what hysteresis holds" {
   fan = Fan {
     ..quick_fan([Curve { ..line(), hysteresis: 20.0 }]),
     min_speed: 0.5,
@@ -207,7 +207,16 @@ test "a manual speed may be under the minimum speed, and under what hysteresis h
   _ = run(edit simulation, [80.0, 50.0, 55.0])
   expect aim(simulation) == (0.6, :hysteresis(0))
   simulation.set_fan_manual(0, 0.4)
+  expect aim(simulation) == (0.6, :hysteresis(0))
+  _ = run(edit simulation, [25.0, 25.0])
   expect aim(simulation) == (0.4, :manual)
+  simulation.set_fan_manual(0, 0.0)
+  expect aim(simulation) == (0.1, :hysteresis(0))
+}
+
+test "a manual speed of 0 stops a fan with a minimum speed at once, whatever its delay" {
+  fan = Fan { ..quick_fan([line()]), min_speed: 0.5, step_down_ticks: each(0, 1, 10) }
+  var simulation = Simulation.new(bench([fan]))
   _ = run(edit simulation, [25.0, 25.0])
   simulation.set_fan_manual(0, 0.0)
   expect aim(simulation) == (0.0, :manual) and speeds(run(edit simulation, [25.0])) == [0.0]

@@ -81,6 +81,5 @@ static bool takes_about_as_long(double min_speed) {
 }
 
 int main(void) {
-  // A fan with a minimum speed keeps its part's demands as well, in case it's put on manual.
   return !(takes_about_as_long(0) && takes_about_as_long(0.1));
 }
