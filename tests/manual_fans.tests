@@ -100,6 +100,43 @@ test "a fan that's set going from rest gets its kick, unless it's returned befor
   expect simulation.fan_readings()[0].starts == 1
 }
 
+test "stopping a fan and setting it again before the next tick doesn't cancel its kick" {
+  var simulation = Simulation.new(bench([Fan { ..slow_fan(), start_speed: 0.6 }]))
+  simulation.set_fan_manual(0, 0.3)
+  expect speeds(run(edit simulation, [25.0])) == [0.25]
+  if each(false, true) {
+    simulation.set_fan_automatic(0)
+    expect aim(simulation) == (0.0, :minimum)
+  } else {
+    simulation.set_fan_manual(0, 0.0)
+    expect aim(simulation) == (0.0, :manual)
+  }
+
+  simulation.set_fan_manual(0, 0.3)
+  expect aim(simulation) == (0.6, :kick)
+  expect speeds(run(edit simulation, [25.0; 4])) == [0.5, 0.6, 0.35, 0.3]
+  expect simulation.fan_readings()[0].starts == 1
+}
+
+test "nor does stopping an automatic fan and returning it at once" {
+  var simulation = Simulation.new(bench([Fan { ..slow_fan(), min_speed: 0.2, start_speed: 0.6 }]))
+  _ = run(edit simulation, [25.0])
+  simulation.set_fan_manual(0, 0.0)
+  simulation.set_fan_automatic(0)
+  expect aim(simulation) == (0.6, :kick)
+  expect speeds(run(edit simulation, [25.0; 4])) == [0.5, 0.6, 0.35, 0.2]
+}
+
+test "a tick that's run with a target of 0 ends a kick" {
+  var simulation = Simulation.new(bench([Fan { ..slow_fan(), start_speed: 0.6 }]))
+  simulation.set_fan_manual(0, 0.3)
+  expect speeds(run(edit simulation, [25.0; 2])) == [0.25, 0.5]
+  simulation.set_fan_manual(0, 0.0)
+  expect speeds(run(edit simulation, [25.0])) == [0.25]
+  simulation.set_fan_manual(0, 0.3)
+  expect aim(simulation) == (0.3, :manual)
+}
+
 test "a bad speed or an unknown fan is refused, the fan first, and changes nothing" {
   var simulation = Simulation.new(bench(List.filled(2, quick_fan([line()]))))
   simulation.set_fan_manual(1, 0.8)
