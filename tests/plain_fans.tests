@@ -138,8 +138,11 @@ test "each fan's target, cause, speed and starts are those of the plain model" (
     }
 
     if has_calls {
+      // Each call goes by the state that the tick left, as if it were the only one for its fan.
+      were_kicking = models.map(model => model.is_kicking)
       for call in dice.calls() {
         call.make(edit simulation)
+        models[call.fan].is_kicking = were_kicking[call.fan]
         models[call.fan].manual_speed = call.speed
         expect_same_target(simulation.fan_readings()[call.fan], edit models[call.fan])
       }
@@ -178,6 +181,26 @@ test "a fan on manual runs just as it would with that minimum speed" (seed: u32)
 
     loads = dice.spell_loads(tick)
     expect manual.tick(loads) == automatic.tick(loads)
+  }
+}
+
+test "of the calls between two ticks, only the last good one for each fan counts" (seed: u32) {
+  var dice = Dice { rng: random.new(seed), spread: 2.0 }
+  design = dice.design_with_settings()
+  var given_all = Simulation.new(design), given_last = Simulation.new(design)
+
+  for tick in 0..90 {
+    calls = dice.calls() + dice.calls() + dice.calls()
+    for call in calls { call.make(edit given_all) }
+    expect given_all.set_fan_manual(dice.rng.below(2), -1.0) fails :bad_speed
+    for fan in 0..2 {
+      if calls.last_where(call => call.fan == fan) is some(last) { last.make(edit given_last) }
+    }
+
+    expect given_all.fan_readings() == given_last.fan_readings()
+    loads = dice.spell_loads(tick)
+    expect given_all.tick(loads) == given_last.tick(loads)
+    expect given_all.part_readings() == given_last.part_readings()
   }
 }
 
