@@ -33,6 +33,7 @@ None.
     to a manual speed.
 15. Setting a fan's speed, or returning it to automatic, changes no reading but that fan's target and cause
     until the next tick, and doesn't count toward a delay. A refused call changes nothing, and never aborts.
+    Between two ticks, or before the first, only the last successful call for a fan counts.
 
 ## Other rules
 - A tick counts toward release only if the part is strictly below its release temperature throughout, so
@@ -50,8 +51,8 @@ None.
 - A tick that fails as `out_of_balance` has run, so it counts toward a delay, a kick and the starts.
 - A kick ends when the speed that I read is at least the start speed, with no allowance for rounding. A
   fan that's a rounding short of it, on its way to a higher target, is still in its kick for that tick.
-- A call begins or ends a kick at once, by the same rule as a tick. So a fan that's set to 0 partway
-  through a kick, while no part demands anything, gets no other until it has come to rest.
+- A kick also ends if a tick leaves the fan with a target of 0. A call that then sets it going, while it's
+  still turning, doesn't bring the kick back.
 - A release temperature may equal the trip temperature, but not exceed it.
 - Footprints may overlap, and so may the areas that zones sweep, as on the two faces of a board. A cell
   under a part still loses heat to the air, which stands for the top of the part.

@@ -178,6 +178,8 @@ the new target at once, and the next tick moves toward it.
 - It can be under the fan's minimum speed. So 0 stops a fan for which steps 2 to 4 ask nothing, and a target
   can be under a `demand` that's just the minimum speed.
 - The delay never holds on to a manual speed, so a fan that's returned aims at once for what the six steps give.
+- Between two ticks, or before the first, only the last successful call for a fan counts. So you can clear
+  your settings and enter them again without losing a kick. A tick that's run with a target of 0 ends one.
 - Neither call takes simulated time, or counts toward a delay. Returning an automatic fan does nothing.
 - A fan that doesn't exist is refused as `unknown_fan`, and otherwise a speed that isn't from 0 to 1 as
   `bad_speed`. A refused call changes nothing, and never aborts.
@@ -310,8 +312,8 @@ tested, and that includes its check of each number in a design.
   go by its parts and its settings alone.
 - Setting or returning a fan is refused exactly when the fan doesn't exist or the speed isn't from 0 to 1.
   If both are wrong, the fan is reported. A refused call changes nothing.
-- A call that succeeds changes only that fan's manual speed, and may begin or end its kick. Returning a fan
-  that's already automatic changes nothing.
+- A call that succeeds changes only that fan's manual speed, so only the last one between two ticks counts.
+  Returning a fan that's already automatic changes nothing.
 - In each tick a fan moves toward the target that the tick began with. It never passes that, and only
   its spin-up or spin-down time holds it back. It keeps to that rate, except to close a last gap of up to
   a billionth of top speed.

@@ -485,7 +485,7 @@ export fn Simulation.set_fan_manual(edit self, fan: Int, speed: F64) fails FanPr
 
   if not 0 <= fan < @controllers.size { fail :unknown_fan }
   manual_speed = Fraction.of(speed) else fail :bad_speed
-  @controllers[fan].set_manual_speed(manual_speed, @fan_speeds[fan])
+  @controllers[fan].set_manual_speed(manual_speed)
 }
 
 // Puts the fan at position `fan` back on automatic, which is how every fan begins.
@@ -495,7 +495,7 @@ export fn Simulation.set_fan_automatic(edit self, fan: Int) fails FanProblem {
   claim if succeeds { @follows_call(old self, fan, none) }
 
   if not 0 <= fan < @controllers.size { fail :unknown_fan }
-  @controllers[fan].set_manual_speed(none, @fan_speeds[fan])
+  @controllers[fan].set_manual_speed(none)
 }
 
 // Says that one fan has been given `manual_speed`, and that nothing else has changed since
@@ -509,7 +509,7 @@ spec fn Simulation.follows_call(
   identical(self, Simulation { ..before, controllers: @controllers })
     and (every at, earlier in before.controllers {
       if at == fan {
-        @controllers[at].follows_call(earlier, manual_speed, @fan_speeds[at])
+        @controllers[at].follows_call(earlier, manual_speed)
       } else {
         identical(@controllers[at], earlier)
       }

@@ -17,7 +17,9 @@ pub type Controller {
   pub readonly delay: Delay,
   // This is none while the fan is automatic.
   pub readonly manual_speed: Fraction? = none,
-  pub readonly is_kicking: Bool,
+  // Whether any target above zero gets a kick, since the fan is at rest or partway through one.
+  // Only a tick changes this.
+  pub readonly is_due_a_kick: Bool,
   // How many ticks the fan began at rest and ended turning.
   pub readonly starts: Size = 0,
   // The parts' demand at the start and after every tick so far, which only the claims read.
@@ -34,7 +36,7 @@ pub type Controller {
     and @delay.speeds[@parts_demands.size - 1] == @held.speed
   // A setting of zero does nothing.
   claim if has_no_hysteresis(@fan) { @held.speed == @parts_demand.speed }
-  claim if @is_kicking { @fan.start_speed > 0.0 }
+  claim if @is_due_a_kick { @fan.start_speed > 0.0 }
 
 spec fn has_no_hysteresis(fan: Fan) -> Bool {
   every curve in fan.curves { curve.hysteresis == 0.0 }
@@ -54,7 +56,7 @@ pub spec fn Controller.is_new(self, part_celsius: [F64]) -> Bool {
     and @manual_speed is none
     and (every at, curve in @fan.curves { identical(@remembered[at], part_celsius[curve.part]) })
     and identical(@held, @parts_demand)
-    and @is_kicking == (@demand().speed > 0.0 and @fan.start_speed > 0.0)
+    and @is_due_a_kick == (@fan.start_speed > 0.0)
     and @starts == 0
 }
 
@@ -81,26 +83,21 @@ pub spec fn Controller.follows(
     })
     and identical(@held, @fan.with_hysteresis(@parts_demand, @remembered))
     and identical(@delay.speeds, before.delay.speeds + [@held.speed])
-    and @is_kicking == (not kick_ends and (before.is_kicking or to == 0.0))
+    and @is_kicking() == (not kick_ends and (before.is_kicking() or to == 0.0))
+    // If no kick is under way, a call can only begin one for a fan that's at rest.
+    and @is_due_a_kick == (@is_kicking() or to == 0.0 < @fan.start_speed)
     and @starts == before.starts + if from == 0.0 and to != 0.0 { 1 } else { 0 }
 }
 
-// Says that this is the state that comes after `before`, and a call that gave `manual_speed` to a
-// fan that's turning at `speed`. Nothing else changes but its kick.
-pub spec fn Controller.follows_call(
-  self,
-  before: Controller,
-  manual_speed: Fraction?,
-  speed: Fraction,
-) -> Bool {
-  kick_ends = speed >= @fan.start_speed or @wanted().speed == 0.0
-  identical(self, Controller { ..before, manual_speed, is_kicking: @is_kicking })
-    and @is_kicking == (not kick_ends and (before.is_kicking or speed == 0.0))
+// Says that this is the state that comes after `before`, and a call that gave it `manual_speed`.
+// Nothing else changes, so the next call leaves no trace of this one.
+pub spec fn Controller.follows_call(self, before: Controller, manual_speed: Fraction?) -> Bool {
+  identical(self, Controller { ..before, manual_speed })
 }
 
 // Says that a fan that's turning at `speed` has no kick to begin or end.
 pub spec fn Controller.is_up_to_date(self, speed: Fraction) -> Bool {
-  @is_kicking == needs_kick(@fan, @is_kicking, @wanted().speed, speed)
+  @is_due_a_kick == ((@is_due_a_kick or speed == 0.0) and speed < @fan.start_speed)
 }
 
 // Says that aiming for `speed` does none of the harm that the settings or a manual speed might.
@@ -132,14 +129,13 @@ pub fn Controller.new(fan: Fan, part_celsius: [F64]) -> Controller {
   claim identical(result.fan, fan) and result.is_new(part_celsius)
 
   parts_demand = fan.parts_demand(part_celsius)
-  wanted = fan.with_minimum(parts_demand).speed
   Controller {
     fan,
     parts_demand,
     remembered: fan.curves.map(curve => part_celsius[curve.part]),
     held: parts_demand,
     delay: Delay.new(fan.step_down_ticks, parts_demand.speed),
-    is_kicking: needs_kick(fan, was_kicking: false, wanted, speed: 0.0),
+    is_due_a_kick: fan.start_speed > 0.0,
     parts_demands: proof_only([parts_demand.speed]),
   }
 }
@@ -151,6 +147,7 @@ pub fn Controller.observe(edit self, part_celsius: [F64], from: Fraction, to: Fr
 
   claim @follows(old self, part_celsius, from, to)
 
+  was_kicking = @is_kicking()
   @parts_demand = @fan.parts_demand(part_celsius)
   @parts_demands = proof_only(@parts_demands + [@parts_demand.speed])
   for at, curve in @fan.curves {
@@ -159,36 +156,39 @@ pub fn Controller.observe(edit self, part_celsius: [F64], from: Fraction, to: Fr
 
   @held = @fan.with_hysteresis(@parts_demand, @remembered)
   @delay.add(@held.speed)
-  @is_kicking = needs_kick(@fan, @is_kicking, wanted: @wanted().speed, speed: to)
+
+  // A kick begins only at rest, and lasts until the fan is at its start speed or is no longer
+  // wanted.
+  is_still_wanted = was_kicking and @wanted().speed > 0.0
+  @is_due_a_kick = (to == 0.0 or is_still_wanted) and to < @fan.start_speed
   if from == 0.0 and to > 0.0 { @starts += 1 }
 }
 
-// Puts the fan on a manual speed, or with none returns it to automatic. It's turning at `speed`.
-pub fn Controller.set_manual_speed(edit self, manual_speed: Fraction?, speed: Fraction) {
-  claim @follows_call(old self, manual_speed, speed)
+// Puts the fan on a manual speed, or with none returns it to automatic.
+pub fn Controller.set_manual_speed(edit self, manual_speed: Fraction?) {
+  claim @follows_call(old self, manual_speed)
 
   @manual_speed = manual_speed
-  @is_kicking = needs_kick(@fan, @is_kicking, wanted: @wanted().speed, speed: speed)
 }
 
 pub fn Controller.demand(self) -> Target { @fan.with_minimum(@parts_demand) }
 
 pub fn Controller.target(self) -> Target {
   spec wanted = @wanted().speed
-  spec lowest = max(@fan.running_floor, if @is_kicking { @fan.start_speed } else { 0.0 })
+  spec lowest = max(@fan.running_floor, if @is_kicking() { @fan.start_speed } else { 0.0 })
 
   claim result.speed == if wanted == 0.0 { 0.0 } else { max(wanted, lowest) }
   claim @may_aim_for(result.speed)
 
   // Outside a kick, a manual speed that does no harm is just what the fan aims for.
-  claim if @manual_speed is some(manual) and @may_aim_for(manual) and not @is_kicking {
+  claim if @manual_speed is some(manual) and @may_aim_for(manual) and not @is_kicking() {
     result.speed == manual and result.cause is :manual
   }
 
   asked = @wanted()
   if asked.speed == 0.0 { return asked }
   floored = asked.raised_to(@fan.running_floor, :floor)
-  if @is_kicking { floored.raised_to(@fan.start_speed, :kick) } else { floored }
+  if @is_due_a_kick { floored.raised_to(@fan.start_speed, :kick) } else { floored }
 }
 
 // Returns the target that the first four steps give.
@@ -204,7 +204,4 @@ fn Controller.wanted(self) -> Target {
   first.raised_to(@held.speed, @held.cause).raised_to(@delay.highest(), :delay)
 }
 
-// A kick begins only at rest, and lasts until the fan is at its start speed or is no longer wanted.
-fn needs_kick(fan: Fan, was_kicking: Bool, wanted: Fraction, speed: Fraction) -> Bool {
-  (was_kicking or speed == 0.0) and wanted > 0.0 and speed < fan.start_speed
-}
+fn Controller.is_kicking(self) -> Bool { @is_due_a_kick and @wanted().speed > 0.0 }

@@ -137,6 +137,13 @@ test "a tick that's run with a target of 0 ends a kick" {
   expect aim(simulation) == (0.3, :manual)
 }
 
+test "so does a tick after which the fan isn't wanted, whatever it's then set to" {
+  var simulation = Simulation.new(bench([Fan { ..slow_fan(), start_speed: 0.6 }]))
+  expect aims(run(edit simulation, [45.0, 30.0])) == [(0.6, :kick), (0.0, :minimum)]
+  simulation.set_fan_manual(0, 0.3)
+  expect aim(simulation) == (0.3, :manual)
+}
+
 test "a bad speed or an unknown fan is refused, the fan first, and changes nothing" {
   var simulation = Simulation.new(bench(List.filled(2, quick_fan([line()]))))
   simulation.set_fan_manual(1, 0.8)
@@ -259,7 +266,7 @@ test "a manual speed of 0 stops a fan with a minimum speed at once, whatever its
   expect aim(simulation) == (0.0, :manual) and speeds(run(edit simulation, [25.0])) == [0.0]
 }
 
-test "a kick goes on through a call that still wants the fan, and ends at one that stops it" {
+test "a kick goes on through any calls, if the last of them still wants the fan" {
   var simulation = Simulation.new(bench([Fan { ..slow_fan(), min_speed: 0.1, start_speed: 0.6 }]))
   expect speeds(run(edit simulation, [25.0])) == [0.25]
   simulation.set_fan_manual(0, 0.4)
@@ -269,5 +276,5 @@ test "a kick goes on through a call that still wants the fan, and ends at one th
   simulation.set_fan_manual(0, 0.0)
   expect aim(simulation) == (0.0, :manual)
   simulation.set_fan_manual(0, 0.4)
-  expect aim(simulation) == (0.4, :manual)
+  expect aim(simulation) == (0.6, :kick)
 }
