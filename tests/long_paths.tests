@@ -1,0 +1,56 @@
+// Tries README.md's accuracy at the end of a long air path, where each sink adds to the error.
+
+import /boardheat { Simulation }
+import /model/air { AirPath }
+import /model/design { Design, Fins, Mount, Part, Sink, Zone }
+import /model/fans { Fan }
+import /model/samples { cell, fixed_fan }
+import /model/units { TickSeconds }
+import ./fan_bench { bench }
+
+// Part 0 heats the first of 300 light sinks, and part 1 is on the last.
+fn long_path(tick_seconds: TickSeconds) -> Design {
+  route: List<Size> = List.filled_by(300, zone => zone)
+  heater = Part {
+    footprint: cell(0),
+    heat_capacity: 1e-3,
+    board_resistance: 1e9,
+    mount: Mount { sink: 0, resistance: 0.1 },
+  }
+
+  Design {
+    ..bench([Fan { ..fixed_fan(1.0), top_cfm: 2.0, spin_up_seconds: 0.001 }]),
+    tick_seconds,
+    still_film: 8.0,
+    parts: [
+      heater,
+      Part { ..heater, heat_capacity: 1e-6, mount: Mount { sink: 299, resistance: 100.0 } },
+    ],
+    sinks: route.map(zone => Sink {
+      heat_capacity: if zone == 0 { 1.0 } else { 0.06 },
+      still_conductance: 0.0,
+      fins: Fins { zone, conductance: 1.0, rated_cfm: 2.0 },
+    }),
+    zones: route.map(_ => Zone {}),
+    paths: [AirPath { fan: 0, share: 1.0, zones: route }],
+  }
+}
+
+// Gives part 0 55 W for 15.25 s. Returns part 1's temperature, whose exact value is 31.62 C, and
+// the most that was moved in a tick, as README.md counts that.
+fn heat_path(ticks: Int) -> (F64, F64) {
+  var simulation = Simulation.new(long_path(15.25 / F64(ticks))), fastest = 0.0
+  for _ in 0..2 { _ = simulation.tick([0.0, 0.0]) }
+  for _ in 0..ticks {
+    sink = simulation.sink_celsius()[299]
+    _ = simulation.tick([55.0, 0.0])
+    fastest = max(fastest, (simulation.sink_celsius()[299] - sink).abs())
+  }
+
+  (simulation.part_readings()[1].celsius, fastest)
+}
+
+test "a part at the end of 300 light sinks is within 1 C, or else outside README.md's limit" {
+  (celsius, fastest) = heat_path(ticks: 305)
+  expect fastest >= 0.5 or celsius.is_near(31.62, 1.0)
+}
