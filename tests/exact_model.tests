@@ -3,7 +3,8 @@
 
 import random
 import /boardheat { Simulation }
-import /model/design { Design }
+import /model/air { AirPath }
+import /model/design { Design, Fins, Mount, Sink, Zone }
 import /model/throttle { Throttle }
 import ./plain_model { Model }
 import ./random_designs { Dice }
@@ -141,6 +142,54 @@ test "a part's warming is within 1 C for each 0.5 C that its heat moves the neig
       fastest[at] = max(fastest[at], exact.movement(states, at))
       expect rise.is_near(now[at], allowed_error(fastest[at]))
     }
+  }
+}
+
+// Air from part 0's sink passes a row of light sinks, of which part 1 is on the last. It goes by
+// one long path, or by short ones that each share a zone with the next.
+fn Dice.long_path_design(edit self) -> Design {
+  var design = Design { ..@steady_design(), tick_seconds: @between(0.01, 0.1) }
+  design.board.cell_mm = 20.0
+  route: List<Size> = List.filled_by(4 + @rng.below(29), zone => zone)
+  design.zones = route.map(_ => Zone {})
+  design.sinks = route.map(zone => Sink {
+    heat_capacity: @around(0.1),
+    still_conductance: 0.0,
+    fins: Fins { zone, conductance: @around(2.0), rated_cfm: 1.0 },
+  })
+
+  for (part, sink) in [(0, 0), (1, route.size - 1), (2, route.size / 2)] {
+    design.parts[part].mount = Mount { sink, resistance: @around(2.0) }
+    (design.parts[part].heat_capacity, design.parts[part].board_resistance) = (1e-6, 1e9)
+  }
+
+  stride = if @rng.chance(0.5) { route.size } else { 3 }
+  design.fans[0].min_speed = 1.0
+  design.fans[0].top_cfm = @around(11.0)
+  design.paths = []
+  for first in 0..route.size - 1 by stride {
+    zones = route[first..].first_items(stride + 1)
+    design.paths.push(AirPath { fan: 0, share: 1.0 / 11.0, zones })
+  }
+
+  design
+}
+
+test "a part far down an air path is as accurate as README.md says" (seed: u32) {
+  var dice = Dice { rng: random.new(seed), spread: 2.0 }
+  (design, spell) = (dice.long_path_design(), 1 + dice.rng.below(30))
+  exact = Exact.new(design)
+  var simulation = steady_simulation(design), now = exact.model.celsius, fastest = 0.0
+
+  for tick in 0..60 {
+    loads = [if tick / spell % 2 == 0 { 30.0 } else { 0.0 }, 0.0, 0.0]
+    _ = simulation.tick(loads)
+    states = exact.tick(now, loads)
+    now = states[states.size - 1]
+    fastest = max(fastest, exact.movement(states, 1))
+    part = simulation.part_readings()[1]
+    expect part.celsius.is_near(now[1], allowed_error(fastest))
+    expect part.peak_celsius.is_near(highest(states, 1), allowed_error(fastest))
   }
 }
 
