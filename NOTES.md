@@ -20,7 +20,8 @@ None.
 8. A part that a burst takes clearly past its trip temperature is throttled, however light it is.
 9. With the fans steady, and while a part's sink and the cells under it move by less than 0.5 C a tick,
    its temperature, its peak and the warming blamed on it are within 1 C of the model's exact answer,
-   at any tick length. README.md gives the limits.
+   at any tick length. That's so long as the zones' temperatures change by less than 0.5 C a tick, all added
+   together, which the sample board's do. README.md says what to do beyond that.
 10. A fan never aims for a speed above zero and below its running floor, even on manual.
 11. With its hysteresis, delay, running floor and start speed all at zero, an automatic fan aims for just its
     demand. A caller that leaves them out gets exactly the answers that it did without them, once it's

@@ -260,12 +260,21 @@ With the fans steady, and while a part's sink and the cells under it move by les
 temperature, its peak and its warming are **within 1 C of this model's exact answer.** That holds at any
 tick length, however light the part is, and a light part needs no extra steps.
 
-- **If its sink or cells move faster,** allow twice the most that they've moved in one tick: 1 C for
-  each 0.5 C. That error fades as they settle, and not as soon as they slow down. It's usually far less,
-  and a part's peak in a burst of its own from cold is under 1% short of its true rise.
-- **A warming goes by its own share of that movement.** When two parts on one sink trade a load, their
-  shares move while the sink stays still. If they trade 200 W at once on a sink that loses 4 W/K, with a
-  tick of 50 ms, their warmings are 0.4 C out if the sink has 5 J/K, and 2 C if it has 1 J/K.
+It has one limit: **the zones' temperatures must change by less than 0.5 C a tick, all added together.** Each
+sink or cell that the air passes adds to the error downstream. To check a run, add up how far each zone's
+`celsius` went up or down in each tick. Go on for one tick after the one that you care about, since a zone
+can show a change a tick late. The sample board never reaches 0.04 C.
+
+**Beyond that limit, shorten the tick** until the sum is under 0.5 C. With 55 W at the head of a path of 300
+light sinks, ticks of 50 ms give a sum of 46 C, and a part at its end reads 30.34 C for an exact 31.62 C.
+Ticks of 0.5 ms are inside the limit, and it reads 31.61 C.
+
+- **If its sink, its cells or that sum move faster,** allow twice the most that any of them has moved in one
+  tick: 1 C for each 0.5 C. That error fades as they settle, and not as soon as they slow down. It's
+  usually far less, and a part's peak in a burst of its own from cold is under 1% short of its true rise.
+- **A warming goes by its own share of that movement,** in the zones too. When two parts on one sink trade a
+  load, their shares move while the sink stays still. If they trade 200 W at once on a sink that loses 4 W/K,
+  with a tick of 50 ms, their warmings are 0.4 C out if the sink has 5 J/K, and 2 C if it has 1 J/K.
 - **Fans cool at one mean speed for a whole tick,** so a ramp that fills a single tick can put a part 10
   degrees out.
 
@@ -343,7 +352,8 @@ that loses almost no heat can drift out of the tolerance by rounding, in some 1e
 - The temperatures, against textbook cases, a plain model and a finer grid. The plain model also checks
   the peaks, each part's warming, the heat stored and the heat carried away.
 - The accuracy above, against the model's exact answer on made-up designs, with parts from 1e-9 J/K up and
-  ticks from 1 ms to 3 s, and on one die at the shortest and longest ticks.
+  ticks from 1 ms to 3 s, and on one die at the shortest and longest ticks. Its limit is tried on made-up air
+  paths of up to 32 sinks, and on one of 300.
 - That a burst which takes a part's exact temperature past its trip throttles it.
 - That air carries heat only downstream, and each zone's flow and heat balance.
 - What still air reads, and its warmings, against worked cases and the plain model.

@@ -6,6 +6,7 @@ import /boardheat { Simulation }
 import /model/air { AirPath }
 import /model/design { Design, Fins, Mount, Sink, Zone }
 import /model/throttle { Throttle }
+import ./long_paths { total_change }
 import ./plain_model { Model }
 import ./random_designs { Dice }
 
@@ -179,17 +180,23 @@ test "a part far down an air path is as accurate as README.md says" (seed: u32) 
   var dice = Dice { rng: random.new(seed), spread: 2.0 }
   (design, spell) = (dice.long_path_design(), 1 + dice.rng.below(30))
   exact = Exact.new(design)
-  var simulation = steady_simulation(design), now = exact.model.celsius, fastest = 0.0
+  var simulation = steady_simulation(design), now = exact.model.celsius
+  var fastest = 0.0, error = 0.0
 
   for tick in 0..60 {
     loads = [if tick / spell % 2 == 0 { 30.0 } else { 0.0 }, 0.0, 0.0]
+    zones = simulation.zone_readings()
     _ = simulation.tick(loads)
+
+    // The zones can show a change a tick late, so the error is still the last tick's.
+    fastest = max(fastest, total_change(zones, simulation.zone_readings()))
+    expect error <= allowed_error(fastest)
+
     states = exact.tick(now, loads)
     now = states[states.size - 1]
     fastest = max(fastest, exact.movement(states, 1))
     part = simulation.part_readings()[1]
-    expect part.celsius.is_near(now[1], allowed_error(fastest))
-    expect part.peak_celsius.is_near(highest(states, 1), allowed_error(fastest))
+    error = max((part.celsius - now[1]).abs(), (part.peak_celsius - highest(states, 1)).abs())
   }
 }
 

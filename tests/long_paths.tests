@@ -1,6 +1,6 @@
 // Tries README.md's accuracy at the end of a long air path, where each sink adds to the error.
 
-import /boardheat { Simulation }
+import /boardheat { Simulation, ZoneReading }
 import /model/air { AirPath }
 import /model/design { Design, Fins, Mount, Part, Sink, Zone }
 import /model/fans { Fan }
@@ -36,15 +36,21 @@ fn long_path(tick_seconds: TickSeconds) -> Design {
   }
 }
 
+// Returns the sum that README.md's limit is on, given the readings before and after a tick.
+pub fn total_change(before: [ZoneReading], after: [ZoneReading]) -> F64 {
+  List.filled_by(before.size, at => (after[at].celsius - before[at].celsius).abs()).sum()
+}
+
 // Gives part 0 55 W for 15.25 s. Returns part 1's temperature, whose exact value is 31.62 C, and
 // the most that was moved in a tick, as README.md counts that.
 fn heat_path(ticks: Int) -> (F64, F64) {
   var simulation = Simulation.new(long_path(15.25 / F64(ticks))), fastest = 0.0
   for _ in 0..2 { _ = simulation.tick([0.0, 0.0]) }
   for _ in 0..ticks {
-    sink = simulation.sink_celsius()[299]
+    (sink, zones) = (simulation.sink_celsius()[299], simulation.zone_readings())
     _ = simulation.tick([55.0, 0.0])
     fastest = max(fastest, (simulation.sink_celsius()[299] - sink).abs())
+    fastest = max(fastest, total_change(zones, simulation.zone_readings()))
   }
 
   (simulation.part_readings()[1].celsius, fastest)
@@ -53,4 +59,13 @@ fn heat_path(ticks: Int) -> (F64, F64) {
 test "a part at the end of 300 light sinks is within 1 C, or else outside README.md's limit" {
   (celsius, fastest) = heat_path(ticks: 305)
   expect fastest >= 0.5 or celsius.is_near(31.62, 1.0)
+
+  // These are the figures that README.md gives.
+  expect celsius.is_near(30.34, 0.005) and fastest.round() == 46.0
+}
+
+test "a tick that's a hundred times shorter brings it inside the limit, and close to exact" {
+  set_time_limit(120s)
+  (celsius, fastest) = heat_path(ticks: 30_500)
+  expect fastest < 0.5 and celsius.is_near(31.61, 0.005)
 }

@@ -1,14 +1,26 @@
 // Runs ten minutes of the whole sample board in 1 mm cells, times it, and checks that 2 mm cells
-// give nearly the same answers.
+// give nearly the same answers. Its zones have to stay well inside README.md's limit on the accuracy.
 #include <time.h>
 #include "sample_board.h"
+
+// Runs a tick, and returns how far the zones' temperatures changed in all.
+static double tick_for_change(boardheat_Simulation *simulation) {
+  boardheat_ZoneReadingList before = boardheat_Simulation_zone_readings(simulation);
+  boardheat_EventList events = tick_sample_board(simulation);
+  boardheat_ZoneReadingList after = boardheat_Simulation_zone_readings(simulation);
+  double change = 0;
+  for (size_t at = 0; at < after.size; at++) change += fabs(after.data[at].celsius - before.data[at].celsius);
+  boardheat_drop_ZoneReadingList(&before);
+  boardheat_drop_EventList(&events);
+  boardheat_drop_ZoneReadingList(&after);
+  return change;
+}
 
 static boardheat_PartReadingList run(double cell_mm) {
   clock_t started = clock();
   boardheat_Simulation simulation = start_sample_board(cell_mm, 70, false);
   for (int tick = 0; tick < 6000; tick++) {
-    boardheat_EventList events = tick_sample_board(&simulation);
-    boardheat_drop_EventList(&events);
+    if (!(tick_for_change(&simulation) < 0.04)) exit(1);
   }
 
   boardheat_Balance heat = boardheat_Simulation_balance(&simulation);
