@@ -6,62 +6,52 @@ None.
 ## Rules that must always hold
 1. The heat that I supplied is either stored or was carried away, within a millionth of the heat
    supplied plus a microjoule. Drift after some 1e10 steps on an insulated board is a stated limit.
-2. A shared fan follows the highest demand among its parts, so a cool part never slows a hot part's fan.
-   Whatever its parts demand, it aims at least that high at once, and for the whole of its delay afterwards.
-   That holds on manual too.
-3. A fan never changes speed faster than its spin-up and spin-down times allow, except that it
-   arrives once it's within a billionth of top speed of its target.
-4. A part that reaches its trip temperature is throttled, and resumes only after staying below its
-   release temperature for the full count of ticks. I'm told each time that either happens.
-5. Nothing gets colder than the room, and air carries heat only downstream. Still air carries none.
-6. The warming that's blamed on each part adds up to the temperatures that I see, in still air too.
-7. A design or a load that makes no sense is refused, and a refused load changes nothing. A number in
-   a design that's out of range aborts the plain call, and the `try_` form is how to have it refused.
-8. A part that a burst takes clearly past its trip temperature is throttled, however light it is.
-9. With the fans steady, and while a part's sink and the cells under it move by less than 0.5 C a tick,
+2. Nothing gets colder than the room, and air carries heat only downstream. Still air carries none.
+3. The warming that's blamed on each part adds up to the temperatures that I see, in still air too.
+4. With the fans steady, and while a part's sink and the cells under it move by less than 0.5 C a tick,
    its temperature, its peak and the warming blamed on it are within 1 C of the model's exact answer,
    at any tick length. That's so long as the zones' temperatures change by less than 0.5 C a tick, all added
    together, which the sample board's do. README.md says what to do beyond that.
-10. A fan never aims for a speed above zero and below its running floor, even on manual.
-11. With its hysteresis, delay, running floor and start speed all at zero, an automatic fan aims for just its
-    demand. A caller that leaves them out gets exactly the answers that it did without them, once it's
-    recompiled. The same goes for a caller that never sets a fan by hand.
-12. Reading changes nothing, and a refused load doesn't count toward a delay.
-13. A tick takes about as long with the longest delay as with none, even late in a long, slow cooling. It
+5. A part that reaches its trip temperature is throttled, and so is one that a burst takes clearly past it,
+   however light it is. It resumes only after staying below its release temperature for the full count of
+   ticks. I'm told each time that either happens.
+6. A shared fan follows the highest demand among its parts, so a cool part never slows a hot part's fan.
+   It aims at least as high as its curves and their hysteresis call for, at once and for the whole of its
+   delay afterwards. An automatic fan whose four settings are all zero aims for just its demand.
+7. A manual speed takes the place of the fan's minimum speed, and the other five steps follow as on automatic.
+   The delay never holds on to it. Between two ticks, or before the first, only the last successful call to
+   set or return a fan counts, and it changes no reading but that fan's target and cause.
+8. A fan never aims for a speed above zero and below its running floor.
+9. A fan never changes speed faster than its spin-up and spin-down times allow, except that it
+   arrives once it's within a billionth of top speed of its target.
+10. A design, a load or a fan call that makes no sense is refused, and changes nothing. Of these, only a number
+    in a design that's out of range aborts the plain call, and the `try_` form is how to have it refused.
+11. Reading changes nothing, and only a tick that runs counts toward a delay.
+12. A tick takes about as long with the longest delay as with none, even late in a long, slow cooling. It
     takes about as long late in any idle spell as early in it, whichever parts are idle or traced.
-14. A manual speed takes the place of the fan's minimum speed, and the other five steps follow as on automatic.
-    So it never aims lower than its curves, their hysteresis and its delay call for. The delay never holds on
-    to a manual speed.
-15. Setting a fan's speed, or returning it to automatic, changes no reading but that fan's target and cause
-    until the next tick, and doesn't count toward a delay. A refused call changes nothing, and never aborts.
-    Between two ticks, or before the first, only the last successful call for a fan counts.
 
 ## Other rules
-- A tick counts toward release only if the part is strictly below its release temperature throughout, so
-  the tick in which it crosses on the way down doesn't count.
 - A warming is a share of the present temperature, with the fans and throttles as they really ran. It
   isn't what would happen with that part switched off.
 - A zone's flow goes by the fans' present speeds. So after the tick in which its fan comes to rest, it reads
-  0 CFM with the temperature of the air that moved, and it reads as still air from the next tick on.
+  0 CFM with the temperature of the air that moved.
 - Noise has no floor, so a 40 dBA fan at a tenth of its speed reads -10 dBA.
-- A tick's work has no limit, and it can't be interrupted. A caller can read `steps_per_tick` first.
+- A tick can't be interrupted.
 - Fans start at rest, and parts start unthrottled, even in a room that's above their trip temperature.
   Such a part is throttled at the end of the first tick.
 - Throttling doesn't itself speed up a fan.
-- Curves and their hysteresis go by a part's temperature at the end of a tick, and not by its peak.
-- A tick that fails as `out_of_balance` has run, so it counts toward a delay, a kick and the starts.
+- A tick that fails as `out_of_balance` counts toward a delay, a kick and the starts.
 - A kick ends when the speed that I read is at least the start speed, with no allowance for rounding. A
   fan that's a rounding short of it, on its way to a higher target, is still in its kick for that tick.
-- A kick also ends if a tick leaves the fan with a target of 0. A call that then sets it going, while it's
-  still turning, doesn't bring the kick back.
+- Once a tick has left a fan with a target of 0, a call that sets it going while it's still turning doesn't
+  bring its kick back.
 - A release temperature may equal the trip temperature, but not exceed it.
 - Footprints may overlap, and so may the areas that zones sweep, as on the two faces of a board. A cell
   under a part still loses heat to the air, which stands for the top of the part.
-- A fan's paths may take less than all of its air. The rest cools nothing. A path with under 1e-100 CFM
-  has none.
+- A fan's paths may take less than all of its air, and the rest cools nothing. Their shares may add up to a
+  billionth over 1, to allow for rounding. A path with under 1e-100 CFM has none.
 - A load of under 1e-100 W warms nothing, and the last 1e-100 J of an idle board is dropped. Both count as
   carried away. Any one rise or warming that fades to under 1e-200 C becomes zero.
-- A fan's shares may add up to a billionth over 1, to allow for rounding.
 - A design that would need steps of under a microsecond is refused as `too_stiff`. A part's
   heat capacity has no bearing on that, or on the number of steps.
 - A design that repeats a zone and whose items don't fit in some other way is refused for the other
