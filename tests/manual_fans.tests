@@ -1,7 +1,7 @@
 // Tries manual fan speeds on worked cases, using only what a caller can read.
 
 import /boardheat { FanReading, Simulation }
-import /model/fans { Cause, Curve, Fan }
+import /model/fans { Cause, Curve, CurvePoint, Fan }
 import ./fan_bench { bench, cooled_processor, line, quick_fan, rounded, step_to_half }
 
 fn slow_fan() -> Fan {
@@ -55,6 +55,24 @@ test "the latest manual speed counts, the demand is still read, and a second ret
   returned = simulation.fan_readings()
   simulation.set_fan_automatic(0)
   expect simulation.fan_readings() == returned
+}
+
+test "a minimum or manual speed that ties with a curve is the cause, and the demand is the same" {
+  var design = cooled_processor(0.5)
+  design.fans[0].curves = [
+    Curve { part: 0, points: [CurvePoint { celsius: 55.0, speed: 0.5 }], hysteresis: 10.0 },
+  ]
+
+  var simulation = Simulation.new(design), fan = simulation.fan_readings()
+  for speed in [0.2, 0.5] {
+    simulation.set_fan_manual(0, speed)
+    fan += simulation.fan_readings()
+  }
+
+  simulation.set_fan_automatic(0)
+  fan += simulation.fan_readings()
+  expect fan.map(its => its.cause) == [:minimum, :curve(0), :manual, :minimum]
+  expect fan.all(its => its.target == its.demand == 0.5)
 }
 
 test "hysteresis goes on following the part while its fan is on manual" {
