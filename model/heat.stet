@@ -8,6 +8,10 @@
 //
 // Last, each part makes up for how far its sink and cells moved meanwhile, which a light part
 // follows at once. They've paid for that heat by moving as if they held that share of the part.
+//
+// network.stet builds the Network that this file steps, and still_air.stet reads its zones.
+
+part network, still_air
 
 import ./board { Contact, Grid }
 import ./cooling { Cooling, cell_conductance, fin_conductance }
@@ -16,35 +20,11 @@ import ./fading { unless_faded }
 import ./response { Response, toward }
 import ./units { Watts }
 
-// Longer steps would blur how the sinks and the cells follow the loads.
-const longest_step_seconds = 0.05
-const shortest_step_seconds = 1e-6
-
-// With a step of a whole time constant, a checkerboard of hot and cold cells would never fade.
-const step_per_time_constant = 0.9
-
 // With no load, heat would fade forever. When less than this is left, it's counted as carried away.
 const faded_joules = 1e-100
 
 // A caller's load can fade too, so one that's under this goes straight to the room.
 const faded_watts = 1e-100
-
-// A design as heat capacities and conductances.
-pub type Network {
-  pub readonly design: Design,
-  grid: Grid,
-  room: Contact,
-  pub readonly steps_per_tick: Int,
-  step_seconds: F64,
-  responses: List<Response>,
-  // Each part's `total_conductance`.
-  part_conductances: List<F64>,
-  // Each sink's heat capacity, with the shares of its parts that follow it within a step.
-  laden_sink_capacities: List<F64>,
-}
-  claim @responses.size == @part_conductances.size == @design.parts.size
-  claim @laden_sink_capacities.size == @design.sinks.size
-  claim @design.fits() and @grid.is_for(@design.board) and @room.area == @design.board.area()
 
 // Where the heat in a Network is.
 pub type Heat {
@@ -82,87 +62,6 @@ spec fn Heat.has_stepped_from(self, parts: [F64], peaks: [F64]) -> Bool {
   }
 }
 
-// Says that a stable step would be under a microsecond.
-pub spec fn is_too_stiff(design: Design) -> Bool {
-  require design.fits()
-
-  not (0.9 * shortest_time_constant(design, Grid.new(design.board), room_contact(design)) >= 1e-6)
-}
-
-pub fn Network.new(design: Design) -> Network fails BadDesign {
-  proved require design.fits()
-
-  claim if is_too_stiff(design) { fails :too_stiff } else { succeeds }
-  claim if succeeds { result.steps_per_tick >= 1 }
-
-  var grid = Grid.new(design.board)
-  room = room_contact(design)
-  stable_seconds = step_per_time_constant * shortest_time_constant(design, grid, room)
-  if not (stable_seconds >= shortest_step_seconds) { fail :too_stiff }
-  steps = (design.tick_seconds / min(stable_seconds, longest_step_seconds)).ceil()
-  step_seconds = design.tick_seconds / steps
-  responses = design.parts.map(part => {
-    Response.new(step_seconds * total_conductance(part) / part.heat_capacity)
-  })
-
-  // A part follows its cells and its sink in proportion to its conductance to each.
-  var laden_sink_capacities = design.sinks.map(sink => F64(sink.heat_capacity))
-  for at, part in design.parts {
-    per_conductance = responses[at].on_average * part.heat_capacity / total_conductance(part)
-    grid.lade(part.footprint, per_conductance * footprint_contact(part).conductance)
-    if part.mount is some(mount) {
-      laden_sink_capacities[mount.sink] += per_conductance / mount.resistance
-    }
-  }
-
-  Network {
-    design,
-    grid,
-    room,
-    steps_per_tick: steps.to_int() else never,
-    step_seconds,
-    responses,
-    part_conductances: design.parts.map(total_conductance),
-    laden_sink_capacities,
-  }
-}
-
-// Returns the W/K from a part to its cells and its sink together.
-fn total_conductance(part: Part) -> F64 {
-  1.0 / part.board_resistance + if part.mount is some(mount) { 1.0 / mount.resistance } else { 0.0 }
-}
-
-fn room_contact(design: Design) -> Contact {
-  both_faces = 2.0 * design.board.cell_square_meters()
-  Contact { area: design.board.area(), conductance: design.still_film * both_faces }
-}
-
-// Heat moves fastest with every fan at top speed.
-fn shortest_time_constant(design: Design, grid: Grid, room: Contact) -> F64 {
-  proved require design.fits() and grid.is_for(design.board) and grid.has(room.area)
-
-  fastest = Cooling.new(design, List.filled(design.fans.size, 1.0))
-  var contacts = fastest.swept_areas.map(swept => swept.contact) + [room]
-  var sink_conductances = fastest.fin_conductances
-  for at, sink in design.sinks { sink_conductances[at] += sink.still_conductance }
-  for part in design.parts {
-    contacts.push(footprint_contact(part))
-    if part.mount is some(mount) { sink_conductances[mount.sink] += 1.0 / mount.resistance }
-  }
-
-  var shortest = grid.time_constant(contacts)
-  for at, sink in design.sinks {
-    shortest = min(shortest, sink.heat_capacity / sink_conductances[at])
-  }
-
-  shortest
-}
-
-fn footprint_contact(part: Part, rise: F64 = 0.0) -> Contact {
-  conductance = 1.0 / (part.board_resistance * F64(part.footprint.cell_count()))
-  Contact { area: part.footprint, conductance, rise }
-}
-
 // Returns the state in which everything is at the room's temperature.
 pub fn Network.cold(self) -> Heat {
   claim @holds(result)
@@ -195,61 +94,6 @@ pub fn Network.stored_joules(self, heat: Heat) -> F64 {
   for at, sink in @design.sinks { joules += sink.heat_capacity * heat.sinks[at] }
 
   joules
-}
-
-// A sink or a swept area in still air. Its weight is the W/K that it would have at 1 CFM.
-type Surface { zone: Size, weight: F64, rise: F64 }
-
-// Returns what each zone's air reads, given the CFM through each in the last tick. Still air reads
-// the weighted mean of its surfaces.
-pub fn Network.zone_rises(self, heat: Heat, zone_cfm: [F64]) -> List<F64> {
-  proved require @holds(heat) and zone_cfm.size == @design.zones.size
-
-  claim result.size == @design.zones.size
-  claim every at, cfm in zone_cfm {
-    if cfm != 0.0 { identical(result[at], heat.zones[at]) }
-  }
-
-  var rises = heat.zones
-  if not zone_cfm.has(0.0) { return rises }
-
-  surfaces = @still_surfaces(heat, zone_cfm)
-  var totals = List.filled(rises.size, 0.0)
-  for its in surfaces { totals[its.zone] += its.weight }
-
-  // The division comes first, since a tiny weight times a rise would lose its digits.
-  for its in surfaces {
-    if its.weight > 0.0 { rises[its.zone] += its.weight / totals[its.zone] * its.rise }
-  }
-
-  rises
-}
-
-fn Network.still_surfaces(self, heat: Heat, zone_cfm: [F64]) -> List<Surface> {
-  proved require @holds(heat) and zone_cfm.size == @design.zones.size
-
-  claim every its in result { its.zone < zone_cfm.size and zone_cfm[its.zone] == 0.0 }
-
-  var surfaces = List<Surface>()
-  for at, zone in @design.zones {
-    sweep = zone.sweep else continue
-    if zone_cfm[at] != 0.0 { continue }
-    count = F64(sweep.area.cell_count())
-    surfaces.push(Surface {
-      zone: at,
-      weight: cell_conductance(sweep, @design.board, cfm: 1.0) * count,
-      rise: @grid.total_rise(heat.cells, sweep.area) / count,
-    })
-  }
-
-  for at, sink in @design.sinks {
-    fins = sink.fins else continue
-    if zone_cfm[fins.zone] != 0.0 { continue }
-    weight = fin_conductance(fins, cfm: 1.0)
-    surfaces.push(Surface { zone: fins.zone, weight, rise: heat.sinks[at] })
-  }
-
-  surfaces
 }
 
 // Runs one tick in which each part gives off its `watts`.
