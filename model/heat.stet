@@ -16,15 +16,9 @@ part network, still_air
 import ./board { Contact, Grid }
 import ./cooling { Cooling, cell_conductance, fin_conductance }
 import ./design { BadDesign, Design, Part }
-import ./fading { unless_faded }
+import ./fading { faint_watts, is_last_of_the_heat, unless_faded, without_faint_loads }
 import ./response { Response, toward }
 import ./units { Watts }
-
-// With no load, heat would fade forever. When less than this is left, it's counted as carried away.
-const faded_joules = 1e-100
-
-// A caller's load can fade too, so one that's under this goes straight to the room.
-const faded_watts = 1e-100
 
 // Where the heat in a Network is.
 pub type Heat {
@@ -104,9 +98,8 @@ pub fn Network.run_tick(self, edit heat: Heat, watts: [Watts], cooling: Cooling)
   claim @holds(heat) and heat.has_peaks_since(old heat.parts)
 
   heat.peaks = heat.parts
-  warming_watts: List<Watts> = watts.map(power => if power < faded_watts { 0.0 } else { power })
-  heat.joules_carried_away += watts.sum(power => if power < faded_watts { power } else { 0.0 })
-    * @design.tick_seconds
+  warming_watts = without_faint_loads(watts)
+  heat.joules_carried_away += faint_watts(watts) * @design.tick_seconds
 
   var resting_rises = List.filled_by(watts.size, at => @resting_rise(heat, at, warming_watts[at]))
 
@@ -121,20 +114,20 @@ pub fn Network.run_tick(self, edit heat: Heat, watts: [Watts], cooling: Cooling)
 
   heat.joules_carried_away += carried_watts * @step_seconds
 
-  if warming_watts.all(power => power == 0.0) { @drop_faded(edit heat) }
+  if warming_watts.all(power => power == 0.0) { @finish_cooling(edit heat) }
 }
 
-fn Network.drop_faded(self, edit heat: Heat) {
+// Leaves an idle board at the room's temperature, once it has all but got there.
+fn Network.finish_cooling(self, edit heat: Heat) {
   proved require @holds(heat)
 
   left = @stored_joules(heat)
-  if 0.0 < left < faded_joules {
-    heat = Heat {
-      ..@cold(),
-      // A rise that was rounded to just under zero goes up here.
-      peaks: heat.peaks.map(peak => max(peak, 0.0)),
-      joules_carried_away: heat.joules_carried_away + left,
-    }
+  if not is_last_of_the_heat(left) { return }
+  heat = Heat {
+    ..@cold(),
+    // A rise that was rounded to just under zero goes up here.
+    peaks: heat.peaks.map(peak => max(peak, 0.0)),
+    joules_carried_away: heat.joules_carried_away + left,
   }
 }
 
