@@ -184,8 +184,10 @@ pub fn Grid.time_constant(self, contacts: [Contact]) -> F64 {
 }
 
 // Lets heat flow between the cells, and to and from the contacts, for one step of at most
-// `time_constant`. Each cell also has `to_room` W/K to the room. It finishes a row at a time, so
-// that the board goes through the cache only once.
+// `time_constant`. It finishes a row at a time, so that the board goes through the cache only once.
+//
+// Each cell also has `to_room` W/K to the room. That could be one more contact, but each contact
+// costs a pass over its cells, and the room touches them all. So it's folded into the last pass.
 pub simd fn Grid.conduct(
   self,
   edit rises: [F64],

@@ -61,7 +61,7 @@ pub fn Network.cold(self) -> Heat {
   claim @holds(result)
 
   Heat {
-    cells: List.filled(@room.area.cell_count(), 0.0),
+    cells: List.filled(@design.board.coverage.size, 0.0),
     parts: List.filled(@design.parts.size, 0.0),
     peaks: List.filled(@design.parts.size, 0.0),
     sinks: List.filled(@design.sinks.size, 0.0),
@@ -131,7 +131,7 @@ fn Network.finish_cooling(self, edit heat: Heat) {
   }
 }
 
-// What the sinks and the cells are about to receive in one step.
+// What the parts and the air are about to give the sinks and the cells in one step.
 type Exchange { sink_watts: List<F64>, contacts: List<Contact> }
 
 spec fn Network.can_take(self, exchange: Exchange) -> Bool {
@@ -149,12 +149,13 @@ fn Network.step(self, edit heat: Heat, resting_rises: [F64], cooling: Cooling) -
   exchange.contacts.reserve(@design.parts.size + cooling.swept_areas.size)
   @settle_parts(edit heat, resting_rises, edit exchange)
   @settle_air(edit heat, cooling, edit exchange)
-  carried_watts = @lose_to_room(heat, edit exchange) + cooling.airflow.watts_carried_out(heat.zones)
+  carried_watts = @watts_to_room(heat) + cooling.airflow.watts_carried_out(heat.zones)
 
-  @grid.conduct(edit heat.cells, exchange.contacts, @step_seconds, to_room: @room.conductance)
+  // The cells and the sinks each take what they've been given, less what they lose to the room.
+  @grid.conduct(edit heat.cells, exchange.contacts, @step_seconds, to_room: @cell_to_room)
   for at, capacity in @laden_sink_capacities {
-    change = exchange.sink_watts[at] * @step_seconds / capacity
-    heat.sinks[at] = unless_faded(heat.sinks[at] + change)
+    watts = exchange.sink_watts[at] - @sinks_to_room[at] * heat.sinks[at]
+    heat.sinks[at] = unless_faded(heat.sinks[at] + watts * @step_seconds / capacity)
   }
 
   carried_watts
@@ -233,18 +234,11 @@ fn Network.settle_air(self, edit heat: Heat, cooling: Cooling, edit exchange: Ex
   }
 }
 
-// Returns the watts that the room takes directly.
-fn Network.lose_to_room(self, heat: Heat, edit exchange: Exchange) -> F64 {
-  proved require @holds(heat) and @can_take(exchange)
+// Returns the watts that the cells and the sinks are losing straight to the room.
+fn Network.watts_to_room(self, heat: Heat) -> F64 {
+  proved require @holds(heat)
 
-  claim @can_take(exchange)
-
-  var total = @room.conductance * @grid.total_rise(heat.cells, @room.area)
-  for at, sink in @design.sinks {
-    watts = sink.still_conductance * heat.sinks[at]
-    exchange.sink_watts[at] -= watts
-    total += watts
-  }
-
+  var total = @cell_to_room * @grid.total_rise(heat.cells, @design.board.area())
+  for at, conductance in @sinks_to_room { total += conductance * heat.sinks[at] }
   total
 }

@@ -13,7 +13,9 @@ const step_per_time_constant = 0.9
 pub type Network {
   pub readonly design: Design,
   grid: Grid,
-  room: Contact,
+  // The W/K straight to the room, from any one cell and from each sink.
+  cell_to_room: F64,
+  sinks_to_room: List<F64>,
   pub readonly steps_per_tick: Int,
   step_seconds: F64,
   responses: List<Response>,
@@ -23,14 +25,14 @@ pub type Network {
   laden_sink_capacities: List<F64>,
 }
   claim @responses.size == @part_conductances.size == @design.parts.size
-  claim @laden_sink_capacities.size == @design.sinks.size
-  claim @design.fits() and @grid.is_for(@design.board) and @room.area == @design.board.area()
+  claim @sinks_to_room.size == @laden_sink_capacities.size == @design.sinks.size
+  claim @design.fits() and @grid.is_for(@design.board)
 
 // Says that a stable step would be under a microsecond.
 pub spec fn is_too_stiff(design: Design) -> Bool {
   require design.fits()
 
-  not (0.9 * shortest_time_constant(design, Grid.new(design.board), room_contact(design)) >= 1e-6)
+  not (0.9 * shortest_time_constant(design, Grid.new(design.board)) >= 1e-6)
 }
 
 pub fn Network.new(design: Design) -> Network fails BadDesign {
@@ -40,8 +42,7 @@ pub fn Network.new(design: Design) -> Network fails BadDesign {
   claim if succeeds { result.steps_per_tick >= 1 }
 
   var grid = Grid.new(design.board)
-  room = room_contact(design)
-  stable_seconds = step_per_time_constant * shortest_time_constant(design, grid, room)
+  stable_seconds = step_per_time_constant * shortest_time_constant(design, grid)
   if not (stable_seconds >= shortest_step_seconds) { fail :too_stiff }
   steps = (design.tick_seconds / min(stable_seconds, longest_step_seconds)).ceil()
   step_seconds = design.tick_seconds / steps
@@ -62,7 +63,8 @@ pub fn Network.new(design: Design) -> Network fails BadDesign {
   Network {
     design,
     grid,
-    room,
+    cell_to_room: cell_to_room(design),
+    sinks_to_room: design.sinks.map(sink => F64(sink.still_conductance)),
     steps_per_tick: steps.to_int() else never,
     step_seconds,
     responses,
@@ -76,16 +78,17 @@ fn total_conductance(part: Part) -> F64 {
   1.0 / part.board_resistance + if part.mount is some(mount) { 1.0 / mount.resistance } else { 0.0 }
 }
 
-fn room_contact(design: Design) -> Contact {
+fn cell_to_room(design: Design) -> F64 {
   both_faces = 2.0 * design.board.cell_square_meters()
-  Contact { area: design.board.area(), conductance: design.still_film * both_faces }
+  design.still_film * both_faces
 }
 
 // Heat moves fastest with every fan at top speed.
-fn shortest_time_constant(design: Design, grid: Grid, room: Contact) -> F64 {
-  proved require design.fits() and grid.is_for(design.board) and grid.has(room.area)
+fn shortest_time_constant(design: Design, grid: Grid) -> F64 {
+  proved require design.fits() and grid.is_for(design.board)
 
   fastest = Cooling.new(design, List.filled(design.fans.size, 1.0))
+  room = Contact { area: design.board.area(), conductance: cell_to_room(design) }
   var contacts = fastest.swept_areas.map(swept => swept.contact) + [room]
   var sink_conductances = fastest.fin_conductances
   for at, sink in design.sinks { sink_conductances[at] += sink.still_conductance }
