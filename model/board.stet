@@ -48,7 +48,7 @@ const laminate_conductivity = 0.3
 const laminate_heat_capacity = 2.0e6
 
 // Returns the W/K from one side of a cell to the other, which is the same for any size of square.
-fn Board.cell_conductance(self, coverage: Fraction) -> F64 {
+fn Board.conductance_across(self, coverage: Fraction) -> F64 {
   (copper_conductivity * @copper_mm * coverage + laminate_conductivity * @laminate_mm) * 1e-3
 }
 
@@ -62,8 +62,8 @@ fn Board.cell_capacity(self, coverage: Fraction) -> F64 {
 fn Board.link(self, from: Int, to: Int) -> F64 {
   proved require 0 <= from < to < @coverage.size
 
-  a = @cell_conductance(@coverage[from])
-  b = @cell_conductance(@coverage[to])
+  a = @conductance_across(@coverage[from])
+  b = @conductance_across(@coverage[to])
   2.0 * a * b / (a + b)
 }
 

@@ -41,7 +41,7 @@ fn fan_flows(design: Design, fan_speeds: [Fraction]) -> List<F64> {
 fn share_of_rating(cfm: F64, rated_cfm: Cfm) -> F64 { (cfm / rated_cfm).pow(0.8) }
 
 // Returns the W/K from each swept cell to air that flows at `cfm`.
-pub fn cell_conductance(sweep: Sweep, board: Board, cfm: F64) -> F64 {
+pub fn sweep_conductance(sweep: Sweep, board: Board, cfm: F64) -> F64 {
   sweep.film * share_of_rating(cfm, sweep.rated_cfm) * board.cell_square_meters()
 }
 
@@ -61,7 +61,7 @@ pub fn Cooling.new(design: Design, fan_speeds: [Fraction]) -> Cooling {
   var swept_areas = List<SweptArea>()
   for at, zone in design.zones {
     sweep = zone.sweep else continue
-    conductance = cell_conductance(sweep, design.board, flows[at])
+    conductance = sweep_conductance(sweep, design.board, flows[at])
     swept_areas.push(SweptArea { zone: at, contact: Contact { area: sweep.area, conductance } })
     zone_conductances[at] += conductance * F64(sweep.area.cell_count())
   }

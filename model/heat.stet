@@ -14,7 +14,7 @@
 part network, still_air
 
 import ./board { Contact, Grid }
-import ./cooling { Cooling, cell_conductance, fin_conductance }
+import ./cooling { Cooling, sweep_conductance, fin_conductance }
 import ./design { BadDesign, Design, Part }
 import ./fading { faint_watts, is_last_of_the_heat, unless_faded, without_faint_loads }
 import ./response { Response, toward }

@@ -43,7 +43,7 @@ fn Network.still_surfaces(self, heat: Heat, zone_cfm: [F64]) -> List<Surface> {
     count = F64(sweep.area.cell_count())
     surfaces.push(Surface {
       zone: at,
-      weight: cell_conductance(sweep, @design.board, cfm: 1.0) * count,
+      weight: sweep_conductance(sweep, @design.board, cfm: 1.0) * count,
       rise: @grid.total_rise(heat.cells, sweep.area) / count,
     })
   }
