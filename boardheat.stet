@@ -559,7 +559,7 @@ export fn Simulation.fan_readings(self) -> List<FanReading> {
   // By what a caller reads, no part on a shared fan gets less than it demands.
   claim every at, fan in @design().fans {
     every curve in fan.curves {
-      result[at].target >= curve.demand(@part_readings()[curve.part].celsius)
+      result[at].target >= curve.speed_at(@part_readings()[curve.part].celsius)
     }
   }
 

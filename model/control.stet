@@ -27,7 +27,7 @@ pub type Controller {
 }
   claim @remembered.size == @fan.curves.size and @delay.ticks == @fan.step_down_ticks
   claim every at, curve in @fan.curves {
-    is_in_order(curve.points) and @held.speed >= curve.demand(@remembered[at])
+    is_in_order(curve.points) and @held.speed >= curve.speed_at(@remembered[at])
   }
   // The delay has been given at least each demand, and last of all the speed that's held now.
   claim @parts_demands.size == @delay.speeds.size > 0
@@ -105,7 +105,7 @@ pub spec fn Controller.may_aim_for(self, speed: Fraction) -> Bool {
   // No part gets less than it demands, or than it demanded within the delay.
   covers_recent(speed, @parts_demands, @fan.step_down_ticks)
     // Nor does it get less than its hysteresis holds, or held within the delay.
-    and (every at, curve in @fan.curves { speed >= curve.demand(@remembered[at]) })
+    and (every at, curve in @fan.curves { speed >= curve.speed_at(@remembered[at]) })
     and covers_recent(speed, @delay.speeds, @fan.step_down_ticks)
     // The fan gets at least its manual speed, or else its minimum speed.
     and speed >= (@manual_speed else @fan.min_speed)

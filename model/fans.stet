@@ -63,7 +63,7 @@ spec fn is_on_line(cooler: CurvePoint, hotter: CurvePoint, celsius: F64, speed: 
     and (if celsius == cooler.celsius { speed == cooler.speed })
 }
 
-pub fn Curve.demand(self, celsius: F64) -> Fraction {
+pub fn Curve.speed_at(self, celsius: F64) -> Fraction {
   proved require is_in_order(@points)
 
   claim if celsius < @points[0].celsius { result == @points[0].speed }
@@ -128,15 +128,15 @@ pub proof fn hotter_never_demands_less(curve: Curve, cool: F64, hot: F64) {
     every at in 0..later { curve.points[at].speed <= point.speed }
   }
 
-  claim curve.demand(cool) <= curve.demand(hot)
+  claim curve.speed_at(cool) <= curve.speed_at(hot)
 
   points = curve.points
   first = points.find_where(point => point.celsius > cool) else points.size
   second = points.find_where(point => point.celsius > hot) else points.size
   prove first <= second
   if first < second {
-    prove curve.demand(cool) <= points[first].speed
-    prove points[second - 1].speed <= curve.demand(hot)
+    prove curve.speed_at(cool) <= points[first].speed
+    prove points[second - 1].speed <= curve.speed_at(hot)
   } else if 0 < first < points.size {
     (from, to) = (points[first - 1], points[first])
     share_rises(from.celsius, to.celsius, cool, hot)
@@ -172,15 +172,15 @@ pub fn Fan.demand(self, part_celsius: [F64]) -> Target {
 
   // No part gets less than it demands, and the fan is no faster than something calls for.
   claim result.speed >= @min_speed
-  claim every curve in @curves { result.speed >= curve.demand(part_celsius[curve.part]) }
+  claim every curve in @curves { result.speed >= curve.speed_at(part_celsius[curve.part]) }
   claim if result.speed == @min_speed {
     result.cause is :minimum
   } else {
     any at, curve in @curves {
-      result.speed == curve.demand(part_celsius[curve.part])
+      result.speed == curve.speed_at(part_celsius[curve.part])
         and result.cause == :curve(curve.part)
         and every earlier in 0..at {
-          @curves[earlier].demand(part_celsius[@curves[earlier].part]) < result.speed
+          @curves[earlier].speed_at(part_celsius[@curves[earlier].part]) < result.speed
         }
     }
   }
@@ -192,19 +192,19 @@ pub fn Fan.demand(self, part_celsius: [F64]) -> Target {
 pub fn Fan.parts_demand(self, part_celsius: [F64]) -> Target {
   proved require @fits(part_celsius.size)
 
-  claim every curve in @curves { result.speed >= curve.demand(part_celsius[curve.part]) }
+  claim every curve in @curves { result.speed >= curve.speed_at(part_celsius[curve.part]) }
   claim result.speed == 0.0 or any at, curve in @curves {
-    result.speed == curve.demand(part_celsius[curve.part])
+    result.speed == curve.speed_at(part_celsius[curve.part])
       and result.cause == :curve(curve.part)
       and every earlier in 0..at {
-        @curves[earlier].demand(part_celsius[@curves[earlier].part]) < result.speed
+        @curves[earlier].speed_at(part_celsius[@curves[earlier].part]) < result.speed
       }
   }
 
   // `max` puts -0 under 0, so starting there never changes the sign of a zero.
   var highest = Target { speed: -0.0, cause: :minimum }
   for curve in @curves {
-    highest = highest.raised_to(curve.demand(part_celsius[curve.part]), :curve(curve.part))
+    highest = highest.raised_to(curve.speed_at(part_celsius[curve.part]), :curve(curve.part))
   }
 
   highest
@@ -232,18 +232,20 @@ pub fn Fan.with_hysteresis(self, demand: Target, remembered: [F64]) -> Target {
   proved require remembered.size == @curves.size
   proved require every curve in @curves { is_in_order(curve.points) }
   proved require every at, curve in @curves {
-    if curve.hysteresis == 0.0 { demand.speed >= curve.demand(remembered[at]) }
+    if curve.hysteresis == 0.0 { demand.speed >= curve.speed_at(remembered[at]) }
   }
 
   claim result.speed >= demand.speed
-  claim every at, curve in @curves { result.speed >= curve.demand(remembered[at]) }
+  claim every at, curve in @curves { result.speed >= curve.speed_at(remembered[at]) }
   claim if result.speed == demand.speed {
     result.cause == demand.cause
   } else {
     any at, curve in @curves {
-      result.speed == curve.demand(remembered[at])
+      result.speed == curve.speed_at(remembered[at])
         and result.cause == :hysteresis(curve.part)
-        and every earlier in 0..at { @curves[earlier].demand(remembered[earlier]) < result.speed }
+        and every earlier in 0..at {
+          @curves[earlier].speed_at(remembered[earlier]) < result.speed
+        }
     }
   }
 
@@ -251,7 +253,7 @@ pub fn Fan.with_hysteresis(self, demand: Target, remembered: [F64]) -> Target {
   for at, curve in @curves {
     // Such a curve remembers just its part's temperature, so the demand has counted it already.
     if curve.hysteresis == 0.0 { continue }
-    highest = highest.raised_to(curve.demand(remembered[at]), :hysteresis(curve.part))
+    highest = highest.raised_to(curve.speed_at(remembered[at]), :hysteresis(curve.part))
   }
 
   highest

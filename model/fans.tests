@@ -6,11 +6,13 @@ fn point(celsius: Celsius, speed: Fraction) -> CurvePoint { CurvePoint { celsius
 test "a curve is straight between its points, level beyond them, and can have a step" {
   points = [point(40.0, 0.25), point(60.0, 0.5), point(60.0, 0.75), point(80.0, 1.0)]
   curve = Curve { part: 0, points }
-  expect curve.demand(each(-100.0, 40.0)) == 0.25 and curve.demand(each(80.0, 1e300)) == 1.0
-  expect curve.demand(50.0) == 0.375 and curve.demand(60.0) == 0.75 and curve.demand(70.0) == 0.875
+  expect curve.speed_at(each(-100.0, 40.0)) == 0.25 and curve.speed_at(each(80.0, 1e300)) == 1.0
+  expect curve.speed_at(50.0) == 0.375
+    and curve.speed_at(60.0) == 0.75
+    and curve.speed_at(70.0) == 0.875
 }
 
-expect Curve { part: 0, points: [point(50.0, 0.5)] }.demand(each(0.0, 50.0, 99.0)) == 0.5
+expect Curve { part: 0, points: [point(50.0, 0.5)] }.speed_at(each(0.0, 50.0, 99.0)) == 0.5
 
 test "a curve needs a point, and its points have to be in order" {
   expect Curve { part: 0, points: [point(50.0, 0.5), point(50.0, 1.0)] }.is_valid()
@@ -40,8 +42,8 @@ test "in a tie, a demand is put down to the minimum, or else to the earliest cur
 
 test "a part that has cooled by exactly the hysteresis still holds its curve's step" {
   curve = Curve { part: 0, points: [point(55.0, 0.0), point(55.0, 0.5)], hysteresis: 10.0 }
-  expect curve.demand(curve.next_remembered(60.0, 45.0)) == 0.5
-  expect curve.demand(curve.next_remembered(60.0, 44.999)) == 0.0
+  expect curve.speed_at(curve.next_remembered(60.0, 45.0)) == 0.5
+  expect curve.speed_at(curve.next_remembered(60.0, 44.999)) == 0.0
 }
 
 test "a fan speeds up and slows down at its own rates, and stops at its target" {

@@ -1,6 +1,6 @@
 // Compares the fans with a plain model of README.md's six steps and manual speeds, which keeps
-// every result. It shares only `Curve.demand` with the library, since a cause can turn on the last
-// digit of a tie.
+// every result. It shares only `Curve.speed_at` with the library, since a cause can turn on the
+// last digit of a tie.
 
 import random { Rng }
 import /boardheat { FanReading, Simulation }
@@ -21,13 +21,13 @@ type PlainFan {
 fn PlainFan.observe(edit self, celsius: [F64]) {
   var asked = List<(F64, Cause)>()
   for curve in @fan.curves {
-    asked.push((curve.demand(celsius[curve.part]), :curve(curve.part)))
+    asked.push((curve.speed_at(celsius[curve.part]), :curve(curve.part)))
   }
 
   for at, curve in @fan.curves {
     now = celsius[curve.part]
     @remembered[at] = @remembered[at].clamp(now, now + curve.hysteresis)
-    asked.push((curve.demand(@remembered[at]), :hysteresis(curve.part)))
+    asked.push((curve.speed_at(@remembered[at]), :hysteresis(curve.part)))
   }
 
   @curve_requests.push(asked)
@@ -232,7 +232,7 @@ test "no call puts a fan under a part's recent demand, or between rest and its f
     for at, its in simulation.fan_readings() {
       fan = design.fans[at]
       for celsius in history.last_items(fan.step_down_ticks + 1) {
-        expect fan.curves.all(curve => its.target >= curve.demand(celsius[curve.part]))
+        expect fan.curves.all(curve => its.target >= curve.speed_at(celsius[curve.part]))
       }
 
       expect not 0.0 < its.target < fan.running_floor
