@@ -3,10 +3,10 @@
 // A panic would abort the C program, so no design that's accepted and no load may cause one.
 must only panic explicitly
 
-import ./model/control { Controller }
+import ./model/control { Cause, Controller, is_demand }
 import ./model/cooling { Cooling }
 import ./model/design { BadDesign, Design }
-import ./model/fans { Cause, combined_dba }
+import ./model/fans { combined_dba }
 import ./model/heat { Heat, Network, is_too_stiff }
 import ./model/throttle { Governor, Throttle }
 import ./model/units { Celsius, Fraction, Watts }
@@ -128,10 +128,7 @@ pub type Simulation {
   claim @last_zone_cfm.size == @network.design.zones.size
   // Each fan's demand is for the parts' present temperatures.
   claim every controller in @controllers {
-    celsius = all_to_celsius(@network.design.room_celsius, @heat.parts)
-    controller.fan.fits(celsius.size)
-      and identical(controller.demand(), controller.fan.demand(celsius))
-      and identical(controller.parts_demand, controller.fan.parts_demand(celsius))
+    controller.has_seen(all_to_celsius(@network.design.room_celsius, @heat.parts))
   }
   claim every at, controller in @controllers { controller.is_up_to_date(@fan_speeds[at]) }
   claim every traced in @traces {
@@ -549,7 +546,7 @@ export fn Simulation.fan_readings(self) -> List<FanReading> {
     result[at].speed == @fan_speeds[at]
       and result[at].target == @controllers[at].target().speed
       and result[at].cause == @controllers[at].target().cause
-      and result[at].demand == fan.demand(@celsius(@heat.parts)).speed
+      and is_demand(result[at].demand, fan, @celsius(@heat.parts))
       and result[at].starts == @controllers[at].starts
       and identical(result[at].rpm, @fan_speeds[at] * fan.top_rpm)
   }
@@ -571,7 +568,7 @@ export fn Simulation.fan_readings(self) -> List<FanReading> {
       speed,
       rpm: speed * fan.top_rpm,
       noise_dba: fan.noise_dba(speed),
-      demand: @controllers[at].demand().speed,
+      demand: @controllers[at].demand(),
       cause: target.cause,
       starts: @controllers[at].starts,
     }

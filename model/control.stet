@@ -1,8 +1,20 @@
 // Works out each fan's target, by the six steps in README.md.
 
 import ./delay { Delay }
-import ./fans { Fan, Target, is_in_order }
+import ./fans { Curve, Fan, is_in_order }
 import ./units { Fraction }
+
+// The last step that raised a fan's target. A case that holds a number gives the part whose curve
+// it was. C numbers the cases in this order.
+pub type Cause = minimum | curve(Size) | hysteresis(Size) | delay | floor | kick | manual
+
+// A speed for a fan to aim for, and the reason for it.
+pub data Target { speed: Fraction, cause: Cause }
+
+// In a tie, the earlier cause stands.
+fn Target.raised_to(self, speed: Fraction, cause: Cause) -> Target {
+  Target { speed: max(@speed, speed), cause: if speed > @speed { cause } else { @cause } }
+}
 
 // One fan's settings, and what it remembers from tick to tick.
 pub type Controller {
@@ -50,8 +62,7 @@ spec fn has_no_settings(fan: Fan) -> Bool {
 
 // Says that this is the state of a fan at rest, with the parts at `part_celsius`.
 pub spec fn Controller.is_new(self, part_celsius: [F64]) -> Bool {
-  @fan.fits(part_celsius.size)
-    and identical(@parts_demand, @fan.parts_demand(part_celsius))
+  @has_seen(part_celsius)
     and identical(@parts_demands, [@parts_demand.speed])
     and @manual_speed is none
     and (every at, curve in @fan.curves { identical(@remembered[at], part_celsius[curve.part]) })
@@ -72,16 +83,15 @@ pub spec fn Controller.follows(
   kick_ends = to >= @fan.start_speed or @wanted().speed == 0.0
   identical(@fan, before.fan)
     and identical(@manual_speed, before.manual_speed)
-    and @fan.fits(part_celsius.size)
-    and identical(@parts_demand, @fan.parts_demand(part_celsius))
+    and @has_seen(part_celsius)
     and identical(@parts_demands, before.parts_demands + [@parts_demand.speed])
     and (every at, curve in @fan.curves {
       identical(
         @remembered[at],
-        curve.next_remembered(before.remembered[at], part_celsius[curve.part]),
+        next_remembered(curve, before.remembered[at], part_celsius[curve.part]),
       )
     })
-    and identical(@held, @fan.with_hysteresis(@parts_demand, @remembered))
+    and identical(@held, with_hysteresis(@fan, @parts_demand, @remembered))
     and identical(@delay.speeds, before.delay.speeds + [@held.speed])
     and @is_kicking() == (not kick_ends and (before.is_kicking() or to == 0.0))
     // If no kick is under way, a call can only begin one for a fan that's at rest.
@@ -112,7 +122,7 @@ pub spec fn Controller.may_aim_for(self, speed: Fraction) -> Bool {
     // The fan isn't asked to turn so slowly that it would stall.
     and not 0.0 < speed < @fan.running_floor
     // A caller who sets nothing gets just the demand.
-    and if has_no_settings(@fan) and @manual_speed is none { speed == @demand().speed }
+    and if has_no_settings(@fan) and @manual_speed is none { speed == @demand() }
 }
 
 // Says that `speed` is at least the latest demand, and the `ticks` before it.
@@ -128,7 +138,7 @@ pub fn Controller.new(fan: Fan, part_celsius: [F64]) -> Controller {
 
   claim identical(result.fan, fan) and result.is_new(part_celsius)
 
-  parts_demand = fan.parts_demand(part_celsius)
+  parts_demand = highest_curve(fan, part_celsius)
   Controller {
     fan,
     parts_demand,
@@ -148,13 +158,13 @@ pub fn Controller.observe(edit self, part_celsius: [F64], from: Fraction, to: Fr
   claim @follows(old self, part_celsius, from, to)
 
   was_kicking = @is_kicking()
-  @parts_demand = @fan.parts_demand(part_celsius)
+  @parts_demand = highest_curve(@fan, part_celsius)
   @parts_demands = proof_only(@parts_demands + [@parts_demand.speed])
   for at, curve in @fan.curves {
-    @remembered[at] = curve.next_remembered(@remembered[at], part_celsius[curve.part])
+    @remembered[at] = next_remembered(curve, @remembered[at], part_celsius[curve.part])
   }
 
-  @held = @fan.with_hysteresis(@parts_demand, @remembered)
+  @held = with_hysteresis(@fan, @parts_demand, @remembered)
   @delay.add(@held.speed)
 
   // A kick begins only at rest, and lasts until the fan is at its start speed or is no longer
@@ -171,7 +181,22 @@ pub fn Controller.set_manual_speed(edit self, manual_speed: Fraction?) {
   @manual_speed = manual_speed
 }
 
-pub fn Controller.demand(self) -> Target { @fan.with_minimum(@parts_demand) }
+// Says that `speed` is the highest of the fan's minimum speed and its curves.
+pub spec fn is_demand(speed: Fraction, fan: Fan, part_celsius: [F64]) -> Bool {
+  fan.fits(part_celsius.size)
+    and speed >= fan.min_speed
+    and (every curve in fan.curves { speed >= curve.speed_at(part_celsius[curve.part]) })
+    and (speed == fan.min_speed
+      or any curve in fan.curves { speed == curve.speed_at(part_celsius[curve.part]) })
+}
+
+// Says that what it has for its curves is for the parts at `part_celsius`.
+pub spec fn Controller.has_seen(self, part_celsius: [F64]) -> Bool {
+  @fan.fits(part_celsius.size) and identical(@parts_demand, highest_curve(@fan, part_celsius))
+}
+
+// Returns the fan's demand, which is only a reading. No step uses it.
+pub fn Controller.demand(self) -> Fraction { max(@fan.min_speed, @parts_demand.speed) }
 
 pub fn Controller.target(self) -> Target {
   spec wanted = @wanted().speed
@@ -205,3 +230,70 @@ fn Controller.wanted(self) -> Target {
 }
 
 fn Controller.is_kicking(self) -> Bool { @is_due_a_kick and @wanted().speed > 0.0 }
+
+// Returns the highest of the fan's curves alone. If that's zero, its cause means nothing.
+fn highest_curve(fan: Fan, part_celsius: [F64]) -> Target {
+  proved require fan.fits(part_celsius.size)
+
+  claim every curve in fan.curves { result.speed >= curve.speed_at(part_celsius[curve.part]) }
+  claim result.speed == 0.0 or any at, curve in fan.curves {
+    result.speed == curve.speed_at(part_celsius[curve.part])
+      and result.cause == :curve(curve.part)
+      and every earlier in 0..at {
+        fan.curves[earlier].speed_at(part_celsius[fan.curves[earlier].part]) < result.speed
+      }
+  }
+
+  // `max` puts -0 under 0, so starting there never changes the sign of a zero.
+  var highest = Target { speed: -0.0, cause: :minimum }
+  for curve in fan.curves {
+    highest = highest.raised_to(curve.speed_at(part_celsius[curve.part]), :curve(curve.part))
+  }
+
+  highest
+}
+
+// Moves the temperature that the curve remembers as little as it takes to be no lower than its
+// part's, and no more than the hysteresis above it.
+fn next_remembered(curve: Curve, remembered: F64, celsius: F64) -> F64 {
+  claim if celsius == celsius { celsius <= result <= celsius + curve.hysteresis }
+  claim if celsius <= remembered <= celsius + curve.hysteresis { result == remembered }
+  claim if remembered < celsius { result == celsius }
+  claim if remembered > celsius + curve.hysteresis { result == celsius + curve.hysteresis }
+  claim if curve.hysteresis == 0.0 { identical(result, celsius) }
+
+  lowered = min(remembered, celsius + curve.hysteresis)
+  if lowered > celsius { lowered } else { celsius }
+}
+
+// Raises a demand to each curve's speed at the temperature that the curve remembers.
+fn with_hysteresis(fan: Fan, demand: Target, remembered: [F64]) -> Target {
+  proved require remembered.size == fan.curves.size
+  proved require every curve in fan.curves { is_in_order(curve.points) }
+  proved require every at, curve in fan.curves {
+    if curve.hysteresis == 0.0 { demand.speed >= curve.speed_at(remembered[at]) }
+  }
+
+  claim result.speed >= demand.speed
+  claim every at, curve in fan.curves { result.speed >= curve.speed_at(remembered[at]) }
+  claim if result.speed == demand.speed {
+    result.cause == demand.cause
+  } else {
+    any at, curve in fan.curves {
+      result.speed == curve.speed_at(remembered[at])
+        and result.cause == :hysteresis(curve.part)
+        and every earlier in 0..at {
+          fan.curves[earlier].speed_at(remembered[earlier]) < result.speed
+        }
+    }
+  }
+
+  var highest = demand
+  for at, curve in fan.curves {
+    // Such a curve remembers just its part's temperature, so the demand has counted it already.
+    if curve.hysteresis == 0.0 { continue }
+    highest = highest.raised_to(curve.speed_at(remembered[at]), :hysteresis(curve.part))
+  }
+
+  highest
+}

@@ -1,5 +1,5 @@
-// Decides how fast each fan turns, and how loud it is. A speed is a fraction of the fan's top
-// speed.
+// Describes a fan and its curves, and works out how it ramps and how loud it is. A speed is a
+// fraction of the fan's top speed. control.stet decides what speed it aims for.
 
 import ./units {
   Celsius, Cfm, Decibels, DelayTicks, Fraction, Hysteresis, Rpm, SpinSeconds, TickSeconds,
@@ -149,114 +149,9 @@ pub proof fn hotter_never_demands_less(curve: Curve, cool: F64, hot: F64) {
   }
 }
 
-// The last step that raised a fan's target. A case that holds a number gives the part whose curve
-// it was. C numbers the cases in this order.
-pub type Cause = minimum | curve(Size) | hysteresis(Size) | delay | floor | kick | manual
-
-// A speed for a fan to aim for, and the reason for it.
-pub data Target { speed: Fraction, cause: Cause }
-
-// In a tie, the earlier cause stands.
-pub fn Target.raised_to(self, speed: Fraction, cause: Cause) -> Target {
-  Target { speed: max(@speed, speed), cause: if speed > @speed { cause } else { @cause } }
-}
-
 // Says that the fan's curves are in order, and that each is for one of `part_count` parts.
 pub spec fn Fan.fits(self, part_count: Int) -> Bool {
   every curve in @curves { curve.part < part_count and is_in_order(curve.points) }
-}
-
-// Returns the highest of the fan's minimum speed and its curves, given each part's temperature.
-pub fn Fan.demand(self, part_celsius: [F64]) -> Target {
-  proved require @fits(part_celsius.size)
-
-  // No part gets less than it demands, and the fan is no faster than something calls for.
-  claim result.speed >= @min_speed
-  claim every curve in @curves { result.speed >= curve.speed_at(part_celsius[curve.part]) }
-  claim if result.speed == @min_speed {
-    result.cause is :minimum
-  } else {
-    any at, curve in @curves {
-      result.speed == curve.speed_at(part_celsius[curve.part])
-        and result.cause == :curve(curve.part)
-        and every earlier in 0..at {
-          @curves[earlier].speed_at(part_celsius[@curves[earlier].part]) < result.speed
-        }
-    }
-  }
-
-  @with_minimum(@parts_demand(part_celsius))
-}
-
-// Returns the highest of the fan's curves alone. If that's zero, its cause means nothing.
-pub fn Fan.parts_demand(self, part_celsius: [F64]) -> Target {
-  proved require @fits(part_celsius.size)
-
-  claim every curve in @curves { result.speed >= curve.speed_at(part_celsius[curve.part]) }
-  claim result.speed == 0.0 or any at, curve in @curves {
-    result.speed == curve.speed_at(part_celsius[curve.part])
-      and result.cause == :curve(curve.part)
-      and every earlier in 0..at {
-        @curves[earlier].speed_at(part_celsius[@curves[earlier].part]) < result.speed
-      }
-  }
-
-  // `max` puts -0 under 0, so starting there never changes the sign of a zero.
-  var highest = Target { speed: -0.0, cause: :minimum }
-  for curve in @curves {
-    highest = highest.raised_to(curve.speed_at(part_celsius[curve.part]), :curve(curve.part))
-  }
-
-  highest
-}
-
-pub fn Fan.with_minimum(self, parts_demand: Target) -> Target {
-  Target { speed: @min_speed, cause: :minimum }.raised_to(parts_demand.speed, parts_demand.cause)
-}
-
-// Moves the temperature that the curve remembers as little as it takes to be no lower than its
-// part's, and no more than the hysteresis above it.
-pub fn Curve.next_remembered(self, remembered: F64, celsius: F64) -> F64 {
-  claim if celsius == celsius { celsius <= result <= celsius + @hysteresis }
-  claim if celsius <= remembered <= celsius + @hysteresis { result == remembered }
-  claim if remembered < celsius { result == celsius }
-  claim if remembered > celsius + @hysteresis { result == celsius + @hysteresis }
-  claim if @hysteresis == 0.0 { identical(result, celsius) }
-
-  lowered = min(remembered, celsius + @hysteresis)
-  if lowered > celsius { lowered } else { celsius }
-}
-
-// Raises a demand to each curve's speed at the temperature that the curve remembers.
-pub fn Fan.with_hysteresis(self, demand: Target, remembered: [F64]) -> Target {
-  proved require remembered.size == @curves.size
-  proved require every curve in @curves { is_in_order(curve.points) }
-  proved require every at, curve in @curves {
-    if curve.hysteresis == 0.0 { demand.speed >= curve.speed_at(remembered[at]) }
-  }
-
-  claim result.speed >= demand.speed
-  claim every at, curve in @curves { result.speed >= curve.speed_at(remembered[at]) }
-  claim if result.speed == demand.speed {
-    result.cause == demand.cause
-  } else {
-    any at, curve in @curves {
-      result.speed == curve.speed_at(remembered[at])
-        and result.cause == :hysteresis(curve.part)
-        and every earlier in 0..at {
-          @curves[earlier].speed_at(remembered[earlier]) < result.speed
-        }
-    }
-  }
-
-  var highest = demand
-  for at, curve in @curves {
-    // Such a curve remembers just its part's temperature, so the demand has counted it already.
-    if curve.hysteresis == 0.0 { continue }
-    highest = highest.raised_to(curve.speed_at(remembered[at]), :hysteresis(curve.part))
-  }
-
-  highest
 }
 
 // Ten steps of 0.1 down from 1 end at 1.4e-16, so a fan that's this near its target has arrived.

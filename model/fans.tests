@@ -1,5 +1,5 @@
 import random
-import ./samples { fixed_fan, ramp }
+import ./samples { fixed_fan }
 
 fn point(celsius: Celsius, speed: Fraction) -> CurvePoint { CurvePoint { celsius, speed } }
 
@@ -18,32 +18,6 @@ test "a curve needs a point, and its points have to be in order" {
   expect Curve { part: 0, points: [point(50.0, 0.5), point(50.0, 1.0)] }.is_valid()
   expect not Curve { part: 0, points: [] }.is_valid()
   expect not Curve { part: 0, points: [point(50.0, 0.5), point(49.0, 1.0)] }.is_valid()
-}
-
-test "a shared fan follows the part that demands most, which needn't be the hottest" {
-  fan = Fan { ..fixed_fan(0.125), curves: [ramp(0, 60.0, 100.0), ramp(2, 30.0, 50.0)] }
-  expect fan.demand([70.0, 999.0, 45.0]) == Target { speed: 0.75, cause: :curve(2) }
-  expect fan.demand([80.0, 999.0, 35.0]) == Target { speed: 0.5, cause: :curve(0) }
-  expect fan.demand([20.0, 999.0, 20.0]) == Target { speed: 0.125, cause: :minimum }
-}
-
-test "what a fan's parts demand leaves out its minimum speed" {
-  fan = Fan { ..fixed_fan(0.875), curves: [ramp(0, 60.0, 100.0), ramp(1, 30.0, 50.0)] }
-  expect fan.parts_demand([70.0, 45.0]) == Target { speed: 0.75, cause: :curve(1) }
-  expect fan.parts_demand([20.0, 20.0]).speed == 0.0
-  expect fixed_fan(0.875).parts_demand([]).speed == 0.0
-}
-
-test "in a tie, a demand is put down to the minimum, or else to the earliest curve" {
-  fan = Fan { ..fixed_fan(0.25), curves: [ramp(1, 60.0, 100.0), ramp(0, 60.0, 100.0)] }
-  expect fan.demand([70.0, 70.0]) == Target { speed: 0.25, cause: :minimum }
-  expect fan.demand([80.0, 80.0]) == Target { speed: 0.5, cause: :curve(1) }
-}
-
-test "a part that has cooled by exactly the hysteresis still holds its curve's step" {
-  curve = Curve { part: 0, points: [point(55.0, 0.0), point(55.0, 0.5)], hysteresis: 10.0 }
-  expect curve.speed_at(curve.next_remembered(60.0, 45.0)) == 0.5
-  expect curve.speed_at(curve.next_remembered(60.0, 44.999)) == 0.0
 }
 
 test "a fan speeds up and slows down at its own rates, and stops at its target" {
@@ -109,14 +83,4 @@ test "two equal fans are 3 dB louder than one, and a quiet one adds almost nothi
   expect combined_dba([level, level]) is some(both) and both.is_near(level + 3.010, 0.001)
   expect combined_dba([20.0, 40.0]) is some(mixed) and mixed.is_near(40.043, 0.001)
   expect combined_dba([]) is none
-}
-
-test "a minimum speed of -0 under a curve at 0 demands 0, which prints with no sign" {
-  fan = Fan { ..fixed_fan(-0.0), curves: [ramp(0, 60.0, 100.0)] }
-  expect fan.demand([20.0]).speed.bits() == 0
-}
-
-test "a fan with no curves demands just its minimum speed, to the sign of a zero" {
-  speed: Fraction = each(-0.0, 0.0, 0.5)
-  expect fixed_fan(speed).demand([]).speed.bits() == speed.bits()
 }

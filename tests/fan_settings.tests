@@ -2,8 +2,9 @@
 
 import /boardheat { FanReading, Simulation }
 import /model/air { AirPath }
+import /model/control { Cause }
 import /model/design { Design, Fins, Mount, Part, Sink, Zone }
-import /model/fans { Cause, Curve, CurvePoint, Fan }
+import /model/fans { Curve, CurvePoint, Fan }
 import /model/samples { fixed_fan }
 import /model/units { SpinSeconds }
 import ./fan_bench { bench, line, quick_fan, rounded, step_to_half }

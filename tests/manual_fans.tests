@@ -1,7 +1,8 @@
 // Tries manual fan speeds on worked cases, using only what a caller can read.
 
 import /boardheat { FanReading, Simulation }
-import /model/fans { Cause, Curve, CurvePoint, Fan }
+import /model/control { Cause }
+import /model/fans { Curve, CurvePoint, Fan }
 import ./fan_bench { bench, cooled_processor, line, quick_fan, rounded, step_to_half }
 
 fn slow_fan() -> Fan {

@@ -4,8 +4,9 @@
 
 import random { Rng }
 import /boardheat { FanReading, Simulation }
+import /model/control { Cause }
 import /model/design { Design }
-import /model/fans { Cause, Fan }
+import /model/fans { Fan }
 import ./random_designs { Dice }
 
 type PlainFan {
