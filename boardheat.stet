@@ -130,7 +130,7 @@ pub type Simulation {
   claim every controller in @controllers {
     controller.has_seen(all_to_celsius(@network.design.room_celsius, @heat.parts))
   }
-  claim every at, controller in @controllers { controller.is_up_to_date(@fan_speeds[at]) }
+  claim every at, controller in @controllers { controller.is_kick_up_to_date(@fan_speeds[at]) }
   claim every traced in @traces {
     traced.source < @network.design.parts.size and @network.holds(traced.heat)
   }

@@ -1,4 +1,5 @@
-// Works out each fan's target, by the six steps in README.md.
+// Works out each fan's target. `Controller.target` takes README.md's six steps in order, and
+// `Controller.observe` keeps what they need from tick to tick. The terms for the claims come last.
 
 import ./delay { Delay }
 import ./fans { Curve, Fan, is_in_order }
@@ -19,13 +20,13 @@ fn Target.raised_to(self, speed: Fraction, cause: Cause) -> Target {
 // One fan's settings, and what it remembers from tick to tick.
 pub type Controller {
   pub readonly fan: Fan,
-  // What its curves alone demand.
-  pub readonly parts_demand: Target,
-  // A temperature for each curve.
+  // What step 2 asks for, which is the highest of its curves.
+  pub readonly by_curves: Target,
+  // The temperature that each curve remembers, for step 3.
   pub readonly remembered: List<F64>,
-  // The parts' demand, as hysteresis has raised it.
-  pub readonly held: Target,
-  // Keeps what was held. Step 1's speed is left out, so that a call can change it at once.
+  // What steps 2 and 3 ask for together.
+  pub readonly by_hysteresis: Target,
+  // Keeps that for step 4. Step 1's speed is left out, so that a call can change it at once.
   pub readonly delay: Delay,
   // This is none while the fan is automatic.
   pub readonly manual_speed: Fraction? = none,
@@ -34,175 +35,27 @@ pub type Controller {
   pub readonly is_due_a_kick: Bool,
   // How many ticks the fan began at rest and ended turning.
   pub readonly starts: Size = 0,
-  // The parts' demand at the start and after every tick so far, which only the claims read.
-  pub readonly parts_demands: ProofOnly<List<Fraction>>,
+  // What step 2 asked for at the start and after every tick so far, which only the claims read.
+  pub readonly curve_history: ProofOnly<List<Fraction>>,
 }
   claim @remembered.size == @fan.curves.size and @delay.ticks == @fan.step_down_ticks
   claim every at, curve in @fan.curves {
-    is_in_order(curve.points) and @held.speed >= curve.speed_at(@remembered[at])
+    is_in_order(curve.points) and @by_hysteresis.speed >= curve.speed_at(@remembered[at])
   }
-  // The delay has been given at least each demand, and last of all the speed that's held now.
-  claim @parts_demands.size == @delay.speeds.size > 0
-  claim every time, demand in @parts_demands { demand <= @delay.speeds[time] }
-  claim @parts_demands[@parts_demands.size - 1] == @parts_demand.speed
-    and @delay.speeds[@parts_demands.size - 1] == @held.speed
+  // The delay has been given at least each of step 2's speeds, and last of all step 3's speed.
+  claim @curve_history.size == @delay.speeds.size > 0
+  claim every time, speed in @curve_history { speed <= @delay.speeds[time] }
+  claim @curve_history[@curve_history.size - 1] == @by_curves.speed
+    and @delay.speeds[@curve_history.size - 1] == @by_hysteresis.speed
   // A setting of zero does nothing.
-  claim if has_no_hysteresis(@fan) { @held.speed == @parts_demand.speed }
+  claim if has_no_hysteresis(@fan) { @by_hysteresis.speed == @by_curves.speed }
   claim if @is_due_a_kick { @fan.start_speed > 0.0 }
 
-spec fn has_no_hysteresis(fan: Fan) -> Bool {
-  every curve in fan.curves { curve.hysteresis == 0.0 }
-}
-
-spec fn has_no_settings(fan: Fan) -> Bool {
-  has_no_hysteresis(fan)
-    and fan.step_down_ticks == 0
-    and fan.running_floor == fan.start_speed == 0.0
-}
-
-// Says that this is the state of a fan at rest, with the parts at `part_celsius`.
-pub spec fn Controller.is_new(self, part_celsius: [F64]) -> Bool {
-  @has_seen(part_celsius)
-    and identical(@parts_demands, [@parts_demand.speed])
-    and @manual_speed is none
-    and (every at, curve in @fan.curves { identical(@remembered[at], part_celsius[curve.part]) })
-    and identical(@held, @parts_demand)
-    and @is_due_a_kick == (@fan.start_speed > 0.0)
-    and @starts == 0
-}
-
-// Says that this is the state that comes after `before`, and a tick that left the parts at
-// `part_celsius` and took the fan from one speed to another.
-pub spec fn Controller.follows(
-  self,
-  before: Controller,
-  part_celsius: [F64],
-  from: Fraction,
-  to: Fraction,
-) -> Bool {
-  kick_ends = to >= @fan.start_speed or @wanted().speed == 0.0
-  identical(@fan, before.fan)
-    and identical(@manual_speed, before.manual_speed)
-    and @has_seen(part_celsius)
-    and identical(@parts_demands, before.parts_demands + [@parts_demand.speed])
-    and (every at, curve in @fan.curves {
-      identical(
-        @remembered[at],
-        next_remembered(curve, before.remembered[at], part_celsius[curve.part]),
-      )
-    })
-    and identical(@held, with_hysteresis(@fan, @parts_demand, @remembered))
-    and identical(@delay.speeds, before.delay.speeds + [@held.speed])
-    and @is_kicking() == (not kick_ends and (before.is_kicking() or to == 0.0))
-    // If no kick is under way, a call can only begin one for a fan that's at rest.
-    and @is_due_a_kick == (@is_kicking() or to == 0.0 < @fan.start_speed)
-    and @starts == before.starts + if from == 0.0 and to != 0.0 { 1 } else { 0 }
-}
-
-// Says that this is the state that comes after `before`, and a call that gave it `manual_speed`.
-// Nothing else changes, so the next call leaves no trace of this one.
-pub spec fn Controller.follows_call(self, before: Controller, manual_speed: Fraction?) -> Bool {
-  identical(self, Controller { ..before, manual_speed })
-}
-
-// Says that a fan that's turning at `speed` has no kick to begin or end.
-pub spec fn Controller.is_up_to_date(self, speed: Fraction) -> Bool {
-  @is_due_a_kick == ((@is_due_a_kick or speed == 0.0) and speed < @fan.start_speed)
-}
-
-// Says that aiming for `speed` does none of the harm that the settings or a manual speed might.
-pub spec fn Controller.may_aim_for(self, speed: Fraction) -> Bool {
-  // No part gets less than it demands, or than it demanded within the delay.
-  covers_recent(speed, @parts_demands, @fan.step_down_ticks)
-    // Nor does it get less than its hysteresis holds, or held within the delay.
-    and (every at, curve in @fan.curves { speed >= curve.speed_at(@remembered[at]) })
-    and covers_recent(speed, @delay.speeds, @fan.step_down_ticks)
-    // The fan gets at least its manual speed, or else its minimum speed.
-    and speed >= (@manual_speed else @fan.min_speed)
-    // The fan isn't asked to turn so slowly that it would stall.
-    and not 0.0 < speed < @fan.running_floor
-    // A caller who sets nothing gets just the demand.
-    and if has_no_settings(@fan) and @manual_speed is none { speed == @demand() }
-}
-
-// Says that `speed` is at least the latest demand, and the `ticks` before it.
-spec fn covers_recent(speed: Fraction, demands: [Fraction], ticks: Int) -> Bool {
-  every time, demand in demands {
-    if time >= demands.size - 1 - ticks { speed >= demand }
-  }
-}
-
-// The fan is at rest.
-pub fn Controller.new(fan: Fan, part_celsius: [F64]) -> Controller {
-  proved require fan.fits(part_celsius.size)
-
-  claim identical(result.fan, fan) and result.is_new(part_celsius)
-
-  parts_demand = highest_curve(fan, part_celsius)
-  Controller {
-    fan,
-    parts_demand,
-    remembered: fan.curves.map(curve => part_celsius[curve.part]),
-    held: parts_demand,
-    delay: Delay.new(fan.step_down_ticks, parts_demand.speed),
-    is_due_a_kick: fan.start_speed > 0.0,
-    parts_demands: proof_only([parts_demand.speed]),
-  }
-}
-
-// Takes in a tick that left the parts at `part_celsius`, and took the fan from one speed to
-// another.
-pub fn Controller.observe(edit self, part_celsius: [F64], from: Fraction, to: Fraction) {
-  proved require @fan.fits(part_celsius.size)
-
-  claim @follows(old self, part_celsius, from, to)
-
-  was_kicking = @is_kicking()
-  @parts_demand = highest_curve(@fan, part_celsius)
-  @parts_demands = proof_only(@parts_demands + [@parts_demand.speed])
-  for at, curve in @fan.curves {
-    @remembered[at] = next_remembered(curve, @remembered[at], part_celsius[curve.part])
-  }
-
-  @held = with_hysteresis(@fan, @parts_demand, @remembered)
-  @delay.add(@held.speed)
-
-  // A kick begins only at rest, and lasts until the fan is at its start speed or is no longer
-  // wanted.
-  is_still_wanted = was_kicking and @wanted().speed > 0.0
-  @is_due_a_kick = (to == 0.0 or is_still_wanted) and to < @fan.start_speed
-  if from == 0.0 and to > 0.0 { @starts += 1 }
-}
-
-// Puts the fan on a manual speed, or with none returns it to automatic.
-pub fn Controller.set_manual_speed(edit self, manual_speed: Fraction?) {
-  claim @follows_call(old self, manual_speed)
-
-  @manual_speed = manual_speed
-}
-
-// Says that `speed` is the highest of the fan's minimum speed and its curves.
-pub spec fn is_demand(speed: Fraction, fan: Fan, part_celsius: [F64]) -> Bool {
-  fan.fits(part_celsius.size)
-    and speed >= fan.min_speed
-    and (every curve in fan.curves { speed >= curve.speed_at(part_celsius[curve.part]) })
-    and (speed == fan.min_speed
-      or any curve in fan.curves { speed == curve.speed_at(part_celsius[curve.part]) })
-}
-
-// Says that what it has for its curves is for the parts at `part_celsius`.
-pub spec fn Controller.has_seen(self, part_celsius: [F64]) -> Bool {
-  @fan.fits(part_celsius.size) and identical(@parts_demand, highest_curve(@fan, part_celsius))
-}
-
-// Returns the fan's demand, which is only a reading. No step uses it.
-pub fn Controller.demand(self) -> Fraction { max(@fan.min_speed, @parts_demand.speed) }
-
 pub fn Controller.target(self) -> Target {
-  spec wanted = @wanted().speed
+  spec first = @manual_speed else @fan.min_speed
   spec lowest = max(@fan.running_floor, if @is_kicking() { @fan.start_speed } else { 0.0 })
 
-  claim result.speed == if wanted == 0.0 { 0.0 } else { max(wanted, lowest) }
+  claim result.speed == if @is_wanted() { max(max(first, @delay.highest()), lowest) } else { 0.0 }
   claim @may_aim_for(result.speed)
 
   // Outside a kick, a manual speed that does no harm is just what the fan aims for.
@@ -210,28 +63,37 @@ pub fn Controller.target(self) -> Target {
     result.speed == manual and result.cause is :manual
   }
 
-  asked = @wanted()
-  if asked.speed == 0.0 { return asked }
-  floored = asked.raised_to(@fan.running_floor, :floor)
-  if @is_due_a_kick { floored.raised_to(@fan.start_speed, :kick) } else { floored }
-}
-
-// Returns the target that the first four steps give.
-fn Controller.wanted(self) -> Target {
-  claim result.speed == max(@manual_speed else @fan.min_speed, @delay.highest())
-
-  first = if @manual_speed is some(speed) {
-    Target { speed, cause: :manual }
-  } else {
-    Target { speed: @fan.min_speed, cause: :minimum }
+  // A tie goes to step 1, and then to the curves.
+  claim if result.speed == first {
+    result.cause == if @manual_speed is none { Cause.minimum } else { Cause.manual }
+  } else if result.speed == @by_hysteresis.speed {
+    result.cause == @by_hysteresis.cause
   }
 
-  first.raised_to(@held.speed, @held.cause).raised_to(@delay.highest(), :delay)
+  // 1. It begins at the manual speed, or else at the minimum speed.
+  var target = @manual_or_minimum()
+
+  // 2 and 3. It's raised to its curves, and to what their hysteresis holds.
+  target = target.raised_to(@by_hysteresis.speed, @by_hysteresis.cause)
+
+  // 4. It's raised to the highest that those two asked for within the delay.
+  target = target.raised_to(@delay.highest(), :delay)
+
+  // 5. If it's above zero, it's raised to the running floor.
+  if target.speed == 0.0 { return target }
+  target = target.raised_to(@fan.running_floor, :floor)
+
+  // 6. A fan that's starting from rest is kicked up to its start speed.
+  if @is_due_a_kick { target.raised_to(@fan.start_speed, :kick) } else { target }
 }
 
-fn Controller.is_kicking(self) -> Bool { @is_due_a_kick and @wanted().speed > 0.0 }
+// Step 1.
+fn Controller.manual_or_minimum(self) -> Target {
+  if @manual_speed is some(speed) { return Target { speed, cause: :manual } }
+  Target { speed: @fan.min_speed, cause: :minimum }
+}
 
-// Returns the highest of the fan's curves alone. If that's zero, its cause means nothing.
+// Step 2. Returns the highest of the fan's curves. If that's zero, its cause means nothing.
 fn highest_curve(fan: Fan, part_celsius: [F64]) -> Target {
   proved require fan.fits(part_celsius.size)
 
@@ -266,18 +128,18 @@ fn next_remembered(curve: Curve, remembered: F64, celsius: F64) -> F64 {
   if lowered > celsius { lowered } else { celsius }
 }
 
-// Raises a demand to each curve's speed at the temperature that the curve remembers.
-fn with_hysteresis(fan: Fan, demand: Target, remembered: [F64]) -> Target {
+// Step 3. Raises step 2's answer to each curve's speed at the temperature that the curve remembers.
+fn with_hysteresis(fan: Fan, by_curves: Target, remembered: [F64]) -> Target {
   proved require remembered.size == fan.curves.size
   proved require every curve in fan.curves { is_in_order(curve.points) }
   proved require every at, curve in fan.curves {
-    if curve.hysteresis == 0.0 { demand.speed >= curve.speed_at(remembered[at]) }
+    if curve.hysteresis == 0.0 { by_curves.speed >= curve.speed_at(remembered[at]) }
   }
 
-  claim result.speed >= demand.speed
+  claim result.speed >= by_curves.speed
   claim every at, curve in fan.curves { result.speed >= curve.speed_at(remembered[at]) }
-  claim if result.speed == demand.speed {
-    result.cause == demand.cause
+  claim if result.speed == by_curves.speed {
+    result.cause == by_curves.cause
   } else {
     any at, curve in fan.curves {
       result.speed == curve.speed_at(remembered[at])
@@ -288,12 +150,169 @@ fn with_hysteresis(fan: Fan, demand: Target, remembered: [F64]) -> Target {
     }
   }
 
-  var highest = demand
+  var highest = by_curves
   for at, curve in fan.curves {
-    // Such a curve remembers just its part's temperature, so the demand has counted it already.
+    // Such a curve remembers just its part's temperature, so step 2 has counted it already.
     if curve.hysteresis == 0.0 { continue }
     highest = highest.raised_to(curve.speed_at(remembered[at]), :hysteresis(curve.part))
   }
 
   highest
+}
+
+// The fan is at rest.
+pub fn Controller.new(fan: Fan, part_celsius: [F64]) -> Controller {
+  proved require fan.fits(part_celsius.size)
+
+  claim identical(result.fan, fan) and result.is_new(part_celsius)
+
+  by_curves = highest_curve(fan, part_celsius)
+  Controller {
+    fan,
+    by_curves,
+    remembered: fan.curves.map(curve => part_celsius[curve.part]),
+    by_hysteresis: by_curves,
+    delay: Delay.new(fan.step_down_ticks, by_curves.speed),
+    is_due_a_kick: fan.start_speed > 0.0,
+    curve_history: proof_only([by_curves.speed]),
+  }
+}
+
+// Takes in a tick that left the parts at `part_celsius`, and took the fan from one speed to
+// another.
+pub fn Controller.observe(edit self, part_celsius: [F64], from: Fraction, to: Fraction) {
+  proved require @fan.fits(part_celsius.size)
+
+  claim @follows(old self, part_celsius, from, to)
+
+  was_kicking = @is_kicking()
+  @by_curves = highest_curve(@fan, part_celsius)
+  @curve_history = proof_only(@curve_history + [@by_curves.speed])
+  for at, curve in @fan.curves {
+    @remembered[at] = next_remembered(curve, @remembered[at], part_celsius[curve.part])
+  }
+
+  @by_hysteresis = with_hysteresis(@fan, @by_curves, @remembered)
+  @delay.add(@by_hysteresis.speed)
+
+  // A kick begins only at rest, and lasts until the fan is at its start speed or is no longer
+  // wanted.
+  is_still_wanted = was_kicking and @is_wanted()
+  @is_due_a_kick = (to == 0.0 or is_still_wanted) and to < @fan.start_speed
+  if from == 0.0 and to > 0.0 { @starts += 1 }
+}
+
+// Says that the first four steps ask for more than zero. The delay has steps 2 and 3 in it.
+fn Controller.is_wanted(self) -> Bool {
+  claim result == (max(@manual_speed else @fan.min_speed, @delay.highest()) > 0.0)
+
+  @manual_or_minimum().speed > 0.0 or @delay.highest() > 0.0
+}
+
+fn Controller.is_kicking(self) -> Bool { @is_due_a_kick and @is_wanted() }
+
+// Puts the fan on a manual speed, or with none returns it to automatic.
+pub fn Controller.set_manual_speed(edit self, manual_speed: Fraction?) {
+  claim @follows_call(old self, manual_speed)
+
+  @manual_speed = manual_speed
+}
+
+// Returns the fan's demand, which is only a reading. Unlike step 1, it takes no manual speed.
+pub fn Controller.demand(self) -> Fraction { max(@fan.min_speed, @by_curves.speed) }
+
+// Says that `speed` is the highest of the fan's minimum speed and its curves.
+pub spec fn is_demand(speed: Fraction, fan: Fan, part_celsius: [F64]) -> Bool {
+  fan.fits(part_celsius.size)
+    and speed >= fan.min_speed
+    and (every curve in fan.curves { speed >= curve.speed_at(part_celsius[curve.part]) })
+    and (speed == fan.min_speed
+      or any curve in fan.curves { speed == curve.speed_at(part_celsius[curve.part]) })
+}
+
+// Says that step 2's answer is for the parts at `part_celsius`.
+pub spec fn Controller.has_seen(self, part_celsius: [F64]) -> Bool {
+  @fan.fits(part_celsius.size) and identical(@by_curves, highest_curve(@fan, part_celsius))
+}
+
+spec fn has_no_hysteresis(fan: Fan) -> Bool {
+  every curve in fan.curves { curve.hysteresis == 0.0 }
+}
+
+spec fn has_no_settings(fan: Fan) -> Bool {
+  has_no_hysteresis(fan)
+    and fan.step_down_ticks == 0
+    and fan.running_floor == fan.start_speed == 0.0
+}
+
+// Says that this is the state of a fan at rest, with the parts at `part_celsius`.
+pub spec fn Controller.is_new(self, part_celsius: [F64]) -> Bool {
+  @has_seen(part_celsius)
+    and identical(@curve_history, [@by_curves.speed])
+    and @manual_speed is none
+    and (every at, curve in @fan.curves { identical(@remembered[at], part_celsius[curve.part]) })
+    and identical(@by_hysteresis, @by_curves)
+    and @is_due_a_kick == (@fan.start_speed > 0.0)
+    and @starts == 0
+}
+
+// Says that this is the state that comes after `before`, and a tick that left the parts at
+// `part_celsius` and took the fan from one speed to another.
+pub spec fn Controller.follows(
+  self,
+  before: Controller,
+  part_celsius: [F64],
+  from: Fraction,
+  to: Fraction,
+) -> Bool {
+  kick_ends = to >= @fan.start_speed or not @is_wanted()
+  identical(@fan, before.fan)
+    and identical(@manual_speed, before.manual_speed)
+    and @has_seen(part_celsius)
+    and identical(@curve_history, before.curve_history + [@by_curves.speed])
+    and (every at, curve in @fan.curves {
+      identical(
+        @remembered[at],
+        next_remembered(curve, before.remembered[at], part_celsius[curve.part]),
+      )
+    })
+    and identical(@by_hysteresis, with_hysteresis(@fan, @by_curves, @remembered))
+    and identical(@delay.speeds, before.delay.speeds + [@by_hysteresis.speed])
+    and @is_kicking() == (not kick_ends and (before.is_kicking() or to == 0.0))
+    // If no kick is under way, a call can only begin one for a fan that's at rest.
+    and @is_due_a_kick == (@is_kicking() or to == 0.0 < @fan.start_speed)
+    and @starts == before.starts + if from == 0.0 and to != 0.0 { 1 } else { 0 }
+}
+
+// Says that this is the state that comes after `before`, and a call that gave it `manual_speed`.
+// Nothing else changes, so the next call leaves no trace of this one.
+pub spec fn Controller.follows_call(self, before: Controller, manual_speed: Fraction?) -> Bool {
+  identical(self, Controller { ..before, manual_speed })
+}
+
+// Says that a fan that's turning at `speed` has no kick to begin or end.
+pub spec fn Controller.is_kick_up_to_date(self, speed: Fraction) -> Bool {
+  @is_due_a_kick == ((@is_due_a_kick or speed == 0.0) and speed < @fan.start_speed)
+}
+
+// Says that aiming for `speed` does none of the harm that the settings or a manual speed might.
+pub spec fn Controller.may_aim_for(self, speed: Fraction) -> Bool {
+  // No part gets less than it demands, or than it demanded within the delay.
+  covers_recent(speed, @curve_history, @fan.step_down_ticks)
+    // Nor does it get less than its hysteresis holds, or held within the delay.
+    and (every at, curve in @fan.curves { speed >= curve.speed_at(@remembered[at]) })
+    and covers_recent(speed, @delay.speeds, @fan.step_down_ticks)
+    // The fan gets at least its manual speed, or else its minimum speed.
+    and speed >= (@manual_speed else @fan.min_speed)
+    // The fan isn't asked to turn so slowly that it would stall.
+    and not 0.0 < speed < @fan.running_floor
+    // A caller who sets nothing gets just the demand.
+    and if has_no_settings(@fan) and @manual_speed is none { speed == @demand() }
+}
+
+// Says that `speed` is at least the latest in `history`, and the `ticks` before it.
+spec fn covers_recent(speed: Fraction, history: [Fraction], ticks: Int) -> Bool {
+  every time, earlier in history {
+    if time >= history.size - 1 - ticks { speed >= earlier }
+  }
 }
