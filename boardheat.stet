@@ -7,9 +7,9 @@ import ./model/control { Cause, Controller, is_demand }
 import ./model/cooling { Cooling }
 import ./model/design { BadDesign, Design }
 import ./model/fans { combined_dba }
-import ./model/heat { Heat, Network, is_too_stiff }
+import ./model/heat { Heat, Network, higher_is_hotter, is_too_stiff }
 import ./model/throttle { Governor, Throttle }
-import ./model/units { Celsius, Fraction, Watts }
+import ./model/units { Fraction, Watts }
 
 // The heat since the start, in joules. Each of the three is measured by itself.
 pub data Balance {
@@ -127,9 +127,7 @@ pub type Simulation {
   claim @network.holds(@heat) and @fan_speeds.size == @network.design.fans.size
   claim @last_zone_cfm.size == @network.design.zones.size
   // Each fan's demand is for the parts' present temperatures.
-  claim every controller in @controllers {
-    controller.has_seen(all_to_celsius(@network.design.room_celsius, @heat.parts))
-  }
+  claim every controller in @controllers { controller.has_seen(@network.all_celsius(@heat.parts)) }
   claim every at, controller in @controllers { controller.is_kick_up_to_date(@fan_speeds[at]) }
   claim every traced in @traces {
     traced.source < @network.design.parts.size and @network.holds(traced.heat)
@@ -165,7 +163,9 @@ export fn Simulation.new(design: Design) -> Simulation fails BadDesign {
   }
 
   claim if succeeds {
-    every controller in result.controllers { controller.is_new(result.celsius(result.heat.parts)) }
+    every controller in result.controllers {
+      controller.is_new(result.network.all_celsius(result.heat.parts))
+    }
   }
 
   design.check()
@@ -181,7 +181,7 @@ export fn Simulation.new(design: Design) -> Simulation fails BadDesign {
   }
 
   heat = network.cold()
-  celsius = all_to_celsius(design.room_celsius, heat.parts)
+  celsius = network.all_celsius(heat.parts)
   Simulation {
     heat,
     traces,
@@ -199,6 +199,7 @@ export fn Simulation.new(design: Design) -> Simulation fails BadDesign {
 // that was throttled or resumed, in the parts' order.
 export fn Simulation.tick(edit self, loads: [F64]) -> List<Event> fails TickProblem {
   spec runs = are_good_loads(loads, (old @governors).size)
+  spec tick_seconds = (old @network).design.tick_seconds
 
   claim identical(@network, old @network)
 
@@ -218,14 +219,14 @@ export fn Simulation.tick(edit self, loads: [F64]) -> List<Event> fails TickProb
   // One tick passes, and the heat supplied grows by what the parts drew in that time.
   claim if runs {
     @ticks == old @ticks + 1
-      and identical(@joules_supplied, old @joules_supplied + @watts.sum() * @design().tick_seconds)
+      and identical(@joules_supplied, old @joules_supplied + @watts.sum() * tick_seconds)
   }
 
   // Each fan moves toward the target that the tick began with.
   claim if runs {
-    every at, fan in @design().fans {
+    every at, fan in @network.design.fans {
       target = (old @controllers)[at].target().speed
-      @fan_speeds[at] == fan.next_speed((old @fan_speeds)[at], target, @design().tick_seconds)
+      @fan_speeds[at] == fan.next_speed((old @fan_speeds)[at], target, tick_seconds)
     }
   }
 
@@ -234,7 +235,7 @@ export fn Simulation.tick(edit self, loads: [F64]) -> List<Event> fails TickProb
     every at, before in old @controllers {
       @controllers[at].follows(
         before,
-        @celsius(@heat.parts),
+        @network.all_celsius(@heat.parts),
         (old @fan_speeds)[at],
         @fan_speeds[at],
       )
@@ -250,20 +251,21 @@ export fn Simulation.tick(edit self, loads: [F64]) -> List<Event> fails TickProb
 
   claim if runs {
     every part, before in old @governors {
-      @governors[part].follows(before, @celsius(@heat.peaks)[part])
+      @governors[part].follows(before, @network.all_celsius(@heat.peaks)[part])
     }
   }
 
   // A part's peak is at least its temperature at the tick's start and at its end.
   claim if succeeds {
-    every part, peak in @celsius(@heat.peaks) {
-      peak >= @celsius((old @heat).parts)[part] and peak >= @celsius(@heat.parts)[part]
+    every part, peak in @network.all_celsius(@heat.peaks) {
+      peak >= @network.all_celsius((old @heat).parts)[part]
+        and peak >= @network.all_celsius(@heat.parts)[part]
     }
   }
 
   // By what a caller reads, a part that's too hot never runs on, and a warm one never resumes.
   claim if succeeds {
-    every at, part in @design().parts {
+    every at, part in @network.design.parts {
       if part.throttle is some(throttle) {
         is_protected((old self).part_readings()[at], @part_readings()[at], throttle)
       }
@@ -284,26 +286,24 @@ export fn Simulation.tick(edit self, loads: [F64]) -> List<Event> fails TickProb
   speeds = mean_speeds(@network.design, earlier_speeds, @fan_speeds)
   moving_air = Cooling.new(@network.design, speeds)
   @network.run_tick(edit @heat, @watts, moving_air)
-  part_celsius = all_to_celsius(@network.design.room_celsius, @heat.parts)
+  part_celsius = @network.all_celsius(@heat.parts)
   update_controllers(edit @controllers, part_celsius, earlier_speeds, @fan_speeds)
   run_traces(edit @traces, @network, @watts, moving_air)
   @last_zone_cfm = moving_air.zone_cfm
-  @joules_supplied += @watts.sum() * @design().tick_seconds
+  @joules_supplied += @watts.sum() * @network.design.tick_seconds
   @ticks += 1
-  events = update_throttles(edit @governors, @celsius(@heat.peaks), @seconds())
+  events = update_throttles(edit @governors, @network.all_celsius(@heat.peaks), @seconds())
   if not @balance().is_within_tolerance() { fail :out_of_balance(events) }
 
   // A NaN can't balance, so no part has one, and each peak can be compared.
   prove @balance().stored == @balance().stored
   prove every rise in @heat.parts { rise == rise }
   prove every part, peak in @heat.peaks {
-    to_celsius(@design().room_celsius, peak)
-        >= to_celsius(@design().room_celsius, (old @heat).parts[part])
-      and to_celsius(@design().room_celsius, peak)
-        >= to_celsius(@design().room_celsius, @heat.parts[part])
+    @network.celsius(peak) >= @network.celsius((old @heat).parts[part])
+      and @network.celsius(peak) >= @network.celsius(@heat.parts[part])
   } by {
-    higher_is_hotter(@design().room_celsius, (old @heat).parts[part], peak)
-    higher_is_hotter(@design().room_celsius, @heat.parts[part], peak)
+    higher_is_hotter(@network, (old @heat).parts[part], peak)
+    higher_is_hotter(@network, @heat.parts[part], peak)
   }
 
   events
@@ -432,44 +432,17 @@ fn update_throttles(edit governors: [Governor], peak_celsius: [F64], seconds: F6
   events
 }
 
-fn Simulation.design(self) -> read Design { @network.design }
-
-fn Simulation.celsius(self, rises: [F64]) -> List<F64> {
-  claim result.size == rises.size
-  claim every at, rise in rises {
-    identical(result[at], to_celsius(@network.design.room_celsius, rise))
-  }
-
-  all_to_celsius(@design().room_celsius, rises)
-}
-
-fn all_to_celsius(room: Celsius, rises: [F64]) -> List<F64> {
-  rises.map(rise => to_celsius(room, rise))
-}
-
-proof fn higher_is_hotter(room: Celsius, low: F64, high: F64) {
-  claim if low <= high { to_celsius(room, low) <= to_celsius(room, high) }
-}
-
-// Rounding among the smallest floats can leave a rise just under zero, which would show in a room
-// at 0 C. A rise that's any lower would be a bug, and isn't hidden.
-fn to_celsius(room: Celsius, rise: F64) -> F64 {
-  claim if -1e-300 < rise < 0.0 { result == room } else { identical(result, room + rise) }
-
-  if -1e-300 < rise < 0.0 { room } else { room + rise }
-}
-
 fn Simulation.next_fan_speeds(self) -> List<Fraction> {
-  List.filled_by(@design().fans.size, at => {
+  List.filled_by(@network.design.fans.size, at => {
     target = @controllers[at].target().speed
-    @design().fans[at].next_speed(@fan_speeds[at], target, @design().tick_seconds)
+    @network.design.fans[at].next_speed(@fan_speeds[at], target, @network.design.tick_seconds)
   })
 }
 
 // Puts the fan at position `fan` on a manual speed, as a fraction of its top speed. That takes the
 // place of its minimum speed, so its curves, hysteresis, delay, floor and kick can still raise it.
 export fn Simulation.set_fan_manual(edit self, fan: Int, speed: F64) fails FanProblem {
-  claim if not 0 <= fan < @design().fans.size {
+  claim if not 0 <= fan < @network.design.fans.size {
     fails :unknown_fan
   } else if 0.0 <= speed <= 1.0 {
     succeeds
@@ -487,7 +460,7 @@ export fn Simulation.set_fan_manual(edit self, fan: Int, speed: F64) fails FanPr
 
 // Puts the fan at position `fan` back on automatic, which is how every fan begins.
 export fn Simulation.set_fan_automatic(edit self, fan: Int) fails FanProblem {
-  claim if 0 <= fan < @design().fans.size { succeeds } else { fails :unknown_fan }
+  claim if 0 <= fan < @network.design.fans.size { succeeds } else { fails :unknown_fan }
   claim if fails or (old @controllers)[fan].manual_speed is none { identical(self, old self) }
   claim if succeeds { @follows_call(old self, fan, none) }
 
@@ -517,36 +490,36 @@ spec fn Simulation.follows_call(
 export fn Simulation.seconds(self) -> F64 {
   claim identical(result, F64(@ticks) * @network.design.tick_seconds)
 
-  F64(@ticks) * @design().tick_seconds
+  F64(@ticks) * @network.design.tick_seconds
 }
 
 // Returns how many steps a tick is divided into. A tick's cost is in proportion to this.
 export fn Simulation.steps_per_tick(self) -> Int { @network.steps_per_tick }
 
 export fn Simulation.part_readings(self) -> List<PartReading> {
-  claim result.size == @design().parts.size
+  claim result.size == @network.design.parts.size
   claim every part, reading in result {
     reading.is_throttled == @governors[part].is_throttled
       and reading.watts == @watts[part]
-      and identical(reading.celsius, @celsius(@heat.parts)[part])
-      and identical(reading.peak_celsius, @celsius(@heat.peaks)[part])
+      and identical(reading.celsius, @network.all_celsius(@heat.parts)[part])
+      and identical(reading.peak_celsius, @network.all_celsius(@heat.peaks)[part])
   }
 
   List.filled_by(@watts.size, at => PartReading {
-    celsius: to_celsius(@design().room_celsius, @heat.parts[at]),
-    peak_celsius: to_celsius(@design().room_celsius, @heat.peaks[at]),
+    celsius: @network.celsius(@heat.parts[at]),
+    peak_celsius: @network.celsius(@heat.peaks[at]),
     watts: @watts[at],
     is_throttled: @governors[at].is_throttled,
   })
 }
 
 export fn Simulation.fan_readings(self) -> List<FanReading> {
-  claim result.size == @design().fans.size
-  claim every at, fan in @design().fans {
+  claim result.size == @network.design.fans.size
+  claim every at, fan in @network.design.fans {
     result[at].speed == @fan_speeds[at]
       and result[at].target == @controllers[at].target().speed
       and result[at].cause == @controllers[at].target().cause
-      and is_demand(result[at].demand, fan, @celsius(@heat.parts))
+      and is_demand(result[at].demand, fan, @network.all_celsius(@heat.parts))
       and result[at].starts == @controllers[at].starts
       and identical(result[at].rpm, @fan_speeds[at] * fan.top_rpm)
   }
@@ -554,14 +527,14 @@ export fn Simulation.fan_readings(self) -> List<FanReading> {
   claim every at, controller in @controllers { controller.may_aim_for(result[at].target) }
 
   // By what a caller reads, no part on a shared fan gets less than it demands.
-  claim every at, fan in @design().fans {
+  claim every at, fan in @network.design.fans {
     every curve in fan.curves {
       result[at].target >= curve.speed_at(@part_readings()[curve.part].celsius)
     }
   }
 
-  List.filled_by(@design().fans.size, at => {
-    (fan, speed) = (@design().fans[at], @fan_speeds[at])
+  List.filled_by(@network.design.fans.size, at => {
+    (fan, speed) = (@network.design.fans[at], @fan_speeds[at])
     target = @controllers[at].target()
     FanReading {
       target: target.speed,
@@ -581,23 +554,23 @@ export fn Simulation.noise_dba(self) -> F64? {
 }
 
 export fn Simulation.zone_readings(self) -> List<ZoneReading> {
-  flows = cooling.zone_flows(@design(), @fan_speeds)
+  flows = cooling.zone_flows(@network.design, @fan_speeds)
   rises = @network.zone_rises(@heat, @last_zone_cfm)
   List.filled_by(flows.size, at => ZoneReading {
     cfm: flows[at],
-    celsius: to_celsius(@design().room_celsius, rises[at]),
+    celsius: @network.celsius(rises[at]),
   })
 }
 
-export fn Simulation.sink_celsius(self) -> List<F64> { @celsius(@heat.sinks) }
+export fn Simulation.sink_celsius(self) -> List<F64> { @network.all_celsius(@heat.sinks) }
 
 // Returns the temperature of each cell, row by row.
-export fn Simulation.board_celsius(self) -> List<F64> { @celsius(@heat.cells) }
+export fn Simulation.board_celsius(self) -> List<F64> { @network.all_celsius(@heat.cells) }
 
 // Returns what the part at position `source` has warmed, or none unless that's a traced part.
 export fn Simulation.warming_by(self, source: Int) -> Warming? {
   claim (result is not none)
-    == (0 <= source < @design().parts.size and @design().parts[source].is_traced)
+    == (0 <= source < @network.design.parts.size and @network.design.parts[source].is_traced)
 
   its = (try @traces.first_where(traced => traced.source == source)).heat
   zones = @network.zone_rises(its, @last_zone_cfm)

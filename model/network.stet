@@ -1,4 +1,5 @@
-// Turns a design into heat capacities and conductances, and chooses the length of a step.
+// Turns a design into heat capacities and conductances, and chooses the length of a step. It also
+// turns the rises that come out back into temperatures.
 
 part of heat
 
@@ -108,4 +109,26 @@ fn shortest_time_constant(design: Design, grid: Grid) -> F64 {
 fn footprint_contact(part: Part, rise: F64 = 0.0) -> Contact {
   conductance = 1.0 / (part.board_resistance * F64(part.footprint.cell_count()))
   Contact { area: part.footprint, conductance, rise }
+}
+
+// Returns the temperature that a rise stands for. Rounding among the smallest floats can leave a
+// rise just under zero, which would show in a room at 0 C. One that's any lower would be a bug, and
+// isn't hidden.
+pub fn Network.celsius(self, rise: F64) -> F64 {
+  spec room = @design.room_celsius
+
+  claim if -1e-300 < rise < 0.0 { result == room } else { identical(result, room + rise) }
+
+  if -1e-300 < rise < 0.0 { @design.room_celsius } else { @design.room_celsius + rise }
+}
+
+pub fn Network.all_celsius(self, rises: [F64]) -> List<F64> {
+  claim result.size == rises.size
+  claim every at, rise in rises { identical(result[at], @celsius(rise)) }
+
+  rises.map(rise => @celsius(rise))
+}
+
+pub proof fn higher_is_hotter(network: Network, low: F64, high: F64) {
+  claim if low <= high { network.celsius(low) <= network.celsius(high) }
 }
