@@ -1,7 +1,12 @@
 // Spreads heat through a circuit board and its heat sinks, while fans and throttling respond.
+//
+// This file is the C interface, with what's claimed of each call. The helpers are in simulation/,
+// and the physics and the controls are in model/.
 
 // A panic would abort the C program, so no design that's accepted and no load may cause one.
 must only panic explicitly
+
+part simulation/balance, simulation/fans, simulation/throttles, simulation/traces
 
 import ./model/control { Cause, Controller, is_demand }
 import ./model/cooling { Cooling }
@@ -24,20 +29,6 @@ pub data Balance {
 // supplied plus `balance_tolerance_joules`.
 export const balance_tolerance = 1e-6
 export const balance_tolerance_joules = 1e-6
-
-// The tolerance as README.md states it. The numbers are written out, so that the constants can't
-// drift from them.
-spec fn is_balanced(heat: Balance) -> Bool {
-  (heat.supplied - (heat.stored + heat.carried_away)).abs() <= 1e-6 * heat.supplied + 1e-6
-}
-
-fn Balance.is_within_tolerance(self) -> Bool {
-  claim result == is_balanced(self)
-  claim if result { @stored == @stored }  // A NaN never balances.
-
-  error = (@supplied - (@stored + @carried_away)).abs()
-  error <= balance_tolerance * @supplied + balance_tolerance_joules
-}
 
 pub type TickProblem =
   // There isn't one load for each part. Nothing has changed.
@@ -95,10 +86,6 @@ pub data ZoneReading {
 // How many kelvins of each present temperature came from one part's heat. If every part is traced,
 // their Warmings add up to each temperature's rise over the room's.
 pub data Warming { parts: List<F64>, sinks: List<F64>, zones: List<F64>, cells: List<F64> }
-
-// Where one part's heat has gone. At given fan speeds the network is linear, so that part's share
-// of the heat moves just as if it were alone.
-type Trace { source: Size, heat: Heat }
 
 // A design as it warms up, a tick at a time.
 pub type Simulation {
@@ -309,136 +296,6 @@ export fn Simulation.tick(edit self, loads: [F64]) -> List<Event> fails TickProb
   events
 }
 
-fn mean_speeds(design: Design, earlier: [Fraction], later: [Fraction]) -> List<Fraction> {
-  proved require earlier.size == later.size == design.fans.size
-
-  claim result.size == later.size
-  claim every at, fan in design.fans {
-    result[at] == fan.mean_speed(earlier[at], later[at], design.tick_seconds)
-  }
-
-  List.filled_by(later.size, at => {
-    design.fans[at].mean_speed(earlier[at], later[at], design.tick_seconds)
-  })
-}
-
-fn update_controllers(
-  edit controllers: [Controller],
-  part_celsius: [F64],
-  earlier: [Fraction],
-  later: [Fraction],
-) {
-  proved require earlier.size == later.size == controllers.size
-  proved require every controller in controllers { controller.fan.fits(part_celsius.size) }
-
-  claim every at, before in old controllers {
-    controllers[at].follows(before, part_celsius, earlier[at], later[at])
-  }
-
-  for at in 0..controllers.size {
-    controllers[at].observe(part_celsius, earlier[at], later[at])
-  }
-}
-
-spec fn is_protected(before: PartReading, after: PartReading, throttle: Throttle) -> Bool {
-  after.is_throttled
-    or before.celsius < throttle.trip_celsius
-      and after.celsius < throttle.trip_celsius
-      and if before.is_throttled {
-        before.celsius < throttle.release_celsius and after.celsius < throttle.release_celsius
-      }
-}
-
-spec fn are_good_loads(loads: [F64], part_count: Int) -> Bool {
-  loads.size == part_count and every load in loads { 0.0 <= load <= 1e6 }
-}
-
-fn allowed_watts(governors: [Governor], loads: [F64]) -> List<Watts> fails TickProblem {
-  claim succeeds == are_good_loads(loads, governors.size)
-  claim never fails :out_of_balance(_)
-  claim if fails :wrong_load_count { loads.size != governors.size }
-  claim if fails :bad_load(at) { at < loads.size and not 0.0 <= loads[at] <= 1e6 }
-  claim if succeeds { result.size == governors.size == loads.size }
-  claim if succeeds {
-    every part, governor in governors {
-      Watts.of(loads[part]) is some(load) and result[part] == governor.allowed_watts(load)
-    }
-  }
-
-  if loads.size != governors.size { fail :wrong_load_count }
-
-  var watts = List<Watts>()
-  for at, governor in governors {
-    load = Watts.of(loads[at]) else fail :bad_load(at)
-    watts.push(governor.allowed_watts(load))
-  }
-
-  watts
-}
-
-fn run_traces(edit traces: [Trace], network: Network, watts: [Watts], moving_air: Cooling) {
-  proved require watts.size == network.design.parts.size and moving_air.fits(network.design)
-  proved require every traced in traces {
-    traced.source < watts.size and network.holds(traced.heat)
-  }
-
-  for edit traced in traces {
-    var own_watts: List<Watts> = List.filled(watts.size, 0.0)
-    own_watts[traced.source] = watts[traced.source]
-    network.run_tick(edit traced.heat, own_watts, moving_air)
-  }
-}
-
-// Says that there's one event for each part whose state has changed, and no other.
-spec fn are_the_changes(
-  events: [Event],
-  before: [Governor],
-  after: [Governor],
-  seconds: F64,
-) -> Bool {
-  before.size == after.size
-    and (every at in 1..events.size { events[at - 1].part < events[at].part })
-    and (every event in events {
-      event.part < after.size
-        and identical(event.seconds, seconds)
-        and before[event.part].is_throttled == (event.change is :resumed)
-        and after[event.part].is_throttled == (event.change is :throttled)
-    })
-    and (every part in 0..after.size {
-      before[part].is_throttled == after[part].is_throttled
-        or any event in events { event.part == part }
-    })
-}
-
-fn update_throttles(edit governors: [Governor], peak_celsius: [F64], seconds: F64) -> List<Event> {
-  proved require peak_celsius.size == governors.size
-
-  claim every part, before in old governors { governors[part].follows(before, peak_celsius[part]) }
-  claim are_the_changes(result, old governors, governors, seconds)
-
-  var events = List<Event>()
-  for part in 0..governors.size {
-    was_throttled = governors[part].is_throttled
-    governors[part].observe(peak_celsius[part])
-    if governors[part].is_throttled != was_throttled {
-      events.push(Event {
-        seconds,
-        part,
-        change: if was_throttled { :resumed } else { :throttled },
-      })
-    }
-  }
-
-  events
-}
-
-fn Simulation.next_fan_speeds(self) -> List<Fraction> {
-  List.filled_by(@network.design.fans.size, at => {
-    target = @controllers[at].target().speed
-    @network.design.fans[at].next_speed(@fan_speeds[at], target, @network.design.tick_seconds)
-  })
-}
-
 // Puts the fan at position `fan` on a manual speed, as a fraction of its top speed. That takes the
 // place of its minimum speed, so its curves, hysteresis, delay, floor and kick can still raise it.
 export fn Simulation.set_fan_manual(edit self, fan: Int, speed: F64) fails FanProblem {
@@ -466,24 +323,6 @@ export fn Simulation.set_fan_automatic(edit self, fan: Int) fails FanProblem {
 
   if not 0 <= fan < @controllers.size { fail :unknown_fan }
   @controllers[fan].set_manual_speed(none)
-}
-
-// Says that one fan has been given `manual_speed`, and that nothing else has changed since
-// `before`.
-spec fn Simulation.follows_call(
-  self,
-  before: Simulation,
-  fan: Int,
-  manual_speed: Fraction?,
-) -> Bool {
-  identical(self, Simulation { ..before, controllers: @controllers })
-    and (every at, earlier in before.controllers {
-      if at == fan {
-        @controllers[at].follows_call(earlier, manual_speed)
-      } else {
-        identical(@controllers[at], earlier)
-      }
-    })
 }
 
 // Returns the simulated time since the start.
