@@ -1,11 +1,8 @@
 import random
+import ./samples { path }
 
 // The flow that 1 W warms by 1 K.
 const unit_flow = 1.0 / watts_per_kelvin_per_cfm
-
-fn path(fan: Size, zones: [Size], share: Fraction = 1.0) -> AirPath {
-  AirPath { fan, share, zones }
-}
 
 // Each fan blows one unit of flow, and each zone has a heater that gives its `watts` to the air.
 fn expect_rises(paths: [AirPath], watts: [F64], expected: [F64]) {
@@ -17,13 +14,13 @@ fn expect_rises(paths: [AirPath], watts: [F64], expected: [F64]) {
 expect unit_flow.is_near(1.76, 0.01)
 
 test "heat goes downstream and never upstream, however the zones are numbered" {
-  expect_rises([path(0, [0, 1, 2])], [0.0, 5.0, 2.0], [0.0, 5.0, 7.0])
-  expect_rises([path(0, [2, 1, 0])], [0.0, 5.0, 2.0], [7.0, 7.0, 2.0])
+  expect_rises([path([0, 1, 2])], [0.0, 5.0, 2.0], [0.0, 5.0, 7.0])
+  expect_rises([path([2, 1, 0])], [0.0, 5.0, 2.0], [7.0, 7.0, 2.0])
 }
 
 test "a heater warms just the zones that its air goes on to, on any paths" (seed: u32) {
   var rng = random.new(seed)
-  paths = List.filled_by(3, fan => path(fan, List.filled_by(rng.below(4), _ => rng.below(6))))
+  paths = List.filled_by(3, fan => path(List.filled_by(rng.below(4), _ => rng.below(6)), fan))
   fan_cfm = List.filled_by(3, _ => if rng.chance(0.2) { 0.0 } else { 0.1 + 50.0 * rng.float() })
   heated = rng.below(6)
 
@@ -44,28 +41,28 @@ test "a heater warms just the zones that its air goes on to, on any paths" (seed
 }
 
 test "streams mix in proportion to their flows" {
-  paths = [path(0, [0, 2], share: 0.25), path(1, [1, 2])]
+  paths = [path([0, 2], share: 0.25), path([1, 2], fan: 1)]
   expect_rises(paths, [5.0, 0.0, 0.0], [20.0, 0.0, 4.0])
   expect zone_flows(paths, [8.0, 3.0], 4) == [2.0, 3.0, 5.0, 0.0]
 }
 
 test "paths that cross bring a zone's own heat back to it" {
-  expect_rises([path(0, [0, 1]), path(1, [1, 0])], [3.0, 0.0], [2.0, 1.0])
+  expect_rises([path([0, 1]), path([1, 0], fan: 1)], [3.0, 0.0], [2.0, 1.0])
 }
 
 test "a zone that no air reaches stays at the room's temperature" {
-  expect_rises([path(0, [0]), path(1, [])], [1.0, 0.0], [1.0, 0.0])
+  expect_rises([path([0]), path([], fan: 1)], [1.0, 0.0], [1.0, 0.0])
 }
 
 test "a flow that's too small to give a temperature counts as none" {
-  paths = [path(0, [0]), path(1, [0, 1], share: each(5e-324, 1e-320))]
+  paths = [path([0]), path([0, 1], fan: 1, share: each(5e-324, 1e-320))]
   expect_rises(paths, [1.4, 0.0], [1.4, 0.0])
   expect zone_flows(paths, [1.0, 1.0], 2) == [1.0, 0.0]
 }
 
 test "the air carries out what it took from the surfaces, on any paths" (seed: u32) {
   var rng = random.new(seed)
-  paths = List.filled_by(4, fan => path(fan, List.filled_by(rng.below(6), _ => rng.below(4))))
+  paths = List.filled_by(4, fan => path(List.filled_by(rng.below(6), _ => rng.below(4)), fan))
   conductances = List.filled_by(4, _ => 5.0 * rng.float())
   surfaces = List.filled_by(4, _ => 50.0 * rng.float())
   airflow = Airflow.new(paths, [0.0, 1e-9, 3.0, 80.0], conductances)
@@ -79,7 +76,7 @@ test "the air carries out what it took from the surfaces, on any paths" (seed: u
 test "as much heat leaves each zone as enters it, on any paths" (seed: u32) {
   var rng = random.new(seed)
   count = 1 + rng.below(30)
-  paths = List.filled_by(6, fan => path(fan, List.filled_by(rng.below(20), _ => rng.below(count))))
+  paths = List.filled_by(6, fan => path(List.filled_by(rng.below(20), _ => rng.below(count)), fan))
   fan_cfm = List.filled_by(6, _ => if rng.chance(0.2) { 0.0 } else { 50.0 * rng.float() })
   conductances = List.filled_by(count, _ => if rng.chance(0.5) { 0.0 } else { rng.float() })
   offered = conductances.map(conductance => conductance * 50.0 * rng.float())
@@ -98,7 +95,7 @@ test "as much heat leaves each zone as enters it, on any paths" (seed: u32) {
 }
 
 test "a path through 10,000 zones doesn't take seconds for each tick" {
-  paths = [path(0, List.filled_by(10_000, zone => zone))]
+  paths = [path(List.filled_by(10_000, zone => zone))]
   watts = List.filled_by(10_000, zone => if zone == 0 { 1.0 } else { 0.0 })
   for _ in 0..60 { expect_rises(paths, watts, List.filled(10_000, 1.0)) }
 }
@@ -119,7 +116,7 @@ test "the work of a step grows just as the paths do, however the zones are numbe
   there_and_back = rows + rows.map(row => row.reversed())
   through_one_zone = rows.map(row => row[..1] + numbers[..1] + row[1..])
   for streams in [rows, crossing, there_and_back, through_one_zone] {
-    paths = streams.map(zones => path(0, zones))
+    paths = streams.map(zones => path(zones))
     airflow = Airflow.new(paths, [1.0], List.filled(numbers.size, 1.0))
     expect airflow.term_count() <= numbers.size + streams.sum(zones => zones.size)
   }

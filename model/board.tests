@@ -1,5 +1,6 @@
 import math { pi }
 import random
+import ./samples { cell }
 
 // With full coverage, a cell has 0.0396 W/K and 0.4345 J/K.
 fn board_of(columns: CellCount, coverage: [Fraction]) -> Board {
@@ -11,10 +12,6 @@ fn board_of(columns: CellCount, coverage: [Fraction]) -> Board {
     copper_mm: 0.1,
     coverage,
   }
-}
-
-fn cell(column: CellPosition, row: CellPosition) -> Area {
-  Area { column, row, columns: 1, rows: 1 }
 }
 
 test "a cell holds and passes what its copper and laminate do" {

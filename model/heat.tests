@@ -1,5 +1,6 @@
 import ./design { Fins, Sink, Sweep }
 import ./samples { bare_part, cell, fixed_fan, mounted_part, passive_sink, strip, tunnel }
+import ./subnormals { expect_no_subnormal }
 
 fn heat_after(design: Design, watts: [Watts], ticks: Int) -> Heat {
   network = Network.new(design)
@@ -106,10 +107,6 @@ test "air takes a bare part's heat from the board, and brings it to a sink downs
   expect heat.cells[0].is_near(air_rise + 20.0, 1e-6) and heat.parts[1].is_near(air_rise, 1e-6)
 }
 
-fn Heat.has_subnormal(self) -> Bool {
-  (@cells + @parts + @sinks + @zones).any(rise => 0.0 < rise.abs() < 2.3e-308)
-}
-
 // Its heat fades by a factor of e in about half a second.
 fn quick_to_cool() -> Design {
   Design { ..strip(1), still_film: 5000.0, parts: [Part { ..bare_part(0), heat_capacity: 0.1 }] }
@@ -133,7 +130,8 @@ test "with no load, the last of the heat goes, and doesn't linger as subnormal f
 
 test "a load that has died away to almost nothing leaves no subnormal floats" {
   // This is where a load ends up if it's multiplied by 0.9 in every tick.
-  expect not heat_after(quick_to_cool(), [2.5e-323], 10).has_subnormal()
+  heat = heat_after(quick_to_cool(), [2.5e-323], 10)
+  expect_no_subnormal(heat.cells + heat.parts + heat.sinks + heat.zones)
 }
 
 test "the least load warms the board, and what's left when it fades is counted as carried away" {

@@ -10,6 +10,10 @@ pub fn cell(column: CellPosition, row: CellPosition = 0) -> Area {
   Area { column, row, columns: 1, rows: 1 }
 }
 
+pub fn path(zones: [Size], fan: Size = 0, share: Fraction = 1.0) -> AirPath {
+  AirPath { fan, share, zones }
+}
+
 // A row of solid 1 cm cells, each of 0.0396 W/K and 0.4345 J/K, that loses nothing to the room.
 pub fn strip(columns: CellCount) -> Design {
   board = Board {
@@ -69,6 +73,6 @@ pub fn tunnel(fan: Fan) -> Design {
     sinks,
     fans: [fan],
     zones: [Zone {}, Zone {}],
-    paths: [AirPath { fan: 0, share: 1.0, zones: [0, 1] }],
+    paths: [path([0, 1])],
   }
 }

@@ -7,7 +7,7 @@ import /model/design { Design, Mount, Part }
 import /model/samples { cell }
 import /model/throttle { Throttle }
 import /model/units { Celsius, JoulesPerKelvin, KelvinsPerWatt, TickSeconds }
-import ./fan_bench { bench, cooled_processor }
+import ./worked_designs { bench, cooled_processor }
 
 // README.md's first example in C.
 fn bare_chip(tick_seconds: TickSeconds = 0.1, release_celsius: Celsius = 75.0) -> Design {

@@ -6,34 +6,15 @@ import /model/design { Design, Mount, Part, Sink }
 import /model/samples { cell }
 import /model/throttle { Throttle }
 import /model/units { JoulesPerKelvin, KelvinsPerWatt }
+import ./worked_designs { bench }
 
 // A die that's insulated from the board, on a heavy sink that loses nothing.
 fn die_on_sink(heat_capacity: JoulesPerKelvin, resistance: KelvinsPerWatt) -> Design {
-  board = Board {
-    columns: 1,
-    rows: 1,
-    cell_mm: 20.0,
-    laminate_mm: 1.5,
-    copper_mm: 0.14,
-    coverage: [0.5],
-  }
-
-  die = Part {
-    footprint: cell(0),
-    heat_capacity,
-    board_resistance: 1e9,
-    mount: Mount { sink: 0, resistance },
-    is_traced: true,
-  }
-
-  Design {
-    room_celsius: 25.0,
-    tick_seconds: 0.05,
-    still_film: 0.0,
-    board,
-    parts: [die],
-    sinks: [Sink { heat_capacity: 350.0, still_conductance: 0.0 }],
-  }
+  var design = Design { ..bench([]), tick_seconds: 0.05 }
+  mount = Mount { sink: 0, resistance }
+  design.parts[0] = Part { ..design.parts[0], heat_capacity, mount, is_traced: true }
+  design.sinks[0].heat_capacity = 350.0
+  design
 }
 
 const trips_at_95 = Throttle {

@@ -6,9 +6,9 @@ import /boardheat { Simulation }
 import /model/air { AirPath }
 import /model/design { Design, Fins, Mount, Sink, Zone }
 import /model/throttle { Throttle }
-import ./long_paths { total_change }
 import ./plain_model { Model }
 import ./random_designs { Dice }
+import ./readings { total_change }
 
 // Each node's rise, and then each part's watts.
 type State = List<F64>

@@ -1,23 +1,16 @@
 // Tries the fans' settings on worked cases, using only what a caller can read.
 
 import /boardheat { FanReading, Simulation }
-import /model/air { AirPath }
 import /model/control { Cause }
-import /model/design { Design, Fins, Mount, Part, Sink, Zone }
+import /model/design { Design }
 import /model/fans { Curve, CurvePoint, Fan }
-import /model/samples { fixed_fan }
 import /model/units { SpinSeconds }
-import ./fan_bench { bench, line, quick_fan, rounded, step_to_half }
+import ./fan_bench { line, quick_fan, rounded, run, step_to_half }
+import ./worked_designs { bench, cooled_processor }
 
-// Gives the one part each temperature for a tick, and reads the fan after each.
 fn readings(fan: Fan, temperatures: [F64]) -> List<FanReading> {
-  var simulation = Simulation.new(bench([fan])), taken = List<FanReading>()
-  for celsius in temperatures {
-    _ = simulation.tick([celsius - 25.0])
-    taken.push(simulation.fan_readings()[0])
-  }
-
-  taken
+  var simulation = Simulation.new(bench([fan]))
+  run(edit simulation, temperatures)
 }
 
 test "with no settings, a fan's target is its demand, and each start is counted" {
@@ -165,21 +158,12 @@ test "a falling curve, a fan with no curve, and two curves that tie" {
   }
 }
 
-// Gives a processor 30 W for twenty minutes. Returns the fan's starts in the second ten, and the
-// processor's temperature after each of those ticks.
+// Gives a processor that's insulated from the board 30 W for twenty minutes. Returns the fan's
+// starts in the second ten, and the processor's temperature after each of those ticks.
 fn under_steady_load(curve: Curve) -> (Int, List<F64>) {
-  fan = Fan { ..fixed_fan(0.0), top_cfm: 50.0, spin_down_seconds: 10.0, curves: [curve] }
-  fins = Fins { zone: 0, conductance: 7.0, rated_cfm: 60.0 }
-  var design = Design {
-    ..bench([fan]),
-    tick_seconds: 0.1,
-    sinks: [Sink { heat_capacity: 350.0, still_conductance: 0.4, fins }],
-    zones: [Zone {}],
-    paths: [AirPath { fan: 0, share: 1.0, zones: [0] }],
-  }
-
-  design.parts[0].heat_capacity = 20.0
-  design.parts[0].mount = Mount { sink: 0, resistance: 0.1 }
+  var design = Design { ..cooled_processor(0.0), still_film: 0.0 }
+  design.fans[0].curves = [curve]
+  design.parts[0].board_resistance = 1e9
 
   var simulation = Simulation.new(design), temperatures = List<F64>()
   for _ in 0..6000 { _ = simulation.tick([30.0]) }

@@ -6,21 +6,18 @@ import /boardheat { Simulation }
 import /model/air { AirPath }
 import /model/design { Design, Fins, Sink, Zone }
 import /model/samples { fixed_fan, tunnel }
+import /model/subnormals { expect_no_subnormal }
 import ./random_designs { Dice }
+import ./readings { temperatures, warmings }
 
 // The room has to be at 0 C, where each temperature is just its rise.
-fn expect_no_subnormal(simulation: Simulation) {
-  var rises = simulation.part_readings().map(part => part.celsius)
-    + simulation.sink_celsius()
-    + simulation.zone_readings().map(zone => zone.celsius)
-    + simulation.board_celsius()
-
+fn expect_no_subnormal_reading(simulation: Simulation) {
+  expect_no_subnormal(temperatures(simulation))
   for source in 0..simulation.part_readings().size {
-    its = simulation.warming_by(source) else continue
-    rises += its.parts + its.sinks + its.zones + its.cells
+    if simulation.warming_by(source) is not none {
+      expect_no_subnormal(warmings(simulation, source))
+    }
   }
-
-  for rise in rises { expect rise == 0.0 or rise > 2.3e-308 }
 }
 
 // All of it cools within a few steps, except for one heavy sink in the exhaust.
@@ -52,7 +49,7 @@ test "no idle spell leaves subnormal floats, whichever parts are idle or traced"
   loads = dice.loads()
   for _ in 0..150 {
     _ = simulation.tick(loads)
-    expect_no_subnormal(simulation)
+    expect_no_subnormal_reading(simulation)
   }
 }
 
@@ -73,6 +70,6 @@ test "nor does air that gives up its last heat along a path of cold sinks" (seed
   var simulation = Simulation.new(design)
   for load in [10.0.pow(-90.0 * rng.float()), 0.0, 0.0] {
     _ = simulation.tick([load, 0.0])
-    expect_no_subnormal(simulation)
+    expect_no_subnormal_reading(simulation)
   }
 }

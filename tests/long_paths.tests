@@ -1,12 +1,13 @@
 // Tries README.md's accuracy at the end of a long air path, where each sink adds to the error.
 
-import /boardheat { Simulation, ZoneReading }
+import /boardheat { Simulation }
 import /model/air { AirPath }
 import /model/design { Design, Fins, Mount, Part, Sink, Zone }
 import /model/fans { Fan }
 import /model/samples { cell, fixed_fan }
 import /model/units { TickSeconds }
-import ./fan_bench { bench }
+import ./readings { total_change }
+import ./worked_designs { bench }
 
 // Part 0 heats the first of 300 light sinks, and part 1 is on the last.
 fn long_path(tick_seconds: TickSeconds) -> Design {
@@ -34,11 +35,6 @@ fn long_path(tick_seconds: TickSeconds) -> Design {
     zones: route.map(_ => Zone {}),
     paths: [AirPath { fan: 0, share: 1.0, zones: route }],
   }
-}
-
-// Returns the sum that README.md's limit is on, given the readings before and after a tick.
-pub fn total_change(before: [ZoneReading], after: [ZoneReading]) -> F64 {
-  List.filled_by(before.size, at => (after[at].celsius - before[at].celsius).abs()).sum()
 }
 
 // Gives part 0 55 W for 15.25 s. Returns part 1's temperature, whose exact value is 31.62 C, and

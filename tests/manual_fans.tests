@@ -3,21 +3,11 @@
 import /boardheat { FanReading, Simulation }
 import /model/control { Cause }
 import /model/fans { Curve, CurvePoint, Fan }
-import ./fan_bench { bench, cooled_processor, line, quick_fan, rounded, step_to_half }
+import ./fan_bench { line, quick_fan, rounded, run, step_to_half }
+import ./worked_designs { bench, cooled_processor }
 
 fn slow_fan() -> Fan {
   Fan { ..quick_fan([line()]), spin_up_seconds: 4.0, spin_down_seconds: 4.0 }
-}
-
-// Gives the one part each temperature for a tick, and reads the first fan after each.
-fn run(edit simulation: Simulation, temperatures: [F64]) -> List<FanReading> {
-  var taken = List<FanReading>()
-  for celsius in temperatures {
-    _ = simulation.tick([celsius - 25.0])
-    taken.push(simulation.fan_readings()[0])
-  }
-
-  taken
 }
 
 fn aim(simulation: Simulation) -> (F64, Cause) { aims(simulation.fan_readings())[0] }

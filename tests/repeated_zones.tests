@@ -4,10 +4,7 @@ import random
 import /boardheat { Simulation }
 import /model/air { AirPath }
 import /model/design { Design, Fins, Mount, Part, Sink, Zone }
-import /model/samples { fixed_fan, mounted_part, strip }
-import /model/units { Fraction }
-
-fn path(zones: [Size], share: Fraction = 1.0) -> AirPath { AirPath { fan: 0, share, zones } }
+import /model/samples { fixed_fan, mounted_part, path, strip }
 
 // A part on a sink in zone 0, and a fan of 4 CFM.
 fn cooler(paths: [AirPath]) -> Design {

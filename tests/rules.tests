@@ -3,15 +3,11 @@
 import random
 import /boardheat { Event, Simulation }
 import /model/design { BadDesign, Design }
+import /model/subnormals { expect_no_subnormal }
 import /model/fans { Curve }
 import ./extreme_designs { Extremes }
 import ./random_designs { Dice }
-
-fn temperatures(simulation: Simulation) -> List<F64> {
-  parts = simulation.part_readings().map(part => part.celsius)
-  zones = simulation.zone_readings().map(zone => zone.celsius)
-  parts + simulation.sink_celsius() + zones + simulation.board_celsius()
-}
+import ./readings { temperatures, warmings }
 
 // Runs 20 ticks, each of which has to succeed. Returns false if the design is too stiff to run.
 fn keeps_heat_rules(
@@ -34,14 +30,10 @@ fn keeps_heat_rules(
     balance = simulation.balance()
     expect (balance.stored + balance.carried_away).is_near(supplied, 1e-11 * supplied + dropped)
 
-    warmings = [0, 1, 2].map(source => {
-      its = simulation.warming_by(source) else panic("every part is traced")
-      its.parts + its.sinks + its.zones + its.cells
-    })
-
+    shares = [0, 1, 2].map(source => warmings(simulation, source))
     for at, celsius in temperatures(simulation) {
       expect celsius >= design.room_celsius
-      blamed = warmings.sum(rises => rises[at])
+      blamed = shares.sum(rises => rises[at])
 
       // What has cooled to a millionth of its rise still has the rounding from when it was hot.
       highest[at] = max(highest[at], blamed)
@@ -71,12 +63,7 @@ test "no load is so faint that it leaves subnormal floats, on which steps are sl
 
   for _ in 0..5 {
     _ = simulation.tick(dice.loads().map(load => load * scale))
-    for source in 0..3 {
-      its = simulation.warming_by(source) else panic("every part is traced")
-      for rise in its.parts + its.sinks + its.zones + its.cells {
-        expect rise == 0.0 or rise > 2.3e-308
-      }
-    }
+    for source in 0..3 { expect_no_subnormal(warmings(simulation, source)) }
 
     balance = simulation.balance()
     expect (balance.stored + balance.carried_away).is_near(

@@ -4,7 +4,8 @@ import /boardheat { Simulation }
 import /model/air { AirPath }
 import /model/design { Design, Fins, Mount, Part, Sink, Sweep, Zone }
 import /model/samples { cell }
-import ./fan_bench { bench, cooled_processor, quick_fan }
+import ./fan_bench { quick_fan }
+import ./worked_designs { bench, cooled_processor }
 
 test "the air around a hot sink reads as hot as the sink, when its fan is stopped" {
   var simulation = Simulation.new(cooled_processor(0.0))
