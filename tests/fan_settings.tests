@@ -4,14 +4,8 @@ import /boardheat { FanReading, Simulation }
 import /model/control { Cause }
 import /model/design { Design }
 import /model/fans { Curve, CurvePoint, Fan }
-import /model/units { SpinSeconds }
-import ./fan_bench { line, quick_fan, rounded, run, step_to_half }
+import ./fan_bench { line, quick_fan, readings, rounded, step_to_half }
 import ./worked_designs { bench, cooled_processor }
-
-fn readings(fan: Fan, temperatures: [F64]) -> List<FanReading> {
-  var simulation = Simulation.new(bench([fan]))
-  run(edit simulation, temperatures)
-}
 
 test "with no settings, a fan's target is its demand, and each start is counted" {
   fan = readings(quick_fan([line()]), [65.0, 30.0, 30.0, 50.0, 90.0])
@@ -68,39 +62,6 @@ test "a floor raises any target but zero, and the fan passes under it on its way
   expect fan.map(its => rounded(its.target)) == [0.3, 0.3, 0.5, 0.0, 0.0]
   expect fan.map(its => its.cause) == [:floor, :floor, :curve(0), :minimum, :minimum]
   expect fan.map(its => rounded(its.speed)) == [0.0, 0.2, 0.3, 0.5, 0.0]
-}
-
-fn kicked_fan(spin_down_seconds: SpinSeconds) -> Fan {
-  Fan {
-    ..quick_fan([line()]),
-    running_floor: 0.2,
-    start_speed: 0.6,
-    spin_up_seconds: 4.0,
-    spin_down_seconds,
-  }
-}
-
-test "a fan is kicked up to its start speed, and then settles at its floor" {
-  fan = readings(kicked_fan(4.0), List.filled(6, 45.0) + [30.0, 30.0])
-  expect fan.map(its => its.target) == [0.6, 0.6, 0.6, 0.2, 0.2, 0.2, 0.0, 0.0]
-  expect fan.map(its => its.cause)
-    == [:kick, :kick, :kick, :floor, :floor, :floor, :minimum, :minimum]
-  expect fan.map(its => rounded(its.speed)) == [0.0, 0.25, 0.5, 0.6, 0.35, 0.2, 0.2, 0.0]
-  expect fan[7].starts == 1
-}
-
-test "a kick that's given up doesn't begin again while the fan is still turning" {
-  fan = readings(kicked_fan(10.0), [45.0, 30.0, 45.0, 45.0])
-  expect fan.map(its => its.target) == [0.6, 0.0, 0.2, 0.2]
-  expect fan.map(its => rounded(its.speed)) == [0.0, 0.25, 0.15, 0.2]
-  expect fan[3].starts == 1
-}
-
-test "a kick goes on beneath a higher target, and through a delay" {
-  expect readings(kicked_fan(4.0), [90.0, 90.0, 45.0, 45.0]).map(its => its.cause)
-    == [:curve(0), :curve(0), :kick, :floor]
-  delayed = Fan { ..kicked_fan(4.0), step_down_ticks: 1 }
-  expect readings(delayed, [45.0, 30.0, 30.0]).map(its => its.cause) == [:kick, :kick, :minimum]
 }
 
 test "two parts share a fan that has all four settings" {
@@ -180,7 +141,7 @@ test "under a steady load, a fan with a bare step starts 39 times in ten minutes
   expect under_steady_load(step_to_half(50.0)).0 == 39
 }
 
-test "with a hysteresis of 5 it starts 4 or 5 times, and its part stays near that band" {
+test "under a steady load, a hysteresis of 5 gives 4 or 5 starts and keeps the part near that band" {
   (starts, temperatures) = under_steady_load(Curve { ..step_to_half(50.0), hysteresis: 5.0 })
   expect 4 <= starts <= 5 and temperatures.all(celsius => 44.5 <= celsius <= 50.5)
 }

@@ -1,22 +1,11 @@
-// Tries manual fan speeds on worked cases, using only what a caller can read.
+// Tries manual fan speeds on worked cases, using only what a caller can read. What they do to a
+// kick is in kicks.tests.
 
-import /boardheat { FanReading, Simulation }
+import /boardheat { Simulation }
 import /model/control { Cause }
 import /model/fans { Curve, CurvePoint, Fan }
-import ./fan_bench { line, quick_fan, rounded, run, step_to_half }
+import ./fan_bench { aim, aims, line, quick_fan, rounded, run, slow_fan, speeds, step_to_half }
 import ./worked_designs { bench, cooled_processor }
-
-fn slow_fan() -> Fan {
-  Fan { ..quick_fan([line()]), spin_up_seconds: 4.0, spin_down_seconds: 4.0 }
-}
-
-fn aim(simulation: Simulation) -> (F64, Cause) { aims(simulation.fan_readings())[0] }
-
-fn aims(readings: [FanReading]) -> List<(F64, Cause)> {
-  readings.map(its => (rounded(its.target), its.cause))
-}
-
-fn speeds(readings: [FanReading]) -> List<F64> { readings.map(its => rounded(its.speed)) }
 
 test "a power-on burst takes a fan to full speed, and it then falls back to its minimum" {
   var simulation = Simulation.new(bench([Fan { ..slow_fan(), min_speed: 0.2 }]))
@@ -89,68 +78,6 @@ test "a delay follows the part and not the manual speed, and no call counts towa
   }
 
   expect aims(run(edit simulation, [50.0, 50.0])) == [(0.8, :delay), (0.2, :curve(0))]
-}
-
-test "a fan that's set going from rest gets its kick, unless it's returned before the tick" {
-  var simulation = Simulation.new(bench([Fan { ..slow_fan(), start_speed: 0.6 }]))
-  simulation.set_fan_manual(0, 0.4)
-  expect aim(simulation) == (0.6, :kick)
-  simulation.set_fan_automatic(0)
-  expect aim(simulation) == (0.0, :minimum)
-  its = run(edit simulation, [25.0])[0]
-  expect its.speed == 0.0 and its.starts == 0
-
-  simulation.set_fan_manual(0, 0.4)
-  fan = run(edit simulation, [25.0; 4])
-  expect speeds(fan) == [0.25, 0.5, 0.6, 0.4]
-  expect aims(fan) == [(0.6, :kick), (0.6, :kick), (0.4, :manual), (0.4, :manual)]
-  simulation.set_fan_automatic(0)
-  expect speeds(run(edit simulation, [25.0; 2])) == [0.15, 0.0]
-  expect simulation.fan_readings()[0].starts == 1
-}
-
-test "stopping a fan and setting it again before the next tick doesn't cancel its kick" {
-  var simulation = Simulation.new(bench([Fan { ..slow_fan(), start_speed: 0.6 }]))
-  simulation.set_fan_manual(0, 0.3)
-  expect speeds(run(edit simulation, [25.0])) == [0.25]
-  if each(false, true) {
-    simulation.set_fan_automatic(0)
-    expect aim(simulation) == (0.0, :minimum)
-  } else {
-    simulation.set_fan_manual(0, 0.0)
-    expect aim(simulation) == (0.0, :manual)
-  }
-
-  simulation.set_fan_manual(0, 0.3)
-  expect aim(simulation) == (0.6, :kick)
-  expect speeds(run(edit simulation, [25.0; 4])) == [0.5, 0.6, 0.35, 0.3]
-  expect simulation.fan_readings()[0].starts == 1
-}
-
-test "nor does stopping an automatic fan and returning it at once" {
-  var simulation = Simulation.new(bench([Fan { ..slow_fan(), min_speed: 0.2, start_speed: 0.6 }]))
-  _ = run(edit simulation, [25.0])
-  simulation.set_fan_manual(0, 0.0)
-  simulation.set_fan_automatic(0)
-  expect aim(simulation) == (0.6, :kick)
-  expect speeds(run(edit simulation, [25.0; 4])) == [0.5, 0.6, 0.35, 0.2]
-}
-
-test "a tick that's run with a target of 0 ends a kick" {
-  var simulation = Simulation.new(bench([Fan { ..slow_fan(), start_speed: 0.6 }]))
-  simulation.set_fan_manual(0, 0.3)
-  expect speeds(run(edit simulation, [25.0; 2])) == [0.25, 0.5]
-  simulation.set_fan_manual(0, 0.0)
-  expect speeds(run(edit simulation, [25.0])) == [0.25]
-  simulation.set_fan_manual(0, 0.3)
-  expect aim(simulation) == (0.3, :manual)
-}
-
-test "so does a tick after which the fan isn't wanted, whatever it's then set to" {
-  var simulation = Simulation.new(bench([Fan { ..slow_fan(), start_speed: 0.6 }]))
-  expect aims(run(edit simulation, [45.0, 30.0])) == [(0.6, :kick), (0.0, :minimum)]
-  simulation.set_fan_manual(0, 0.3)
-  expect aim(simulation) == (0.3, :manual)
 }
 
 test "a bad speed or an unknown fan is refused, the fan first, and changes nothing" {
@@ -273,17 +200,4 @@ test "a manual speed of 0 stops a fan with a minimum speed at once, whatever its
   _ = run(edit simulation, [25.0, 25.0])
   simulation.set_fan_manual(0, 0.0)
   expect aim(simulation) == (0.0, :manual) and speeds(run(edit simulation, [25.0])) == [0.0]
-}
-
-test "a kick goes on through any calls, if the last of them still wants the fan" {
-  var simulation = Simulation.new(bench([Fan { ..slow_fan(), min_speed: 0.1, start_speed: 0.6 }]))
-  expect speeds(run(edit simulation, [25.0])) == [0.25]
-  simulation.set_fan_manual(0, 0.4)
-  expect aim(simulation) == (0.6, :kick)
-  simulation.set_fan_automatic(0)
-  expect aim(simulation) == (0.6, :kick)
-  simulation.set_fan_manual(0, 0.0)
-  expect aim(simulation) == (0.0, :manual)
-  simulation.set_fan_manual(0, 0.4)
-  expect aim(simulation) == (0.6, :kick)
 }
