@@ -1,6 +1,8 @@
-// Makes up designs in which everything may overlap, share and cross.
+// Makes up designs in which everything may overlap, share and cross, and loads and fan calls to
+// try on them.
 
 import random { Rng }
+import /boardheat { Simulation }
 import /model/air { AirPath }
 import /model/board { Area, Board }
 import /model/design { Design, Fins, Mount, Part, Sink, Sweep, Zone }
@@ -125,4 +127,50 @@ fn Dice.zone(edit self, board: Board) -> Zone {
 
 fn Dice.path(edit self, fan: Size) -> AirPath {
   AirPath { fan, share: 0.5 * @rng.float(), zones: route(@rng.below(4), edit @rng) }
+}
+
+// Is often at an end of its range, or in quarters like the curves' speeds, which makes ties.
+pub fn any_speed(edit rng: Rng) -> F64 {
+  [0.0, 5e-324, F64(rng.below(5)) / 4.0, rng.float(), rng.float()][rng.below(5)]
+}
+
+pub fn Dice.design_with_settings(edit self) -> Design {
+  var design = @design()
+  for edit fan in design.fans {
+    fan.step_down_ticks = [0, 1, @rng.below(12), @rng.below(12), 1_000_000][@rng.below(5)]
+    (fan.running_floor, fan.start_speed) = (any_speed(edit @rng), any_speed(edit @rng))
+    fan.spin_down_seconds = @around(0.2)
+    for edit curve in fan.curves {
+      curve.hysteresis = [0.0, @around(2.0), @around(10.0), 200.0][@rng.below(4)]
+      for edit point in curve.points {
+        if point.celsius < 45.0 and @rng.chance(0.8) { point.speed = 0.0 }
+      }
+    }
+  }
+
+  design
+}
+
+// Spells with no load let the fans come to rest, and start again.
+pub fn Dice.spell_loads(edit self, tick: Int) -> List<F64> {
+  if tick % 30 < 10 { @loads() } else { List.filled(3, 0.0) }
+}
+
+// With no speed, a call returns the fan to automatic.
+pub data Call { fan: Size, speed: F64? }
+
+// Most ticks have no calls before them, and some have several.
+pub fn Dice.calls(edit self) -> List<Call> {
+  List.filled_by(if @rng.chance(0.25) { 1 + @rng.below(3) } else { 0 }, _ => Call {
+    fan: @rng.below(2),
+    speed: if @rng.chance(0.6) { any_speed(edit @rng) } else { none },
+  })
+}
+
+pub fn Call.make(self, edit simulation: Simulation) {
+  if @speed is some(speed) {
+    simulation.set_fan_manual(@fan, speed)
+  } else {
+    simulation.set_fan_automatic(@fan)
+  }
 }

@@ -2,11 +2,14 @@
 
 import /boardheat { Simulation, ZoneReading }
 
+pub fn part_celsius(simulation: Simulation) -> List<F64> {
+  simulation.part_readings().map(part => part.celsius)
+}
+
 // Returns the temperature of each part, sink, zone and cell, in that order.
 pub fn temperatures(simulation: Simulation) -> List<F64> {
-  parts = simulation.part_readings().map(part => part.celsius)
   zones = simulation.zone_readings().map(zone => zone.celsius)
-  parts + simulation.sink_celsius() + zones + simulation.board_celsius()
+  part_celsius(simulation) + simulation.sink_celsius() + zones + simulation.board_celsius()
 }
 
 // Returns what a traced part has added to each of `temperatures`.
