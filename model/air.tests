@@ -50,7 +50,8 @@ test "paths that cross bring a zone's own heat back to it" {
   expect_rises([path([0, 1]), path([1, 0], fan: 1)], [3.0, 0.0], [2.0, 1.0])
 }
 
-test "a zone that no air reaches stays at the room's temperature" {
+// That isn't what the zone reads, which still_air.stet works out from its surfaces.
+test "the air carries no heat to a zone that it doesn't reach" {
   expect_rises([path([0]), path([], fan: 1)], [1.0, 0.0], [1.0, 0.0])
 }
 

@@ -53,7 +53,9 @@ test "no idle spell leaves subnormal floats, whichever parts are idle or traced"
   }
 }
 
-test "nor does air that gives up its last heat along a path of cold sinks" (seed: u32) {
+test "air that gives up its last heat to a row of cold sinks leaves no subnormal floats" (
+  seed: u32,
+) {
   var rng = random.new(seed), design = Design { ..tunnel(fixed_fan(1.0)), room_celsius: 0.0 }
   var route: List<Size> = List.filled_by(600, zone => zone)
   if rng.chance(0.5) { rng.shuffle(edit route) }

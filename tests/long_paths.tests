@@ -52,15 +52,12 @@ fn heat_path(ticks: Int) -> (F64, F64) {
   (simulation.part_readings()[1].celsius, fastest)
 }
 
-test "a part at the end of 300 light sinks is within 1 C, or else outside README.md's limit" {
+test "ticks of 50 ms put 300 light sinks outside the limit, with the figures that README.md gives" {
   (celsius, fastest) = heat_path(ticks: 305)
-  expect fastest >= 0.5 or celsius.is_near(31.62, 1.0)
-
-  // These are the figures that README.md gives.
   expect celsius.is_near(30.34, 0.005) and fastest.round() == 46.0
 }
 
-test "a tick that's a hundred times shorter brings it inside the limit, and close to exact" {
+test "ticks of 0.5 ms bring 300 light sinks inside the limit, and the last part close to exact" {
   set_time_limit(120s)
   (celsius, fastest) = heat_path(ticks: 30_500)
   expect fastest < 0.5 and celsius.is_near(31.61, 0.005)

@@ -51,7 +51,9 @@ test "heat balances, nothing is colder than the room, and the warmings add up" (
   expect keeps_heat_rules(dice.design(), () => dice.loads()) or seed % 2 == 1
 }
 
-test "those rules hold at the ends of every range, and no tick is out of balance" (seed: u32) {
+test "at the ends of every range, heat balances, nothing is too cold and the warmings add up" (
+  seed: u32,
+) {
   var extremes = Extremes { rng: random.new(seed) }
   while not keeps_heat_rules(extremes.design(), () => extremes.loads(), is_extreme: true) {}
 }
