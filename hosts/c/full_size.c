@@ -1,7 +1,7 @@
 // Runs ten minutes of the whole sample board in 1 mm cells, times it, and checks that 2 mm cells
 // give nearly the same answers. Its zones have to stay well inside README.md's limit on the accuracy.
-#include <time.h>
 #include "sample_board.h"
+#include "timing.h"
 
 // Runs a tick, and returns how far the zones' temperatures changed in all.
 static double tick_for_change(boardheat_Simulation *simulation) {
@@ -17,7 +17,7 @@ static double tick_for_change(boardheat_Simulation *simulation) {
 }
 
 static boardheat_PartReadingList run(double cell_mm) {
-  clock_t started = clock();
+  double started = thread_seconds();
   boardheat_Simulation simulation = start_sample_board(cell_mm, 70, false);
   for (int tick = 0; tick < 6000; tick++) {
     if (!(tick_for_change(&simulation) < 0.04)) exit(1);
@@ -26,7 +26,7 @@ static boardheat_PartReadingList run(double cell_mm) {
   boardheat_Balance heat = boardheat_Simulation_balance(&simulation);
   double error = fabs(heat.supplied - heat.stored - heat.carried_away) / heat.supplied;
   printf("%g mm cells: %d steps a tick, %.1f s, balanced to %.0e\n", cell_mm,
-         (int)boardheat_Simulation_steps_per_tick(&simulation), (double)(clock() - started) / CLOCKS_PER_SEC, error);
+         (int)boardheat_Simulation_steps_per_tick(&simulation), thread_seconds() - started, error);
   if (!(error < 1e-11)) exit(1);
 
   boardheat_PartReadingList parts = boardheat_Simulation_part_readings(&simulation);

@@ -4,10 +4,8 @@
 #include <pthread.h>
 #include <stdio.h>
 #include <stdlib.h>
-#include <time.h>
-#include "boardheat.h"
-
-#define COUNT(array) (sizeof(array) / sizeof *(array))
+#include "common.h"
+#include "timing.h"
 
 enum { COLUMNS = 60, ROWS = 75 };
 
@@ -19,12 +17,6 @@ typedef struct {
   double last_celsius[2];
   bool has_passed;
 } Trial;
-
-static double now(void) {
-  struct timespec time;
-  clock_gettime(CLOCK_THREAD_CPUTIME_ID, &time);
-  return time.tv_sec + 1e-9 * time.tv_nsec;
-}
 
 static boardheat_Simulation start(const Trial *trial) {
   double coverage[COLUMNS * ROWS];
@@ -48,21 +40,17 @@ static boardheat_Simulation start(const Trial *trial) {
     .parts = {.data = parts, .size = 1 + trial->is_busy}, .sinks = {.data = &sink, .size = 1},
     .fans = {.data = &fan, .size = 1}, .zones = {.data = zones, .size = 2}, .paths = {.data = &path, .size = 1},
   };
-  boardheat_SimulationOrBadDesign made = boardheat_Simulation_new(&design);
-  if (made.kind != boardheat_SimulationOrBadDesign_ok) exit(1);
-  return made.ok;
+  return start_or_exit(&design);
 }
 
 // Gives part 0 `watts` for at least `seconds`, and returns how long that took.
 static double run(boardheat_Simulation *simulation, const Trial *trial, double watts, int seconds) {
-  double loads[] = {watts, 10}, started = now();
+  double loads[] = {watts, 10}, started = thread_seconds();
   for (int done = 0; done < seconds; done += trial->tick_seconds) {
-    boardheat_EventListOrTickProblem ran =
-      boardheat_Simulation_tick(simulation, (boardheat_F64Slice){loads, 1 + trial->is_busy});
-    if (ran.kind != boardheat_EventListOrTickProblem_ok) exit(1);
-    boardheat_drop_EventList(&ran.ok);
+    boardheat_EventList events = tick_or_exit(simulation, loads, 1 + trial->is_busy);
+    boardheat_drop_EventList(&events);
   }
-  return now() - started;
+  return thread_seconds() - started;
 }
 
 static void *run_trial(void *argument) {

@@ -6,13 +6,8 @@
 #define SAMPLE_BOARD_H
 
 #include <math.h>
-#include <stdio.h>
 #include <stdlib.h>
-#include "boardheat.h"
-
-#define COUNT(array) (sizeof(array) / sizeof *(array))
-#define LIST(array) {.data = (array), .size = COUNT(array)}
-#define SOME(...) {.is_some = true, .value = {__VA_ARGS__}}
+#include "common.h"
 
 enum { CPU, VRM, MEMORY, GPU, SSD, CHIPSET, PART_COUNT };
 enum { CPU_SINK, VRM_SINK, GPU_SINK, SSD_SINK };
@@ -114,19 +109,9 @@ static boardheat_Simulation start_sample_board(double cell_mm, double full_speed
     .parts = LIST(parts), .sinks = LIST(sinks), .fans = LIST(fans), .zones = LIST(zones), .paths = LIST(paths),
   };
 
-  // The plain form of this call would abort if a number were outside its range.
-  boardheat_SimulationOrBadDesign made;
-  if (boardheat_try_Simulation_new(NULL, &design, &made) != boardheat_RETURNED) {
-    fprintf(stderr, "A number is out of range: %s\n", boardheat_stopped());
-    exit(1);
-  }
-  if (made.kind == boardheat_SimulationOrBadDesign_failed) {
-    fprintf(stderr, "The design was refused, with case %d of boardheat_BadDesign.\n", made.failed.kind);
-    exit(1);
-  }
-
+  boardheat_Simulation simulation = start_or_exit(&design);
   free(coverage);
-  return made.ok;
+  return simulation;
 }
 
 // Runs one tick of a minute's idling, then a render, then a game that loads from the SSD. The caller
@@ -136,14 +121,7 @@ static boardheat_EventList tick_sample_board(boardheat_Simulation *simulation) {
   static const double render[] = {[CPU] = 235, [VRM] = 25, [MEMORY] = 8, [GPU] = 12, [SSD] = 1, [CHIPSET] = 4};
   static const double game[] = {[CPU] = 80, [VRM] = 8, [MEMORY] = 6, [GPU] = 160, [SSD] = 9, [CHIPSET] = 5};
   double seconds = boardheat_Simulation_seconds(simulation);
-  boardheat_F64Slice loads = {seconds < 60 ? idle : seconds < 360 ? render : game, PART_COUNT};
-
-  boardheat_EventListOrTickProblem ran = boardheat_Simulation_tick(simulation, loads);
-  if (ran.kind == boardheat_EventListOrTickProblem_failed) {
-    fprintf(stderr, "A tick failed, with case %d of boardheat_TickProblem.\n", ran.failed.kind);
-    exit(1);
-  }
-  return ran.ok;
+  return tick_or_exit(simulation, seconds < 60 ? idle : seconds < 360 ? render : game, PART_COUNT);
 }
 
 #endif

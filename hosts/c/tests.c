@@ -4,9 +4,7 @@
 #include <stdio.h>
 #include <stdlib.h>
 #include <string.h>
-#include "boardheat.h"
-
-#define COUNT(array) (sizeof(array) / sizeof *(array))
+#include "common.h"
 
 #define EXPECT(condition) \
   do { \
@@ -44,26 +42,24 @@ static void fill(Sample *sample) {
   };
 }
 
-static boardheat_Simulation start(const Sample *sample) {
-  boardheat_SimulationOrBadDesign made = boardheat_Simulation_new(&sample->design);
-  EXPECT(made.kind == boardheat_SimulationOrBadDesign_ok);
-  return made.ok;
-}
-
 // Loads the chip that's on the sink.
 static void run(boardheat_Simulation *simulation, double watts, int ticks) {
   double loads[] = {watts, 0};
   for (int tick = 0; tick < ticks; tick++) {
-    boardheat_EventListOrTickProblem ran = boardheat_Simulation_tick(simulation, (boardheat_F64Slice){loads, 2});
-    EXPECT(ran.kind == boardheat_EventListOrTickProblem_ok && ran.ok.size == 0);
-    boardheat_drop_EventList(&ran.ok);
+    boardheat_EventList events = tick_or_exit(simulation, loads, 2);
+    EXPECT(events.size == 0);
+    boardheat_drop_EventList(&events);
   }
 }
 
 static void test_settles_after_its_design_is_gone(void) {
   Sample sample;
   fill(&sample);
-  boardheat_Simulation simulation = start(&sample);
+
+  // The other tests start by the `try_` form, so this one makes the plain call.
+  boardheat_SimulationOrBadDesign made = boardheat_Simulation_new(&sample.design);
+  EXPECT(made.kind == boardheat_SimulationOrBadDesign_ok);
+  boardheat_Simulation simulation = made.ok;
   memset(&sample, 0xff, sizeof sample);
   run(&simulation, 10, 2000);
 
@@ -90,21 +86,21 @@ static void test_reports_throttling(void) {
   fill(&sample);
   sample.parts[1].throttle = (boardheat_ThrottleOrNone){
     .is_some = true, .value = {.trip_celsius = 40, .release_celsius = 35, .release_ticks = 2, .limit_watts = 0}};
-  boardheat_Simulation simulation = start(&sample);
+  boardheat_Simulation simulation = start_or_exit(&sample.design);
 
   double loads[] = {0, 30};
   boardheat_Change next = boardheat_Change_throttled;
   int count = 0;
   for (int tick = 1; tick <= 200; tick++) {
-    boardheat_EventListOrTickProblem ran = boardheat_Simulation_tick(&simulation, (boardheat_F64Slice){loads, 2});
-    EXPECT(ran.kind == boardheat_EventListOrTickProblem_ok && ran.ok.size <= 1);
-    if (ran.ok.size == 1) {
-      boardheat_Event event = ran.ok.data[0];
+    boardheat_EventList events = tick_or_exit(&simulation, loads, 2);
+    EXPECT(events.size <= 1);
+    if (events.size == 1) {
+      boardheat_Event event = events.data[0];
       EXPECT(event.part == 1 && event.seconds == tick && event.change == next);
       next = next == boardheat_Change_throttled ? boardheat_Change_resumed : boardheat_Change_throttled;
       count++;
     }
-    boardheat_drop_EventList(&ran.ok);
+    boardheat_drop_EventList(&events);
   }
 
   EXPECT(count >= 4);
@@ -114,7 +110,7 @@ static void test_reports_throttling(void) {
 static void test_refuses_a_bad_load_and_goes_on(void) {
   Sample sample;
   fill(&sample);
-  boardheat_Simulation simulation = start(&sample);
+  boardheat_Simulation simulation = start_or_exit(&sample.design);
   double loads[] = {1, NAN};
   boardheat_EventListOrTickProblem ran = boardheat_Simulation_tick(&simulation, (boardheat_F64Slice){loads, 2});
   EXPECT(ran.kind == boardheat_EventListOrTickProblem_failed);
@@ -190,7 +186,7 @@ static void test_reads_why_each_fan_has_its_target(void) {
   fans[1].step_down_ticks = 1000000;
   fans[1].running_floor = fans[1].start_speed = 1;
   sample.design.fans = (boardheat_FanList){.data = fans, .size = 2};
-  boardheat_Simulation simulation = start(&sample);
+  boardheat_Simulation simulation = start_or_exit(&sample.design);
   run(&simulation, 1, 2);
 
   boardheat_FanReadingList readings = boardheat_Simulation_fan_readings(&simulation);
@@ -227,7 +223,7 @@ static void test_sets_a_fan_by_hand_and_refuses_bad_calls(void) {
   fill(&sample);
   boardheat_Fan fan = {.top_rpm = 2000, .top_cfm = 4, .spin_up_seconds = 1, .spin_down_seconds = 1};
   sample.design.fans = (boardheat_FanList){.data = &fan, .size = 1};
-  boardheat_Simulation simulation = start(&sample);
+  boardheat_Simulation simulation = start_or_exit(&sample.design);
   EXPECT(boardheat_Simulation_set_fan_manual(&simulation, 0, 0.8).kind == boardheat_NothingOrFanProblem_ok);
 
   double speeds[] = {-0.1, 1.01, 80, INFINITY, -INFINITY, NAN};
@@ -258,7 +254,7 @@ typedef struct {
 
 static void *run_trial(void *argument) {
   Trial *trial = argument;
-  boardheat_Simulation simulation = start(trial->sample);
+  boardheat_Simulation simulation = start_or_exit(&trial->sample->design);
   run(&simulation, trial->watts, 5000);
   trial->heat = boardheat_Simulation_balance(&simulation);
   boardheat_drop_Simulation(&simulation);
