@@ -7,24 +7,48 @@ down and resume, and which part warms which.
 
 ## Try it
 
+You need `stet` and a C compiler. In this folder, build the library and the demo, and then run the demo.
+
     stet release boardheat.stet --lib c -o out
     cc -O2 -iquote out hosts/c/demo.c out/boardheat_rt.c out/boardheat_try.c out/libboardheat.a -pthread -lm -o out/demo
-    out/demo        # quiet fans, with which the CPU throttles
-    out/demo 70     # fans that reach top speed at 70 C
+    out/demo
 
-The demo runs an invented ATX board for ten minutes. It prints the temperatures, each throttling, a
-map of the board, and how many degrees each part on the left has added to each of the others:
+The demo runs an invented ATX board for ten minutes with quiet fans. It prints the temperatures each
+minute, and each moment at which a part slows down or resumes. Its output begins like this.
 
-                 CPU     VRM  memory     GPU     SSD chipset
-    CPU         29.5     5.6     2.4     0.0     0.1     0.2
-    GPU          0.0     0.2     0.3    49.6     6.1     4.2
+```text
+time         CPU     VRM  memory     GPU     SSD chipset    CPU fan  front fan     noise
+  60.0 s    31.5    29.8    30.3    30.5    29.4    44.4    500 rpm    375 rpm   9.4 dBA
+ 120.0 s    81.6    50.8    38.9    31.4    31.4    55.1   1077 rpm    808 rpm  26.0 dBA
+ 180.0 s    92.5    59.9    45.1    31.8    32.2    59.0   1249 rpm    937 rpm  29.2 dBA
+ 214.2 s    CPU slows down
+ 229.7 s    CPU resumes
+```
+
+It then shows which part warms which, and ends with a map of the board and the heat's balance.
+
+```text
+Degrees by which the part on the left has warmed each part:
+             CPU     VRM  memory     GPU     SSD chipset
+CPU         29.5     5.6     2.4     0.0     0.1     0.2
+VRM          0.3    18.9     0.6     0.0     0.1     0.1
+memory       0.2     0.3    24.4     0.0     0.1     0.4
+GPU          0.0     0.2     0.3    49.6     6.1     4.2
+SSD          0.0     0.0     0.0     0.0    33.2     0.3
+chipset      0.0     0.0     0.2     0.2     0.4    42.2
+```
+
+Run `out/demo 70` to try fans that reach top speed when the CPU is at 70 C. They're about 10 dB louder
+under load, and it no longer prints `CPU slows down`.
 
 To describe a board of your own, start from hosts/c/sample_board.h. out/boardheat.h has every field,
 with its unit and its range.
 
 ## Calling it
 
-This is one chip on a small board, with no fan. Build it as the demo is built.
+A program describes its design, starts a simulation, and then runs it a tick at a time. This one gives 5 W
+to a chip on a small board with no fan. The chip slows down to 1 W when it reaches 90 C, and resumes once it
+has been below 75 C for 20 ticks.
 
 ```c
 #include <stdio.h>
@@ -61,6 +85,21 @@ int main(void) {
   boardheat_drop_Simulation(&made.ok);
 }
 ```
+
+Save it as out/example.c, and then build and run it. The later examples are run in the same way.
+
+    cc -O2 -iquote out out/example.c out/boardheat_rt.c out/boardheat_try.c out/libboardheat.a -pthread -lm -o out/example
+    out/example
+
+It prints these three lines.
+
+```text
+59.7 s: slows
+107.3 s: resumes
+119.2 s: slows
+```
+
+These are all of the library's calls.
 
 | `boardheat_Simulation_…` | Gives |
 |-|-|
@@ -107,7 +146,7 @@ curve in a tie. `starts` counts the ticks that the fan began at rest and ended t
 hardly more time than none, and up to about 16 bytes for each of its ticks.
 
 To enter **"start at 55 C, stop below 45 C"**, give the fan a minimum speed of 0, and a curve that steps
-up from 0 at 55 C, with a hysteresis of 10. Build this as the demo is built.
+up from 0 at 55 C, with a hysteresis of 10.
 
 ```c
 #include <stdio.h>
@@ -164,7 +203,14 @@ int main(void) {
 }
 ```
 
-It prints `starts at 55.0 C` and `stops at 45.0 C`, twice each.
+It prints each time that the fan starts or stops in those fifteen minutes.
+
+```text
+starts at 55.0 C
+stops at 45.0 C
+starts at 55.0 C
+stops at 45.0 C
+```
 
 ## Setting a fan by hand
 
@@ -185,7 +231,7 @@ the new target at once, and the next tick moves toward it.
   `bad_speed`. A refused call changes nothing, and never aborts.
 
 To enter **the power-on burst**, set the fan to 1 before the first tick, and return it when the burst is
-over. This one lasts five seconds. Build it as the demo is built.
+over. This one lasts five seconds.
 
 ```c
 #include <stdio.h>
@@ -226,7 +272,19 @@ int main(void) {
 }
 ```
 
-It prints 500, 1000, 1500, 2000 and 2000 rpm, and then 1500, 1000, 500 and 400.
+It prints the fan's speed after each second.
+
+```text
+500 rpm
+1000 rpm
+1500 rpm
+2000 rpm
+2000 rpm
+1500 rpm
+1000 rpm
+500 rpm
+400 rpm
+```
 
 ## The model
 

@@ -10,10 +10,10 @@ compile() {
     dist/c/boardheat_rt.c dist/c/boardheat_try.c dist/c/libboardheat.a -pthread -lm -o "dist/$1"
 }
 
-# Takes a heading in README.md, and a name for the first example under it.
-compile_example() {
-  sed -n "/^## $1/,\$p" README.md | sed -e '1,/^```c$/d' -e '/^```$/,$d' > "dist/$2.c"
-  compile "$2" dist
+# Takes a language and a number, and prints that one of README.md's blocks in that language.
+readme_block() {
+  awk -v fence="\`\`\`$1" -v wanted="$2" \
+    '/^```$/ { is_in = 0 } is_in { print } $0 == fence && ++seen == wanted { is_in = 1 }' README.md
 }
 
 compile tests
@@ -28,14 +28,19 @@ grep -q 'CPU slows down' dist/quiet.txt
 grep -q 'CPU resumes' dist/quiet.txt
 if grep 'CPU slows down' dist/loud.txt; then exit 1; fi
 
-# README.md's examples on fans print what README.md says that they do.
-compile_example 'Fan settings' start_stop
-dist/start_stop > dist/start_stop.txt
-printf 'starts at 55.0 C\nstops at 45.0 C\nstarts at 55.0 C\nstops at 45.0 C\n' | diff - dist/start_stop.txt
+# README.md's first two blocks of output are from the demo.
+readme_block text 1 > dist/shown.txt
+head -n 6 dist/quiet.txt | diff dist/shown.txt -
+readme_block text 2 > dist/shown.txt
+grep -A 7 '^Degrees' dist/quiet.txt | diff dist/shown.txt -
 
-compile_example 'Setting a fan by hand' power_on
-dist/power_on > dist/power_on.txt
-printf '%s rpm\n' 500 1000 1500 2000 2000 1500 1000 500 400 | diff - dist/power_on.txt
+# Each of the others is all that one of its examples in C prints.
+for example in $(seq "$(grep -c '^```c$' README.md)"); do
+  readme_block c "$example" > dist/example.c
+  compile example dist
+  dist/example > dist/example.txt
+  readme_block text $((example + 2)) | diff - dist/example.txt
+done
 
 compile long_delay
 dist/long_delay
