@@ -52,8 +52,7 @@ None.
   billionth over 1, to allow for rounding. A path with under 1e-100 CFM has none.
 - A load of under 1e-100 W warms nothing, and the last 1e-100 J of an idle board is dropped. Both count as
   carried away. Any one rise or warming that fades to under 1e-200 C becomes zero.
-- A design that would need steps of under a microsecond is refused as `too_stiff`. A part's
-  heat capacity has no bearing on that, or on the number of steps.
+- A part's heat capacity has no bearing on the number of steps, or on whether a design is too stiff.
 - A design that repeats a zone and whose items don't fit in some other way is refused for the other
   reason. One that's also too stiff is refused for the repeat.
 - The reasons for refusing a design keep their numbers in C.

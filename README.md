@@ -1,9 +1,12 @@
 # boardheat
 
-A library for C that spreads heat through a circuit board and its heat sinks, while fans and
-throttling respond. You give it a grid of copper coverage, parts, sinks, fans and airflow paths, and
-then each tick's power loads. It gives back temperatures, noise estimates, the moments when parts slow
-down and resume, and which part warms which.
+This is a library for trying fan settings on a circuit board before a prototype exists. It spreads heat
+through the board and its heat sinks, while the fans speed up and hot parts throttle, which means that they
+slow down to cool.
+
+You call it from C. You give it a grid of copper coverage, and the parts, sinks, fans and airflow paths.
+You then run it in ticks of simulated time, and give it each part's power load for each tick. It gives back
+temperatures, noise estimates, the moments when parts slow down and resume, and which part warms which.
 
 ## Try it
 
@@ -117,6 +120,44 @@ These are all of the library's calls.
   `boardheat_try_Simulation_new`, as the example does, and it returns a status instead.
 - Simulations share nothing, so each fan setting can run on a thread of its own.
 
+## How far to trust it
+
+- **The main rules for fans and throttles are proved,** for every design and load. A shared fan aims for at
+  least the highest demand among its parts. A part is throttled when its peak in a tick reaches its trip
+  temperature, and resumes only once its peaks have been below its release temperature for the full count of
+  ticks. It's also proved that once a design is accepted, no load or fan call can abort your program, short
+  of 2^56 ticks or running out of memory.
+- **The heat's balance is checked on every tick.** A tick fails unless the heat supplied equals the heat
+  stored plus the heat carried away, to within a millionth plus a microjoule.
+- **The temperatures and their peaks are only tested,** against textbook cases and the model's exact answer.
+  The noise, which part warms which, and the calls from C are only tested too. Nothing has been compared with
+  a real board.
+
+The full lists are under [What's proved, checked and tested](#whats-proved-checked-and-tested).
+
+## Limits to know about
+
+The library gives no warning of any of these. A good check on any result is to run it again with a shorter tick.
+
+- **A long tick lets a part run far past its trip,** since a throttle acts only at the end of a tick. The chip
+  above trips at 90 C. With ticks of 0.1 s, it peaks at 90.01 C in the tick that first throttles it. With ticks
+  of 50 s, it isn't throttled until 100 s, and by then it has reached 115.47 C.
+- **A throttled part never resumes if its release temperature is at or under the room's,** since nothing gets
+  colder than the room. If you leave `release_celsius` out, C makes it 0. The chip above then slows down once,
+  and is still held to 1 W after an idle hour has cooled it to 25 C.
+- **A fan's ramp that fills a tick can put a part tens of degrees out, and on the cool side,** since a fan cools
+  at one mean speed for a whole tick. When a fan spins down for all of a 60 s tick, a part that draws 200 W can
+  read 106.71 C, where ticks of 10 ms give 138.44 C. So a trip can come late, or be missed.
+- **The readings can't always show that a temperature is [within 1 C](#accuracy).** That promise needs the cells
+  under a part to move slowly, but a cell beside a burst can read no movement when it has really moved. After a
+  20 ms burst of 7 W on one 1 mm cell, the next cell and a light part on it can both read 25.00 C, for an
+  exact 27.93 and 27.90 C. A shorter tick shows it, and with ticks of 0.2 ms they read 27.91 and 27.88 C.
+- **A near-perfect mount is very slow.** On a sink of 15 J/K, a tick of 0.1 s has 2 steps with a mount of 0.1 K/W,
+  and 7,408 with one of 1e-6 K/W. Read `steps_per_tick` before a long run. A design that would need steps of under
+  a microsecond is refused as `too_stiff`, as that mount is on a sink of 1 J/K.
+- **A zone of air for each cell is very slow too,** and `steps_per_tick` doesn't warn of it. On 74,000 cells, a
+  tick took 270 ms that way, against 0.4 ms with one zone.
+
 ## Fan settings
 
 Each of these is off at zero, which is what you get by leaving it out.
@@ -130,8 +171,8 @@ Each of these is off at zero, which is what you get by leaving it out.
 A fan's target is worked out at the start and after each tick, in six steps that can only raise it.
 
 1. **`minimum`.** It begins at the fan's minimum speed, or at its `manual` speed if you've set one.
-2. **`curve`.** It's raised to each curve's speed at its part's temperature. The highest of those and the
-   minimum speed is the fan's `demand`.
+2. **`curve`.** It's raised to each curve's speed at its part's temperature, which is the one at the tick's
+   end and not the peak. The highest of those and the minimum speed is the fan's `demand`.
 3. **`hysteresis`.** Each curve remembers a temperature, which moves as little as it takes to be no lower
    than its part's, and no more than the hysteresis above it. The target is raised to each curve's speed there.
 4. **`delay`.** With a delay of N, it's raised to the highest that steps 2 and 3 asked for the N previous times.
@@ -308,18 +349,21 @@ It prints the fan's speed after each second.
 
 A tick is divided into steps of at most 50 ms, and as short as the board needs to stay stable. Ten
 minutes of the sample board take about 1 s on one core in 2 mm cells, and 10 s in 1 mm cells (74,000 of
-them). Each traced part adds as much again. Each part and each swept zone adds a little too, so that
-2,000 parts on 1 mm cells take about ten times as long as six. Air that loops back among hundreds of
-zones is slow to solve. A tick takes about as long late in an idle spell as early in it, whichever parts
-are idle or traced.
+them). Each traced part adds as much again. Each part and each swept zone adds to the time too, which matters
+when there are many. With 2,000 parts, 1 mm cells take about ten times as long as with six, and a zone for each
+cell takes hundreds of times as long as one zone. Air that loops back among hundreds of zones is slow to solve.
+A tick takes about as long late in an idle spell as early in it, whichever parts are idle or traced.
 
 ### Accuracy
 With the fans steady, and while a part's sink and the cells under it move by less than 0.5 C a tick, its
 temperature, its peak and its warming are **within 1 C of this model's exact answer.** That holds at any
 tick length, however light the part is, and a light part needs no extra steps.
 
-It has one limit: **the zones' temperatures must change by less than 0.5 C a tick, all added together.** Each
-sink or cell that the air passes adds to the error downstream. To check a run, add up how far each zone's
+That goes by how far the cells really move, which their readings can't always show, as
+[the limits above](#limits-to-know-about) explain.
+
+There's one more limit: **the zones' temperatures must change by less than 0.5 C a tick, all added together.**
+Each sink or cell that the air passes adds to the error downstream. To check a run, add up how far each zone's
 `celsius` went up or down in each tick. Go on for one tick after the one that you care about, since a zone
 can show a change a tick late. The sample board never reaches 0.04 C.
 
@@ -333,11 +377,10 @@ Ticks of 0.5 ms are inside the limit, and it reads 31.61 C.
 - **A warming goes by its own share of that movement,** in the zones too. When two parts on one sink trade a
   load, their shares move while the sink stays still. If they trade 200 W at once on a sink that loses 4 W/K,
   with a tick of 50 ms, their warmings are 0.4 C out if the sink has 5 J/K, and 2 C if it has 1 J/K.
-- **Fans cool at one mean speed for a whole tick,** so a ramp that fills a single tick can put a part 10
-  degrees out.
+- **None of this holds while a fan ramps.** It cools at one mean speed for a whole tick, so a ramp that fills
+  a single tick can leave a part over 30 degrees too cool. That's an example, and not a bound.
 
-A shorter tick lessens each of these, so check a result by trying one. None of this has been compared
-with a real board.
+A shorter tick lessens each of these, so check a result by trying one.
 
 ## What's proved, checked and tested
 
@@ -405,6 +448,8 @@ failure holds its events, which you drop. On the sample board the error is under
 that loses almost no heat can drift out of the tolerance by rounding, in some 1e10 steps.
 
 ### Only tested
+These are tried by tests, and aren't proved.
+
 - That the heat balances, that nothing is colder than the room, and that the warmings add up. These are
   tried on made-up designs, including short runs with numbers at the ends of their ranges.
 - The temperatures, against textbook cases, a plain model and a finer grid. The plain model also checks
@@ -423,5 +468,8 @@ that loses almost no heat can drift out of the tolerance by rounding, in some 1e
 - That a tick takes about as long late in an idle spell as early in it. That's timed for up to a day on one
   board, and made-up designs are checked for the subnormal floats that would slow it.
 - That a step is short enough to be stable.
+- The figures under "Limits to know about", except for the exact answers beside a burst and the times with
+  a zone for each cell, which no test checks.
 - Noise.
+- That the examples on this page print what it says.
 - The calls from C, including a bad number in each field, and several threads at once.
